@@ -1,0 +1,62 @@
+import system { FakeDisk }
+
+with Fs, Disk, FileInfo, FileControl = FakeDisk.new()
+
+fn by(text: Str) -> Settings {
+  Settings { layout: Layout.read(text) else panic("not a layout") }
+}
+
+fn survey_of(path: Str, text: Str, settings: Settings) -> Survey {
+  Fs.write_file("tree/{path}", text)
+  DataFile.open(io.Folder.open_to_read("tree"), path, settings).survey()
+}
+
+fn counts(path: Str, text: Str, settings: Settings = by("k")) -> Text {
+  survey_of(path, text, settings).by_folder
+    .map((folder, tally) => "{folder}:{tally.rows}")
+    .join(" ")
+}
+
+test "rows are counted by folder" {
+  expect counts("a", "id,k\n1,x\n2,y\n\"3\n4\",x") == "k=x:2 k=y:1"
+  expect counts("k=z/a", "id,k\n1,x\n2,y\n") == "k=z:2"
+}
+
+test "a byte-order mark isn't part of the first column's name" {
+  expect counts("a", "\u{feff}\"k\",id\r\nx,1\r\n") == "k=x:1"
+}
+
+test "a blank line is a row only in a file of one column" {
+  expect counts("a", "\nid,k\n\n1,x\n\r\n") == "k=x:1"
+  expect counts("a", "k\nx\n\n") == "k=x:1 k=:1"
+}
+
+test "a file with no rows has one folder" {
+  expect counts("a", each("", "id,k", "id,k\n")) == "k=__HIVE_DEFAULT_PARTITION__:0"
+  expect counts("k=z/a", "") == "k=z:0"
+}
+
+test "the settings say how a file is read" {
+  expect counts("a.TSV", "id\tk\n1,2\tx\n") == "k=x:1"
+  expect counts("a.tsv", "id|k\n1|x\n", Settings { ..by("k"), delimiter: '|' }) == "k=x:1"
+  expect counts("a", "1,x\n2,x\n", Settings { ..by("k"), columns: ["id", "k"] }) == "k=x:2"
+  expect counts("z/a", "id\n1\n", Settings { ..by("k"), folder_keys: ["k"] }) == "k=z:1"
+}
+
+test "a row with extra cells is refused only if its key comes from a cell" {
+  expect counts("a", "id,k\n1,x\n2,000,y\n") fails RowError.extra_cells(3)
+  expect counts("k=z/a", "id,v\n2,000,y\n") == "k=z:1"
+}
+
+test "rows that contradict the path are counted" {
+  expect survey_of("k=x/a", "id,k\n1,x\n2,y\n3,\n", by("k")).disagreeing_rows == 2
+}
+
+test "the fingerprint notices another header, row or order" {
+  other = survey_of("k=x/a", each("ID\n1\n2\n", "id\n1\n3\n", "id\n2\n1\n"), by("k"))
+  expect other != survey_of("k=x/a", "id\n1\n2\n", by("k"))
+}
+
+test "a row can be longer than a chunk" {
+  expect counts("a", "id,k\n\"{"\n".repeat(3 * chunk_size)}\",x\n2,y\n") == "k=x:1 k=y:1"
+}
