@@ -32,7 +32,7 @@ pub fn is_key_name(name: Str) -> Bool {
 
 pub fn Key.spelling(self) -> Text { "{@name}={system.decode_file_name(keys.spell(@value))}" }
 
-fn read_key(spelling: Str) -> Key? {
+pub fn read_key(spelling: Str) -> Key? {
   (name, value) = spelling.cut('=')
   if not is_key_name(name) { return none }
   Key { name, value: keys.read_spelling(system.raw_name_bytes(try value)) }

@@ -1,0 +1,43 @@
+// What a tree holds at one moment.
+import io
+import system
+import ./names
+import ./report { Problem }
+
+// A file's stamp changes when it's written or replaced, but not when it gains a link. It leaves out
+// the device, whose number can change at a reboot.
+pub data Stamp { inode: Int, size: Int, modified: system.FileTime }
+
+pub fn Stamp.of(stat: io.Stat) -> Stamp {
+  Stamp { inode: stat.inode, size: stat.size, modified: stat.modified }
+}
+
+// Paths are relative to the tree, and sorted.
+pub data Listing {
+  files: Map<Text, Stamp> = Map(),  // the data files
+  hidden: List<Text> = [],          // what readers pass over, such as _SUCCESS
+  irregular: List<Text> = [],       // symbolic links, pipes and the like
+  folders: List<Text> = [],
+}
+
+pub fn Listing.of(tree: io.Folder) -> Listing {
+  var listing = Listing {}
+  for entry in tree.walk(enter: _ => true) {
+    if entry.stat.kind is :folder {
+      listing.folders.push(entry.name)
+    } else if entry.name.split('/').any(name => names.is_hidden(name)) {
+      listing.hidden.push(entry.name)
+    } else if entry.stat.kind is :file {
+      listing.files[entry.name] = Stamp.of(entry.stat)
+    } else {
+      listing.irregular.push(entry.name)
+    }
+  }
+
+  listing
+}
+
+// A symbolic link may lead to rows, so it can't just be left out.
+pub fn Listing.problems(self) -> List<Problem> {
+  @irregular.map(path => Problem { path, reason: "it isn't a regular file" })
+}

@@ -1,0 +1,94 @@
+// Where one file's rows go in the new tree.
+import system
+import ./data_file { Settings, Survey }
+import ./names
+import ./report
+
+pub data Output { path: Text, rows: Int }
+
+// A file with one output is linked, and a file with more is split.
+pub data Placement { outputs: List<Output>, disagreeing_rows: Int }
+
+pub fn Placement.is_linked(self) -> Bool { @outputs.size == 1 }
+
+pub fn Placement.rows(self) -> Int { @outputs.sum(output => output.rows) }
+
+const max_name_bytes = 255  // Linux's limit
+
+pub data NameTooLong { path: Text }
+
+pub NameTooLong is Shown {
+  fn text(self) -> Text { "its new path would have a name that's too long: {@path}" }
+}
+
+// Gives the rows of each folder in the survey a path that's free. The outputs are in the survey's
+// order.
+pub fn place<E>(
+  source: Str,
+  survey: Survey,
+  settings: Settings,
+  is_taken: fn(Str) -> Bool fails E,
+) -> Placement {
+  carried = settings.layout.carried(names.parse(source, settings.folder_keys))
+  var outputs = List<Output>()
+  for folder, tally in survey.by_folder {
+    var attempt = 1
+    loop {
+      path = "{folder}/{carried.file_name(attempt)}"
+      if path.split('/').any(name => system.raw_name_bytes(name).size > max_name_bytes) {
+        fail NameTooLong { path }
+      }
+
+      if not is_taken(path) {
+        outputs.push(Output { path, rows: tally.rows })
+        break
+      }
+
+      attempt += 1
+    }
+  }
+
+  Placement { outputs, disagreeing_rows: survey.disagreeing_rows }
+}
+
+// Prints the totals, and anything about the keys that could be a surprise.
+pub fn summarize(placements: [Placement], hidden_files: Size) {
+  var rows = 0, linked = 0, pieces = 0, folders = Set<Text>(), without_value = Map<Text, Int>()
+  for placement in placements {
+    rows += placement.rows()
+    if placement.is_linked() { linked += 1 } else { pieces += placement.outputs.size }
+    for output in placement.outputs {
+      folder = names.folder_of(output.path)
+      folders.add(folder)
+      for label in valueless_keys(folder) { without_value.get_or_insert(label, 0) += output.rows }
+    }
+  }
+
+  split = "{placements.size - linked} split into {report.count(pieces, "piece")}"
+  report.say("{report.count(rows, "row")} in {report.count(folders.size, "folder")}")
+  report.say("{report.count(placements.size, "file")}: {linked} linked, {split}")
+  for label, count in without_value {
+    if count > 0 { report.say("{label} in {report.count(count, "row")}") }
+  }
+
+  if hidden_files > 0 {
+    report.say("{report.count(hidden_files, "hidden file")} left out")
+  }
+
+  disagreeing = placements.sum(placement => placement.disagreeing_rows)
+  if disagreeing > 0 {
+    report.warn(
+      "the path overrules a cell that disagrees with it in {report.count(disagreeing, "row")}"
+    )
+  }
+}
+
+fn valueless_keys(folder: Str) -> List<Text> {
+  folder.split('/').filter_map(name => {
+    key = try names.read_key(name)
+    match key.value {
+      :missing => "{key.name} is missing"
+      :present(bytes) => if bytes.is_empty() { "{key.name} is empty" } else { none }
+    }
+  })
+}

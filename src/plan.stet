@@ -1,0 +1,73 @@
+// Shows what a build would do.
+import cores
+import io
+import ./data_file { DataFile, Settings, Survey }
+import ./listing { Listing }
+import ./names
+import ./placement { Placement }
+import ./report { Problem, Refusal }
+
+// A key that no file has is surely a slip, and would put every row under "missing".
+pub fn refuse_unknown_keys(tree: io.Folder, listing: Listing, settings: Settings) {
+  var unknown = copy settings.layout.levels, has_read_any = false
+  for path, _ in listing.files {
+    // A file that can't be read is reported later, when its rows are needed.
+    file = DataFile.open(tree, path, settings) catch _ { continue }
+    keyed_path = names.parse(path, settings.folder_keys) catch _ { continue }
+    unknown.retain(level => {
+      keyed_path.value_of(level.source) is none and not file.columns.has(level.source)
+    })
+
+    if unknown.is_empty() { return }
+    has_read_any = true
+  }
+
+  if has_read_any and unknown.first() is some(level) {
+    hint = if level.source is "month" | "year" {
+      " (for a date's, write {level.source}:KEY)"
+    } else {
+      ""
+    }
+
+    fail Refusal { reason: "no path or header has the key {level.source}{hint}" }
+  }
+}
+
+type Outcome = surveyed(Survey) | unreadable(Text)
+
+fn survey(tree: io.Folder, path: Str, settings: Settings) -> Outcome {
+  :surveyed(DataFile.open(tree, path, settings).survey() catch e { return :unreadable("{e}") })
+}
+
+fn show(source: Str, placement: Placement) {
+  report.say("{if placement.is_linked() { "link" } else { "split" }} {source}")
+  for output in placement.outputs {
+    report.say("  {output.path} ({report.count(output.rows, "row")})")
+  }
+}
+
+pub fn run(tree: io.Folder, settings: Settings) -> List<Problem> {
+  listing = Listing.of(tree)
+  refuse_unknown_keys(tree, listing, settings)
+  sources = listing.files.keys()
+  var problems = listing.problems(), placements = List<Placement>(), taken = Set<Text>()
+  for index, outcome in cores.map(sources, source => survey(tree, source, settings)) {
+    source = sources[index]
+    match outcome {
+      :unreadable(reason) => problems.push(Problem { path: source, reason })
+      :surveyed(found) => {
+        placed = placement.place(source, found, settings, path => taken.has(path)) catch e {
+          problems.push(Problem { path: source, reason: "{e}" })
+          continue
+        }
+
+        show(source, placed)
+        for output in placed.outputs { taken.add(output.path) }
+        placements.push(placed)
+      }
+    }
+  }
+
+  placement.summarize(placements, listing.hidden.size)
+  problems
+}
