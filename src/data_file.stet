@@ -76,6 +76,8 @@ pub fn DataFile.next(edit self) -> Bool { @source.next(skips_blank_lines: @colum
 
 pub fn DataFile.row(self) -> [u8] { @source.parser.row() }
 
+pub fn DataFile.handle(self) -> read io.File { @source.file }
+
 pub type RowError = extra_cells(line: Int) | bad_key(line: Int, cause: KeyError)
 
 pub RowError is Shown {

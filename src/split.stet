@@ -1,0 +1,55 @@
+// Splits a file whose rows belong in several folders.
+import file_details
+import io
+import ./data_file { DataFile }
+import ./permissions
+
+// What hasn't been written to each piece yet.
+type Pending { pieces: List<List<u8>>, size: Size = 0 }
+
+fn Pending.add(edit self, piece: Size, row: [u8]) {
+  @pieces[piece].extend(row)
+  @size += row.size
+}
+
+// A piece is open only while it's written, so there can be more pieces than file descriptors.
+fn Pending.flush(edit self, into: io.Folder, names: [Text]) {
+  for index, name in names {
+    bytes = replace(edit @pieces[index], [])
+    if bytes.is_empty() { continue }
+    piece = into.open_to_write(name, mode: 0o600, durable: false)
+    piece.add(bytes)
+    piece.close()
+  }
+
+  @size = 0
+}
+
+// Writes the rows that belong in `folders[i]` to the new file `names[i]`, after the file's header.
+// The folders come from a survey of the file. The pieces get its permissions and its time, as a
+// link would, and aren't synced.
+pub fn write_pieces(
+  take file: DataFile,
+  folders: [Text],
+  into: io.Folder,
+  names: [Text],
+  buffer_size: Size = 1 << 24,
+) {
+  require names.size == folders.size
+
+  var piece_of = Map<Text, Size>()
+  for index, folder in folders { piece_of[folder] = index }
+  var pending = Pending { pieces: List.filled(folders.size, file.preamble) }
+  while file.next() {
+    pending.add(piece_of.get(file.folder()) else fail file.handle().error(:changed), file.row())
+    if pending.size >= buffer_size { pending.flush(into, names) }
+  }
+
+  pending.flush(into, names)
+  modified = file.handle().stat().modified
+  for name in names {
+    piece = into.open_to_write(name, mode: 0o600, durable: false)
+    permissions.copy_to_file(file.handle(), piece)
+    file_details.set_metadata(piece, modified: modified)
+  }
+}
