@@ -1,0 +1,34 @@
+// What's saved between commands.
+import json { Json }
+import ./data_file { Settings }
+import ./listing { Stamp }
+import ./placement { Placement }
+
+// A file of the old tree whose rows have been put in the new one. No two have the same serial.
+pub data Record { serial: Int, stamp: Stamp, placement: Placement }
+
+pub data State {
+  settings: Settings,
+  old_inode: Int,  // of the old tree's top folder
+  new_inode: Int,
+  next_serial: Int = 0,
+  records: Map<Text, Record> = Map(),  // by path in the old tree
+}
+
+pub State is Json { is_saved = true }
+
+pub type Phase = building | switched | abandoned
+
+// The switch is one system call, and no file can record it in that same step. So the phase is read
+// from where the two trees are: at the tree's own name, and at the standby's. Returns none if
+// someone has moved them.
+pub fn State.phase(self, live_inode: Int, standby_inode: Int?) -> Phase? {
+  if live_inode == @old_inode {
+    standby = standby_inode else return :abandoned
+    if standby == @new_inode { return :building }
+  } else if live_inode == @new_inode and (standby_inode else @old_inode) == @old_inode {
+    return :switched
+  }
+
+  none
+}

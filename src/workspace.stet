@@ -1,0 +1,138 @@
+// The folder beside TREE that holds a reshape in progress:
+//
+//     TREE.reshape/standby     the new tree, and after the switch, the old one
+//     TREE.reshape/state.json  the settings, and where each file's rows went
+//     TREE.reshape/staging     links and pieces on their way into the new tree
+//     TREE.reshape/removing    files on their way out of the old tree
+import file_trees
+import io
+import json
+import ./data_file { Settings }
+import ./permissions
+import ./report { Refusal }
+import ./state { Phase, State }
+
+// A tree, and the folder that it's in. Each path here is relative to `home`.
+pub data Site { home: io.Folder, tree: Text }
+
+pub fn Site.work(self) -> Text { "{@tree}.reshape" }
+pub fn Site.standby(self) -> Text { "{@work()}/standby" }
+pub fn Site.staging(self) -> Text { "{@work()}/staging" }
+pub fn Site.removing(self) -> Text { "{@work()}/removing" }
+fn Site.state_file(self) -> Text { "{@work()}/state.json" }
+
+pub fn Site.refusal(self, path: Str, reason: Str) -> Refusal {
+  Refusal { reason: "{@home.name_of(path)}: {reason}" }
+}
+
+fn Site.lock(self) -> io.Lock {
+  busy = @refusal(@tree, "another reshape is working on it")
+  work = @home.subfolder(@work()) catch io.Error { reason: :missing, .. } { fail busy }
+  lock = work.lock(wait: 0s) catch io.Error { reason: :busy, .. } { fail busy }
+
+  // The command that held the lock may have removed the folder.
+  if @home.stat(@work())?.inode != work.stat()?.inode { fail busy }
+  lock
+}
+
+fn Site.inode_of(self, path: Str) -> Int {
+  (@home.subfolder(path).stat() else fail @home.error(path, :missing)).inode
+}
+
+// Returns none if no reshape has been started.
+pub fn Site.load(self) -> (State, Phase)? {
+  live_inode = @inode_of(@tree)
+  saved = @home.read(@state_file()) catch io.Error { reason: :missing, .. } { return none }
+  state = json.decode_saved<State>(saved) catch e {
+    fail @refusal(@state_file(), "it's damaged: {e}")
+  }
+
+  phase = state.phase(live_inode, @home.stat(@standby())?.inode)
+    else fail @refusal(@work(), "the trees have been moved or replaced since this was made")
+  (state, phase)
+}
+
+// Empties the work folder, but only of what holds no rows.
+fn Site.clear(self) {
+  for folder in [@staging(), @removing(), @standby()] {
+    if not @home.remove_folder_if_empty(folder) and @home.exists(folder) {
+      fail @refusal(folder, "it holds files that reshape can't account for")
+    }
+  }
+
+  @home.sync(@work())  // An earlier run may have removed the folders and then been killed.
+  for name in @home.list_names(@work()) {
+    if name == "state.json" or file_trees.is_unfinished(name) { @home.remove("{@work()}/{name}") }
+  }
+}
+
+fn Site.remove_work(self) {
+  @clear()
+  @home.remove(@work())
+}
+
+// Only one command at a time has a tree's workspace.
+pub type Workspace {
+  pub readonly site: read Site,
+  pub state: State,
+  pub readonly is_switched: Bool,
+  lock: io.Lock,
+}
+
+// Returns none if no reshape is in progress, after removing any traces of the last one.
+pub fn Workspace.open(site: Site) -> Workspace? {
+  _ = site.home.subfolder(site.tree)
+  if not site.home.exists(site.work()) { return none }
+  lock = site.lock()
+  if site.load() is some((state, phase)) and phase is not :abandoned {
+    for folder in [site.staging(), site.removing()] { site.home.make_folders(folder, mode: 0o700) }
+    return Workspace { site, state, is_switched: phase is :switched, lock }
+  }
+
+  site.remove_work()
+  none
+}
+
+pub fn Workspace.begin(site: Site, settings: Settings) -> Workspace {
+  site.home.make_folders(site.work())
+  lock = site.lock()
+  if site.home.exists(site.state_file()) {
+    fail site.refusal(site.tree, "another reshape is working on it")
+  }
+
+  site.clear()
+  for folder in [site.staging(), site.removing(), site.standby()] {
+    site.home.make_folders(folder, mode: 0o700)
+  }
+
+  for folder in [site.work(), site.standby()] {
+    permissions.copy_to_folder(site.home.subfolder(site.tree), site.home.subfolder(folder))
+    site.home.sync(folder)
+  }
+
+  state = State {
+    settings,
+    old_inode: site.inode_of(site.tree),
+    new_inode: site.inode_of(site.standby()),
+  }
+
+  workspace = Workspace { site, state, is_switched: false, lock }
+  workspace.save()
+  workspace
+}
+
+pub fn Workspace.save(self) { @site.home.save(@site.state_file(), json.encode(@state)) }
+
+// Ends the reshape. The standby tree has to be empty.
+pub fn Workspace.close(take self) { @site.remove_work() }
+
+pub fn Workspace.old_path(self) -> Text {
+  if @is_switched { @site.standby() } else { @site.tree }
+}
+
+pub fn Workspace.new_path(self) -> Text {
+  if @is_switched { @site.tree } else { @site.standby() }
+}
+
+pub fn Workspace.old_tree(self) -> io.Folder { @site.home.subfolder(@old_path()) }
+pub fn Workspace.new_tree(self) -> io.Folder { @site.home.subfolder(@new_path()) }
