@@ -41,3 +41,19 @@ pub fn Listing.of(tree: io.Folder) -> Listing {
 pub fn Listing.problems(self) -> List<Problem> {
   @irregular.map(path => Problem { path, reason: "it isn't a regular file" })
 }
+
+pub table Unsettled | message: Str {
+  being_written     | "it's open for writing"
+  changed           | "it changed while it was being read"
+}
+
+pub Unsettled is Shown {
+  fn text(self) -> Text { @message }
+}
+
+// Fails unless the file still has this stamp, and nobody is known to have it open for writing.
+pub fn require_settled(tree: io.Folder, path: Str, stamp: Stamp) {
+  // In this order, a writer can't finish unseen between the two questions.
+  if tree.is_open_for_writing(path) == some(true) { fail Unsettled.being_written }
+  if tree.stat(path).map(stat => Stamp.of(stat)) != some(stamp) { fail Unsettled.changed }
+}

@@ -1,15 +1,18 @@
 // The command line, and the exit codes.
 import cli
 import io
+import ./build
 import ./data_file { Settings }
 import ./layout { Layout }
 import ./names
 import ./plan
 import ./report { Problem, Refusal }
+import ./workspace { Site }
 
 // Rebuilds a tree of delimited text files under a different nesting of keys.
 type Command =
-  | plan(tree: cli.File, Options)  // show what would be linked and split, and change nothing
+  | plan(tree: cli.File, Options)   // show what would be linked and split, and change nothing
+  | build(tree: cli.File, Options)  // build the new tree beside the old, or bring it up to date
 
 data Options {
   by: Layout,             // the new nesting, such as region,month:day
@@ -47,9 +50,19 @@ fn Options.settings(self) -> Settings {
   }
 }
 
+// The trees are swapped by name, so the work is done from the folder above. If the operand is a
+// symbolic link, that's the folder above its target, so the link leads to the new tree afterward.
+fn site_of(tree: Path) -> Site {
+  real_path = io.real_path(tree)
+  if real_path == "/" { fail Refusal { reason: "the root folder can't be reshaped" } }
+  (home_path, some(name)) = real_path.cut_last('/') else panic("a real path is absolute")
+  Site { home: io.Folder.open_to_edit("{tree}/.."), home_path, tree: name }
+}
+
 fn run(command: Command) -> List<Problem> {
   match command {
     :plan(tree, options) => plan.run(io.Folder.open_to_read(tree.path()), options.settings())
+    :build(tree, options) => build.run(site_of(tree.path()), options.settings())
   }
 }
 

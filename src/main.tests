@@ -1,5 +1,6 @@
 // These tests run the real main on a simulated machine.
-import server/scenarios { CommandResult, run_command, write_file }
+import io
+import server/scenarios { CommandResult, main_host, run_command, write_file }
 
 // One file has its region in its path, one has a single region in its rows, and one has several.
 fn with_sales(scene: fn()) {
@@ -92,5 +93,57 @@ test "mistakes on the command line are refused" with scenarios {
     for options in ["--by a,a", "--by day --from a=b", "--by day --delimiter ab"] {
       expect run_command("plan sales {options}").exit_code == 2
     }
+  })
+}
+
+const build_sales = "build sales --by region,month:day"
+const standby = "sales.reshape/standby"
+
+fn on_disk<R>(f: fn() -> R fails io.Error) -> R {
+  main_host().run_function(() => f() catch e { panic("{e}") })
+}
+
+// Returns the text of each file below a folder.
+fn files_in(folder: Str) -> Map<Text, Text> {
+  on_disk(() => {
+    tree = io.Folder.open_to_read(".").subfolder(folder)
+    files = tree.walk(enter: _ => true).filter(entry => entry.stat.kind is :file)
+    Map.of(files, file => (file.name, tree.read_text(file.name)))
+  })
+}
+
+fn inode_of(path: Str) -> Int? { on_disk(() => io.Folder.open_to_read(".").stat(path)?.inode) }
+
+const reshaped_sales: Map<Text, Text> = Map.of_pairs([
+  ("region=eu/month=2027-01/day=2027-01-05,a.csv", "id\n1\n2\n"),
+  ("region=us/month=2027-01/day=2027-01-06,b.csv", "id,region\n3,us\n"),
+  ("region=eu/month=2027-02/day=2027-02-01,c.csv", "id,region\n4,eu\n7,eu\n"),
+  ("region=/month=2027-02/day=2027-02-01,c.csv", "id,region\n5,\n"),
+  ("region=__HIVE_DEFAULT_PARTITION__/month=2027-02/day=2027-02-01,c.csv", "id,region\n6\n"),
+])
+
+test "build links the files that fit whole, and splits the rest" with scenarios {
+  with_sales(() => {
+    before = files_in("sales")
+    for _ in 0..2 {
+      expect run_command(build_sales)
+        == CommandResult { stdout: "{sales_summary}the new tree is in /here/{standby}\n" }
+      expect files_in(standby) == reshaped_sales and files_in("sales") == before
+    }
+
+    expect inode_of("{standby}/region=eu/month=2027-01/day=2027-01-05,a.csv")
+      == inode_of("sales/day=2027-01-05/region=eu/a.csv")
+    expect inode_of("{standby}/region=us/month=2027-01/day=2027-01-06,b.csv")
+      == inode_of("sales/day=2027-01-06/b.csv")
+  })
+}
+
+test "a build keeps the options that it began with" with scenarios {
+  with_sales(() => {
+    expect run_command("build sales --by regoin").exit_code == 2
+    expect run_command("build ./sales/ --by region").exit_code == 0
+    expect run_command(build_sales)
+      == stopped(2, "/here/sales: a build with other options has begun, so abandon that first")
+    expect run_command("build / --by region") == stopped(2, "the root folder can't be reshaped")
   })
 }

@@ -1,8 +1,9 @@
 // Where one file's rows go in the new tree.
+import io
 import system
 import ./data_file { Settings, Survey }
 import ./names
-import ./report
+import ./report { Outcome }
 
 pub data Output { path: Text, rows: Int }
 
@@ -23,11 +24,23 @@ pub NameTooLong is Shown {
 
 // Gives the rows of each folder in the survey a path that's free. The outputs are in the survey's
 // order.
-pub fn place<E>(
+pub fn place(
+  source: Str,
+  surveyed: Outcome<Survey>,
+  settings: Settings,
+  is_taken: fn(Str) -> Bool fails io.Error,
+) -> Outcome<Placement> {
+  match surveyed {
+    :failed(reason) => :failed(reason)
+    :done(survey) => report.attempt(() => choose_paths(source, survey, settings, is_taken))
+  }
+}
+
+fn choose_paths(
   source: Str,
   survey: Survey,
   settings: Settings,
-  is_taken: fn(Str) -> Bool fails E,
+  is_taken: fn(Str) -> Bool fails io.Error,
 ) -> Placement {
   carried = settings.layout.carried(names.parse(source, settings.folder_keys))
   var outputs = List<Output>()

@@ -1,7 +1,7 @@
 // Shows what a build would do.
 import cores
 import io
-import ./data_file { DataFile, Settings, Survey }
+import ./data_file { DataFile, Settings }
 import ./listing { Listing }
 import ./names
 import ./placement { Placement }
@@ -33,12 +33,6 @@ pub fn refuse_unknown_keys(tree: io.Folder, listing: Listing, settings: Settings
   }
 }
 
-type Outcome = surveyed(Survey) | unreadable(Text)
-
-fn survey(tree: io.Folder, path: Str, settings: Settings) -> Outcome {
-  :surveyed(DataFile.open(tree, path, settings).survey() catch e { return :unreadable("{e}") })
-}
-
 fn show(source: Str, placement: Placement) {
   report.say("{if placement.is_linked() { "link" } else { "split" }} {source}")
   for output in placement.outputs {
@@ -51,16 +45,14 @@ pub fn run(tree: io.Folder, settings: Settings) -> List<Problem> {
   refuse_unknown_keys(tree, listing, settings)
   sources = listing.files.keys()
   var problems = listing.problems(), placements = List<Placement>(), taken = Set<Text>()
-  for index, outcome in cores.map(sources, source => survey(tree, source, settings)) {
-    source = sources[index]
-    match outcome {
-      :unreadable(reason) => problems.push(Problem { path: source, reason })
-      :surveyed(found) => {
-        placed = placement.place(source, found, settings, path => taken.has(path)) catch e {
-          problems.push(Problem { path: source, reason: "{e}" })
-          continue
-        }
+  surveys = cores.map(sources, source => {
+    report.attempt(() => DataFile.open(tree, source, settings).survey())
+  })
 
+  for index, source in sources {
+    match placement.place(source, surveys[index], settings, path => taken.has(path)) {
+      :failed(reason) => problems.push(Problem { path: source, reason })
+      :done(placed) => {
         show(source, placed)
         for output in placed.outputs { taken.add(output.path) }
         placements.push(placed)

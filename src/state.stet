@@ -1,7 +1,7 @@
 // What's saved between commands.
 import json { Json }
 import ./data_file { Settings }
-import ./listing { Stamp }
+import ./listing { Listing, Stamp }
 import ./placement { Placement }
 
 // A file of the old tree whose rows have been put in the new one. No two have the same serial.
@@ -31,4 +31,22 @@ pub fn State.phase(self, live_inode: Int, standby_inode: Int?) -> Phase? {
   }
 
   none
+}
+
+pub fn State.placements(self) -> List<Placement> { @records.map((_, record) => record.placement) }
+
+pub fn State.output_paths(self) -> Set<Text> {
+  var paths = Set<Text>()
+  for _, record in @records {
+    for output in record.placement.outputs { paths.add(output.path) }
+  }
+
+  paths
+}
+
+// Returns the listing's data files that aren't in the new tree.
+pub fn State.unrecorded(self, listing: Listing) -> Map<Text, Stamp> {
+  var files = copy listing.files
+  files.retain((path, _) => not @records.has(path))
+  files
 }

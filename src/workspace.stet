@@ -13,7 +13,7 @@ import ./report { Refusal }
 import ./state { Phase, State }
 
 // A tree, and the folder that it's in. Each path here is relative to `home`.
-pub data Site { home: io.Folder, tree: Text }
+pub data Site { home: io.Folder, home_path: Text, tree: Text }
 
 pub fn Site.work(self) -> Text { "{@tree}.reshape" }
 pub fn Site.standby(self) -> Text { "{@work()}/standby" }
@@ -21,8 +21,11 @@ pub fn Site.staging(self) -> Text { "{@work()}/staging" }
 pub fn Site.removing(self) -> Text { "{@work()}/removing" }
 fn Site.state_file(self) -> Text { "{@work()}/state.json" }
 
+// Returns the whole path, for a message.
+pub fn Site.shown(self, path: Str) -> Text { "{@home_path}/{path}" }
+
 pub fn Site.refusal(self, path: Str, reason: Str) -> Refusal {
-  Refusal { reason: "{@home.name_of(path)}: {reason}" }
+  Refusal { reason: "{@shown(path)}: {reason}" }
 }
 
 fn Site.lock(self) -> io.Lock {

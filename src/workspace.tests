@@ -6,7 +6,7 @@ with Fs, Disk, FileInfo, FileControl = FakeDisk.new()
 
 fn new_site() -> Site {
   io.make_folders("sales")
-  Site { home: io.Folder.open_to_edit("."), tree: "sales" }
+  Site { home: io.Folder.open_to_edit("."), home_path: "/here", tree: "sales" }
 }
 
 fn settings() -> Settings {

@@ -1,0 +1,32 @@
+// Builds the new tree beside the old one.
+import ./data_file { Settings }
+import ./listing { Listing }
+import ./new_tree
+import ./placement
+import ./plan
+import ./report { Problem }
+import ./workspace { Site, Workspace }
+
+fn open_or_begin(site: Site, settings: Settings) -> Workspace {
+  workspace = Workspace.open(site) else {
+    tree = site.home.subfolder(site.tree)
+    plan.refuse_unknown_keys(tree, Listing.of(tree), settings)
+    return Workspace.begin(site, settings)
+  }
+
+  if workspace.state.settings != settings {
+    fail site.refusal(site.tree, "a build with other options has begun, so abandon that first")
+  }
+
+  workspace
+}
+
+pub fn run(site: Site, settings: Settings) -> List<Problem> {
+  var workspace = open_or_begin(site, settings)
+  new_tree.publish(workspace)
+  listing = Listing.of(workspace.old_tree())
+  problems = new_tree.add(edit workspace, workspace.state.unrecorded(listing))
+  placement.summarize(workspace.state.placements(), listing.hidden.size)
+  report.say("the new tree is in {site.shown(site.standby())}")
+  problems + listing.problems()
+}

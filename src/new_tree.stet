@@ -1,0 +1,109 @@
+// Puts files of the old tree into the new one. Their links and pieces are first made in staging,
+// then recorded in the state, and only then moved into place. So the new tree never has part of a
+// file, or a file that the state doesn't know of, and a command that was killed can be run again.
+import cores
+import file_details
+import io
+import ./data_file { DataFile, Survey }
+import ./listing { Stamp }
+import ./names
+import ./permissions
+import ./placement
+import ./report { Problem }
+import ./split
+import ./state { Record }
+import ./workspace { Workspace }
+
+data Job { source: Text, stamp: Stamp, serial: Int }
+
+fn staged_name(serial: Int, output: Size) -> Text { "{serial}-{output}" }
+
+fn stage(workspace: Workspace, old_tree: io.Folder, staging: io.Folder, job: Job) -> Survey {
+  listing.require_settled(old_tree, job.source, job.stamp)
+  settings = workspace.state.settings
+  survey = DataFile.open(old_tree, job.source, settings).survey()
+  if survey.fits_whole() {
+    link = "{workspace.site.staging()}/{staged_name(job.serial, 0)}"
+    file_details.make_hard_link_in(workspace.site.home, "{workspace.old_path()}/{job.source}", link)
+  } else {
+    folders = survey.by_folder.keys()
+    pieces = List.filled_by(folders.size, output => staged_name(job.serial, output))
+    split.write_pieces(DataFile.open(old_tree, job.source, settings), folders, staging, pieces)
+  }
+
+  listing.require_settled(old_tree, job.source, job.stamp)
+  survey
+}
+
+// Adds these files, which have no records yet. Returns the ones that it couldn't add.
+pub fn add(edit workspace: Workspace, sources: Map<Text, Stamp>) -> List<Problem> {
+  if sources.is_empty() { return [] }
+  var jobs = List<Job>()
+  for source, stamp in sources {
+    jobs.push(Job { source, stamp, serial: workspace.state.next_serial })
+    workspace.state.next_serial += 1
+  }
+
+  old_tree = workspace.old_tree()
+  staging = workspace.site.home.subfolder(workspace.site.staging())
+  surveys = cores.map(jobs, job => {
+    report.attempt(() => stage(workspace, old_tree, staging, job))
+  })
+
+  // After the switch, others may have added files to the new tree.
+  new_tree = workspace.new_tree()
+  var taken = workspace.state.output_paths(), problems = List<Problem>()
+  for index, job in jobs {
+    outcome = placement.place(job.source, surveys[index], workspace.state.settings, path => {
+      taken.has(path) or new_tree.exists(path)
+    })
+
+    match outcome {
+      :failed(reason) => problems.push(Problem { path: job.source, reason })
+      :done(placed) => {
+        for output in placed.outputs { taken.add(output.path) }
+        workspace.state.records[job.source] = Record {
+          serial: job.serial,
+          stamp: job.stamp,
+          placement: placed,
+        }
+      }
+    }
+  }
+
+  staging.sync_tree()
+  publish(workspace)
+  problems
+}
+
+// Saves the state, moves the staged files that it records into the new tree, and drops the others.
+pub fn publish(workspace: Workspace) {
+  workspace.save()
+  staging = workspace.site.home.subfolder(workspace.site.staging())
+  staged = Set.of(staging.list_names())
+  new_tree = workspace.new_tree()
+  staging.remove(staged_folder, durable: false)
+  for _, record in workspace.state.records {
+    for index, output in record.placement.outputs {
+      name = staged_name(record.serial, index)
+      if not staged.has(name) { continue }
+      make_folder(new_tree, names.folder_of(output.path), staging)
+      staging.rename_new(name, output.path, durable: false, into: new_tree)
+    }
+  }
+
+  for name in staging.list_names() { staging.remove(name, durable: false) }
+  new_tree.sync_tree()
+  staging.sync()
+}
+
+const staged_folder = "folder"
+
+// A folder is staged too, so that it never appears with the wrong permissions.
+fn make_folder(new_tree: io.Folder, path: Str, staging: io.Folder) {
+  if path.is_empty() or new_tree.exists(path) { return }
+  make_folder(new_tree, names.folder_of(path), staging)
+  staging.make_folders(staged_folder, mode: 0o700, durable: false)
+  permissions.copy_to_folder(new_tree, staging.subfolder(staged_folder))
+  staging.rename_new(staged_folder, path, durable: false, into: new_tree)
+}
