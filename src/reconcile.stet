@@ -1,0 +1,68 @@
+// Checks the new tree against the old by reading both. It takes only the outputs' paths from the
+// state, and none of its counts.
+import io
+import ./data_file { DataFile, Settings, Tally }
+import ./listing { Stamp }
+import ./names
+import ./report
+import ./state { Record }
+
+// What a file in the new tree holds, and the folder that it's in.
+data Found { folder: Text, tally: Tally }
+
+// Whether each folder got the rows that belong in it, once, and nothing else.
+fn is_balanced(expected: Map<Text, Tally>, found: [Found]) -> Bool {
+  var seen = Set<Text>()
+  for output in found {
+    if seen.has(output.folder) or expected.get(output.folder) != some(output.tally) { return false }
+    seen.add(output.folder)
+  }
+
+  expected.all((folder, _) => seen.has(folder))
+}
+
+pub type Mismatch = gone(Text) | misplaced(Text) | unbalanced(old_rows: Int, new_rows: Int)
+
+pub Mismatch is Shown {
+  fn text(self) -> Text {
+    match self {
+      :gone(output) => "its rows were put in {output}, which is gone"
+      :misplaced(output) => "{output} holds rows that belong elsewhere"
+      :unbalanced(old_rows, new_rows) => "it has {report.count(old_rows, "row")}, and the new tree has {new_rows} for it, which aren't the same"
+    }
+  }
+}
+
+// Shows that a file of the old tree, while it had this stamp, had all its rows in the new one.
+pub type Reconciled { pub readonly stamp: Stamp, pub readonly rows: Int }
+
+pub data Trees { old_tree: io.Folder, new_tree: io.Folder, settings: Settings }
+
+// Fails unless the record's outputs hold just the rows of `source`, each in its right folder.
+pub fn Trees.reconcile(self, source: Str, stamp: Stamp, record: Record) -> Reconciled {
+  expected = DataFile.open(@old_tree, source, @settings).survey()
+  var found = List<Found>()
+  for output in record.placement.outputs {
+    stat = @new_tree.stat(output.path) else fail Mismatch.gone(output.path)
+    folder = names.folder_of(output.path)
+
+    // A link is the very file that was just read. A piece is read under its own path's keys.
+    held = if stat.inode == stamp.inode {
+      expected
+    } else {
+      DataFile.open(@new_tree, output.path, @settings).survey()
+    }
+
+    if not held.fits_whole() { fail Mismatch.misplaced(output.path) }
+    tally = held.by_folder.get(folder) else fail Mismatch.misplaced(output.path)
+    found.push(Found { folder, tally })
+  }
+
+  listing.require_settled(@old_tree, source, stamp)
+  rows = expected.by_folder.values().sum(tally => tally.rows)
+  if not is_balanced(expected.by_folder, found) {
+    fail Mismatch.unbalanced(rows, found.sum(output => output.tally.rows))
+  }
+
+  Reconciled { stamp, rows }
+}
