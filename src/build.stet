@@ -1,8 +1,7 @@
 // Builds the new tree beside the old one.
+import ./catch_up
 import ./data_file { Settings }
 import ./listing { Listing }
-import ./new_tree
-import ./placement
 import ./plan
 import ./report { Problem }
 import ./workspace { Site, Workspace }
@@ -23,10 +22,8 @@ fn open_or_begin(site: Site, settings: Settings) -> Workspace {
 
 pub fn run(site: Site, settings: Settings) -> List<Problem> {
   var workspace = open_or_begin(site, settings)
-  new_tree.publish(workspace)
-  listing = Listing.of(workspace.old_tree())
-  problems = new_tree.add(edit workspace, workspace.state.unrecorded(listing))
-  placement.summarize(workspace.state.placements(), listing.hidden.size)
+  progress = catch_up.run(edit workspace)
+  progress.summarize(workspace.state)
   report.say("the new tree is in {site.shown(site.standby())}")
-  problems + listing.problems()
+  progress.problems
 }

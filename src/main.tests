@@ -1,6 +1,6 @@
 // These tests run the real main on a simulated machine.
 import io
-import server/scenarios { CommandResult, main_host, run_command, write_file }
+import server/scenarios { CommandResult, main_host, remove_file, run_command, write_file }
 
 // One file has its region in its path, one has a single region in its rows, and one has several.
 fn with_sales(scene: fn()) {
@@ -97,6 +97,7 @@ test "mistakes on the command line are refused" with scenarios {
 }
 
 const build_sales = "build sales --by region,month:day"
+const sales_reconciled = "7 rows reconciled, in 3 of 3 files\n"
 const standby = "sales.reshape/standby"
 
 fn on_disk<R>(f: fn() -> R fails io.Error) -> R {
@@ -126,8 +127,10 @@ test "build links the files that fit whole, and splits the rest" with scenarios 
   with_sales(() => {
     before = files_in("sales")
     for _ in 0..2 {
-      expect run_command(build_sales)
-        == CommandResult { stdout: "{sales_summary}the new tree is in /here/{standby}\n" }
+      expect run_command(build_sales) == CommandResult {
+        stdout: "{sales_summary}{sales_reconciled}the new tree is in /here/{standby}\n",
+      }
+
       expect files_in(standby) == reshaped_sales and files_in("sales") == before
     }
 
@@ -145,5 +148,44 @@ test "a build keeps the options that it began with" with scenarios {
     expect run_command(build_sales)
       == stopped(2, "/here/sales: a build with other options has begun, so abandon that first")
     expect run_command("build / --by region") == stopped(2, "the root folder can't be reshaped")
+  })
+}
+
+test "another build follows what has arrived, changed and gone" with scenarios {
+  with_sales(() => {
+    expect run_command(build_sales).exit_code == 0
+    write_file("sales/day=2027-03-01/region=eu/d.csv", "id\n8\n")
+    on_disk(() => io.append_lines("sales/day=2027-01-06/b.csv", "9,eu\n"))
+    remove_file("sales/day=2027-02-01/c.csv")
+    expect run_command(build_sales).exit_code == 0
+    expect files_in(standby) == Map.of_pairs([
+      ("region=eu/month=2027-01/day=2027-01-05,a.csv", "id\n1\n2\n"),
+      ("region=us/month=2027-01/day=2027-01-06,b.csv", "id,region\n3,us\n"),
+      ("region=eu/month=2027-01/day=2027-01-06,b.csv", "id,region\n9,eu\n"),
+      ("region=eu/month=2027-03/day=2027-03-01,d.csv", "id\n8\n"),
+    ])
+    expect inode_of("{standby}/region=") is none
+  })
+}
+
+test "a damaged piece is noticed, and made again" with scenarios {
+  with_sales(() => {
+    expect run_command(build_sales).exit_code == 0
+    write_file("{standby}/region=/month=2027-02/day=2027-02-01,c.csv", "id,region\n")
+    result = run_command(build_sales)
+    expect result.exit_code == 0 and files_in(standby) == reshaped_sales
+    expect result.stderr.starts_with(
+      "reshape: day=2027-02-01/c.csv: it has 4 rows, and the new tree has 3"
+    )
+  })
+}
+
+test "someone else's file in the new tree is reported, and kept" with scenarios {
+  with_sales(() => {
+    expect run_command(build_sales).exit_code == 0
+    write_file("{standby}/early.csv", "id\n8\n")
+    result = run_command(build_sales)
+    expect result.exit_code == 1 and result.stderr.contains("early.csv: it isn't from the old tree")
+    expect files_in(standby).has("early.csv")
   })
 }

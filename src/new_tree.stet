@@ -107,3 +107,25 @@ fn make_folder(new_tree: io.Folder, path: Str, staging: io.Folder) {
   permissions.copy_to_folder(new_tree, staging.subfolder(staged_folder))
   staging.rename_new(staged_folder, path, durable: false, into: new_tree)
 }
+
+// Takes these files' rows out of the new tree, along with any folders that this empties.
+pub fn forget(edit workspace: Workspace, sources: [Text]) {
+  require not workspace.is_switched
+
+  if sources.is_empty() { return }
+  new_tree = workspace.new_tree()
+  for source in sources {
+    record = workspace.state.records.swap_remove(source) else continue
+    for output in record.placement.outputs {
+      new_tree.remove(output.path, durable: false)
+      var folder = names.folder_of(output.path)
+      while not folder.is_empty() {
+        _ = new_tree.remove_folder_if_empty(folder, durable: false)
+        folder = names.folder_of(folder)
+      }
+    }
+  }
+
+  new_tree.sync_tree()
+  workspace.save()
+}

@@ -1,11 +1,12 @@
 // Checks the new tree against the old by reading both. It takes only the outputs' paths from the
 // state, and none of its counts.
+import cores
 import io
-import ./data_file { DataFile, Settings, Tally }
-import ./listing { Stamp }
+import ./data_file { DataFile, Settings, Survey, Tally }
+import ./listing { Listing, Stamp }
 import ./names
-import ./report
-import ./state { Record }
+import ./report { Problem }
+import ./state { Record, State }
 
 // What a file in the new tree holds, and the folder that it's in.
 data Found { folder: Text, tally: Tally }
@@ -33,6 +34,12 @@ pub Mismatch is Shown {
   }
 }
 
+fn found_in(output: Str, survey: Survey) -> Found {
+  if not survey.fits_whole() { fail Mismatch.misplaced(output) }
+  folder = names.folder_of(output)
+  Found { folder, tally: survey.by_folder.get(folder) else fail Mismatch.misplaced(output) }
+}
+
 // Shows that a file of the old tree, while it had this stamp, had all its rows in the new one.
 pub type Reconciled { pub readonly stamp: Stamp, pub readonly rows: Int }
 
@@ -44,18 +51,15 @@ pub fn Trees.reconcile(self, source: Str, stamp: Stamp, record: Record) -> Recon
   var found = List<Found>()
   for output in record.placement.outputs {
     stat = @new_tree.stat(output.path) else fail Mismatch.gone(output.path)
-    folder = names.folder_of(output.path)
 
     // A link is the very file that was just read. A piece is read under its own path's keys.
-    held = if stat.inode == stamp.inode {
-      expected
-    } else {
-      DataFile.open(@new_tree, output.path, @settings).survey()
-    }
-
-    if not held.fits_whole() { fail Mismatch.misplaced(output.path) }
-    tally = held.by_folder.get(folder) else fail Mismatch.misplaced(output.path)
-    found.push(Found { folder, tally })
+    found.push(
+      if stat.inode == stamp.inode {
+        found_in(output.path, expected)
+      } else {
+        found_in(output.path, DataFile.open(@new_tree, output.path, @settings).survey())
+      }
+    )
   }
 
   listing.require_settled(@old_tree, source, stamp)
@@ -65,4 +69,33 @@ pub fn Trees.reconcile(self, source: Str, stamp: Stamp, record: Record) -> Recon
   }
 
   Reconciled { stamp, rows }
+}
+
+pub fn Trees.require_settled(self, source: Str, reconciled: Reconciled) {
+  listing.require_settled(@old_tree, source, reconciled.stamp)
+}
+
+// Reconciles each recorded file of the listing that isn't in `reconciled` yet, and adds it there.
+// Returns the ones that don't match.
+pub fn Trees.reconcile_rest(
+  self,
+  state: State,
+  listing: Listing,
+  edit reconciled: Map<Text, Reconciled>,
+) -> List<Problem> {
+  sources =
+    listing.files.keys().filter(path => state.records.has(path) and not reconciled.has(path))
+  outcomes = cores.map(sources, source => {
+    report.attempt(() => @reconcile(source, listing.files[source], state.records[source]))
+  })
+
+  var problems = List<Problem>()
+  for index, path in sources {
+    match outcomes[index] {
+      :done(proven) => reconciled[path] = proven
+      :failed(reason) => problems.push(Problem { path, reason })
+    }
+  }
+
+  problems
 }

@@ -50,3 +50,10 @@ pub fn State.unrecorded(self, listing: Listing) -> Map<Text, Stamp> {
   files.retain((path, _) => not @records.has(path))
   files
 }
+
+// Returns the recorded files that have changed or gone.
+pub fn State.outdated(self, listing: Listing) -> List<Text> {
+  @records.filter_map((path, record) => {
+    if listing.files.get(path) == some(record.stamp) { none } else { copy path }
+  })
+}

@@ -9,6 +9,7 @@ import io
 import json
 import ./data_file { Settings }
 import ./permissions
+import ./reconcile { Trees }
 import ./report { Refusal }
 import ./state { Phase, State }
 
@@ -139,3 +140,7 @@ pub fn Workspace.new_path(self) -> Text {
 
 pub fn Workspace.old_tree(self) -> io.Folder { @site.home.subfolder(@old_path()) }
 pub fn Workspace.new_tree(self) -> io.Folder { @site.home.subfolder(@new_path()) }
+
+pub fn Workspace.trees(self) -> Trees {
+  Trees { old_tree: @old_tree(), new_tree: @new_tree(), settings: @state.settings }
+}

@@ -1,0 +1,96 @@
+// Brings the new tree up to date before the switch, while others may be changing the old one.
+import ./listing { Listing }
+import ./new_tree
+import ./placement
+import ./reconcile { Reconciled }
+import ./report { Problem }
+import ./state { State }
+import ./workspace { Workspace }
+
+// Each round handles only what changed during the last, so it's usually much shorter. A tree that's
+// still changing after this many isn't going to rest.
+const max_rounds = 5
+
+pub data Progress {
+  listing: Listing,                   // the last look at the old tree
+  reconciled: Map<Text, Reconciled>,  // by path in the old tree
+  problems: List<Problem>,            // the trees may be switched if there are none
+}
+
+pub fn Progress.summarize(self, state: State) {
+  placement.summarize(state.placements(), @listing.hidden.size)
+  rows = @reconciled.values().sum(file => file.rows)
+  report.say(
+    "{report.count(rows, "row")} reconciled, in {@reconciled.size} of {report.count(@listing.files.size, "file")}"
+  )
+}
+
+pub fn run(edit workspace: Workspace) -> Progress {
+  require not workspace.is_switched
+
+  new_tree.publish(workspace)
+  trees = workspace.trees()
+  var listing = Listing.of(trees.old_tree), reconciled = Map<Text, Reconciled>()
+  var not_added = List<Problem>(), mismatched = List<Problem>()
+  for _ in 0..max_rounds {
+    for problem in mismatched {
+      report.warn("{problem.path}: {problem.reason}, so it's done again")
+    }
+
+    outdated = workspace.state.outdated(listing) + mismatched.map(problem => problem.path)
+    new_tree.forget(edit workspace, outdated)
+    for path in outdated { _ = reconciled.swap_remove(path) }
+
+    not_added = new_tree.add(edit workspace, workspace.state.unrecorded(listing))
+    mismatched = trees.reconcile_rest(workspace.state, listing, edit reconciled)
+
+    earlier = replace(edit listing, Listing.of(trees.old_tree))
+    if listing.files == earlier.files and mismatched.is_empty() { break }
+  }
+
+  var problems = not_added + mismatched + listing.problems() + strangers(workspace)
+  for path, proven in reconciled {
+    if report.attempt(() => trees.require_settled(path, proven)) is :failed(reason) {
+      problems.push(Problem { path, reason })
+    }
+  }
+
+  reported = Set.of(problems.map(problem => problem.path))
+  for path in unreconciled(listing, reconciled) {
+    if not reported.has(path) {
+      problems.push(Problem {
+        path,
+        reason: "it has just arrived or changed, so pause the writers",
+      })
+    }
+  }
+
+  Progress { listing, reconciled, problems }
+}
+
+// Returns the files that haven't been reconciled as they are now, and the ones that have gone
+// since.
+fn unreconciled(listing: Listing, reconciled: Map<Text, Reconciled>) -> List<Text> {
+  var paths = List<Text>()
+  for path, stamp in listing.files {
+    if reconciled.get(path)?.stamp != some(stamp) { paths.push(path) }
+  }
+
+  for path, _ in reconciled {
+    if not listing.files.has(path) { paths.push(path) }
+  }
+
+  paths
+}
+
+// Someone else's file in the new tree would add rows that the old tree doesn't have.
+fn strangers(workspace: Workspace) -> List<Problem> {
+  listing = Listing.of(workspace.new_tree())
+  outputs = workspace.state.output_paths()
+  (listing.files.keys() + listing.irregular)
+    .filter(path => not outputs.has(path))
+    .map(path => Problem {
+      path: workspace.site.shown("{workspace.new_path()}/{path}"),
+      reason: "it isn't from the old tree, so move it there or remove it",
+    })
+}
