@@ -13,6 +13,10 @@ fn open_or_begin(site: Site, settings: Settings) -> Workspace {
     return Workspace.begin(site, settings)
   }
 
+  if workspace.is_switched {
+    fail site.refusal(site.tree, "it has been switched, so retire the old tree first")
+  }
+
   if workspace.state.settings != settings {
     fail site.refusal(site.tree, "a build with other options has begun, so abandon that first")
   }

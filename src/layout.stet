@@ -140,3 +140,9 @@ pub fn Layout.carried(self, path: KeyedPath) -> KeyedPath {
     base: path.base,
   }
 }
+
+// Whether a folder such as region=eu/month=2027-01 has just these levels.
+pub fn Layout.fits(self, folder: Str) -> Bool {
+  folder.split('/').map(name => names.read_key(name)?.name)
+    == @levels.map(level => some(level.name))
+}

@@ -61,3 +61,8 @@ test "keys that no folder holds move into the name" {
   path = names.parse("day=2027-01-05/region=eu/shop=,a.csv")
   expect layout("region,month:day").carried(path).file_name() == "day=2027-01-05,shop=,a.csv"
 }
+
+test "a folder fits only with the same keys in the same order" {
+  expect layout("a,b").fits("a=/b=1")
+  expect not layout("a,b").fits(each("", "a=1", "b=1/a=1", "a=1/b", "a=1/b=1/c=1"))
+}

@@ -7,12 +7,14 @@ import ./layout { Layout }
 import ./names
 import ./plan
 import ./report { Problem, Refusal }
+import ./switch
 import ./workspace { Site }
 
 // Rebuilds a tree of delimited text files under a different nesting of keys.
 type Command =
   | plan(tree: cli.File, Options)   // show what would be linked and split, and change nothing
   | build(tree: cli.File, Options)  // build the new tree beside the old, or bring it up to date
+  | switch(tree: cli.File)          // catch up, reconcile the rows, and exchange the two trees
 
 data Options {
   by: Layout,             // the new nesting, such as region,month:day
@@ -63,6 +65,7 @@ fn run(command: Command) -> List<Problem> {
   match command {
     :plan(tree, options) => plan.run(io.Folder.open_to_read(tree.path()), options.settings())
     :build(tree, options) => build.run(site_of(tree.path()), options.settings())
+    :switch(tree) => switch.run(site_of(tree.path()))
   }
 }
 

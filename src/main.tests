@@ -1,4 +1,5 @@
 // These tests run the real main on a simulated machine.
+import file_details
 import io
 import server/scenarios { CommandResult, main_host, remove_file, run_command, write_file }
 
@@ -98,7 +99,7 @@ test "mistakes on the command line are refused" with scenarios {
 
 const build_sales = "build sales --by region,month:day"
 const sales_reconciled = "7 rows reconciled, in 3 of 3 files\n"
-const standby = "sales.reshape/standby"
+const standby: Literal = "sales.reshape/standby"
 
 fn on_disk<R>(f: fn() -> R fails io.Error) -> R {
   main_host().run_function(() => f() catch e { panic("{e}") })
@@ -187,5 +188,85 @@ test "someone else's file in the new tree is reported, and kept" with scenarios 
     result = run_command(build_sales)
     expect result.exit_code == 1 and result.stderr.contains("early.csv: it isn't from the old tree")
     expect files_in(standby).has("early.csv")
+  })
+}
+
+const switched = "switched, and the old tree is in /here/{standby}\n"
+
+fn with_switched_sales(scene: fn()) {
+  with_sales(() => {
+    expect run_command(build_sales).exit_code == 0
+    expect run_command("switch sales").exit_code == 0
+    scene()
+  })
+}
+
+test "switch exchanges the trees, and only once" with scenarios {
+  with_sales(() => {
+    before = files_in("sales")
+    expect run_command("switch sales") == stopped(2, "/here/sales: build a new tree first")
+    expect run_command(build_sales).exit_code == 0
+    expect run_command("switch sales")
+      == CommandResult { stdout: "{sales_summary}{sales_reconciled}{switched}" }
+    expect run_command("switch sales") == CommandResult { stdout: switched }
+    expect run_command(build_sales)
+      == stopped(2, "/here/sales: it has been switched, so retire the old tree first")
+    expect files_in("sales") == reshaped_sales and files_in(standby) == before
+  })
+}
+
+test "nothing is switched while a file is left out" with scenarios {
+  with_sales(() => {
+    expect run_command(build_sales).exit_code == 0
+    if each(true, false) {
+      write_file("sales/x.csv", "id\n\"")
+    } else {
+      on_disk(() => file_details.make_symlink("day=2027-01-06/b.csv", "sales/x.csv"))
+    }
+
+    before = files_in("sales")
+    result = run_command("switch sales")
+    expect result.exit_code == 1 and result.stdout.ends_with("not switched\n")
+    expect result.stderr.starts_with("reshape: x.csv: ") and files_in("sales") == before
+  })
+}
+
+test "a disk that can't swap folders is refused" with scenarios {
+  with_sales(() => {
+    before = files_in("sales")
+    main_host().edit_disk(disk => disk.supports_swaps = false)
+    expect run_command(build_sales).exit_code == 0
+    expect run_command("switch sales").exit_code == 2 and files_in("sales") == before
+  })
+}
+
+test "a late file is added to the live tree, and replaces nothing there" with scenarios {
+  with_switched_sales(() => {
+    write_file("sales/region=eu/month=2027-03/day=2027-03-01,d.csv", "id\n8\n")
+    write_file("{standby}/day=2027-03-01/d.csv", "id,region\n9,eu\n10,us\n")
+    expect run_command("switch sales")
+      == CommandResult { stdout: "{switched}included day=2027-03-01/d.csv, which arrived late\n" }
+    live = files_in("sales")
+    expect live["region=eu/month=2027-03/day=2027-03-01,d.csv"] == "id\n8\n"
+    expect live["region=eu/month=2027-03/day=2027-03-01,d~2.csv"] == "id,region\n9,eu\n"
+    expect live["region=us/month=2027-03/day=2027-03-01,d.csv"] == "id,region\n10,us\n"
+  })
+}
+
+test "a file that's renamed late isn't added a second time" with scenarios {
+  with_switched_sales(() => {
+    on_disk(() => io.rename("{standby}/day=2027-01-06/b.csv", "{standby}/day=2027-01-06/z.csv"))
+    result = run_command("switch sales")
+    expect result.exit_code == 1
+      and result.stderr.contains("z.csv: it arrived late, and may repeat")
+    expect files_in("sales") == reshaped_sales
+  })
+}
+
+test "a writer that still uses the old nesting is noticed" with scenarios {
+  with_switched_sales(() => {
+    write_file("sales/day=2027-03-01/region=eu/d.csv", "id\n8\n")
+    expect run_command("switch sales").stderr
+      .contains("d.csv: it's in the live tree but not in its")
   })
 }

@@ -29,13 +29,18 @@ pub fn Site.refusal(self, path: Str, reason: Str) -> Refusal {
   Refusal { reason: "{@shown(path)}: {reason}" }
 }
 
+fn Site.moved(self) -> Refusal {
+  @refusal(@work(), "the trees have been moved or replaced since this was made")
+}
+
+fn Site.busy(self) -> Refusal { @refusal(@tree, "another reshape is working on it") }
+
 fn Site.lock(self) -> io.Lock {
-  busy = @refusal(@tree, "another reshape is working on it")
-  work = @home.subfolder(@work()) catch io.Error { reason: :missing, .. } { fail busy }
-  lock = work.lock(wait: 0s) catch io.Error { reason: :busy, .. } { fail busy }
+  work = @home.subfolder(@work()) catch io.Error { reason: :missing, .. } { fail @busy() }
+  lock = work.lock(wait: 0s) catch io.Error { reason: :busy, .. } { fail @busy() }
 
   // The command that held the lock may have removed the folder.
-  if @home.stat(@work())?.inode != work.stat()?.inode { fail busy }
+  if @home.stat(@work())?.inode != work.stat()?.inode { fail @busy() }
   lock
 }
 
@@ -51,8 +56,7 @@ pub fn Site.load(self) -> (State, Phase)? {
     fail @refusal(@state_file(), "it's damaged: {e}")
   }
 
-  phase = state.phase(live_inode, @home.stat(@standby())?.inode)
-    else fail @refusal(@work(), "the trees have been moved or replaced since this was made")
+  phase = state.phase(live_inode, @home.stat(@standby())?.inode) else fail @moved()
   (state, phase)
 }
 
@@ -90,6 +94,10 @@ pub fn Workspace.open(site: Site) -> Workspace? {
   lock = site.lock()
   if site.load() is some((state, phase)) and phase is not :abandoned {
     for folder in [site.staging(), site.removing()] { site.home.make_folders(folder, mode: 0o700) }
+
+    // A run may have been killed between its swap and its sync.
+    site.home.sync()
+    site.home.sync(site.work())
     return Workspace { site, state, is_switched: phase is :switched, lock }
   }
 
@@ -100,9 +108,7 @@ pub fn Workspace.open(site: Site) -> Workspace? {
 pub fn Workspace.begin(site: Site, settings: Settings) -> Workspace {
   site.home.make_folders(site.work())
   lock = site.lock()
-  if site.home.exists(site.state_file()) {
-    fail site.refusal(site.tree, "another reshape is working on it")
-  }
+  if site.home.exists(site.state_file()) { fail site.busy() }
 
   site.clear()
   for folder in [site.staging(), site.removing(), site.standby()] {
@@ -126,6 +132,21 @@ pub fn Workspace.begin(site: Site, settings: Settings) -> Workspace {
 }
 
 pub fn Workspace.save(self) { @site.home.save(@site.state_file(), json.encode(@state)) }
+
+// Exchanges the two trees in one step, so a reader always finds one of them at the tree's name.
+pub fn Workspace.swap_trees(edit self) {
+  require not @is_switched
+
+  if @state.phase(@site.inode_of(@site.tree), @site.inode_of(@site.standby())) != some(:building) {
+    fail @site.moved()
+  }
+
+  if not @site.home.swap(@site.standby(), @site.tree) {
+    fail @site.refusal(@site.tree, "its file system can't exchange two folders in one step")
+  }
+
+  @is_switched = true
+}
 
 // Ends the reshape. The standby tree has to be empty.
 pub fn Workspace.close(take self) { @site.remove_work() }

@@ -1,0 +1,46 @@
+// Files that reach the old tree too late for the switch: in the instant before it, or afterward
+// from a writer that still has one of its folders open. The new tree is live by then, so rows are
+// only ever added to it.
+import ./listing { Listing }
+import ./names
+import ./new_tree
+import ./report { Problem }
+import ./workspace { Workspace }
+
+// Adds the listing's new files to the live tree. Returns the ones that it couldn't add.
+pub fn include(edit workspace: Workspace, listing: Listing) -> List<Problem> {
+  require workspace.is_switched
+
+  arrived = workspace.state.unrecorded(listing)
+  gone = workspace.state.records.keys().filter(path => not listing.files.has(path))
+  if gone.first() is some(example) {
+    report.warn(
+      "{report.count(gone.size, "file")} left the old tree too late to leave the new one, such as {example}"
+    )
+
+    // A writer may have renamed those files, or merged them into the new ones.
+    return arrived.map((path, _) => Problem {
+      path,
+      reason: "it arrived late, and may repeat the rows of a file that has gone",
+    })
+  }
+
+  problems = new_tree.add(edit workspace, arrived)
+  for path, _ in arrived {
+    if workspace.state.records.has(path) { report.say("included {path}, which arrived late") }
+  }
+
+  problems
+}
+
+// A writer that still uses the old nesting now puts its files in the live tree. They're safe there,
+// but readers won't find them under their keys.
+pub fn warn_of_misplaced(workspace: Workspace) {
+  for path, _ in Listing.of(workspace.new_tree()).files {
+    if not workspace.state.settings.layout.fits(names.folder_of(path)) {
+      report.warn(
+        "{path}: it's in the live tree but not in its layout, which another reshape will mend"
+      )
+    }
+  }
+}
