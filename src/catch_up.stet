@@ -19,10 +19,7 @@ pub data Progress {
 
 pub fn Progress.summarize(self, state: State) {
   placement.summarize(state.placements(), @listing.hidden.size)
-  rows = @reconciled.values().sum(file => file.rows)
-  report.say(
-    "{report.count(rows, "row")} reconciled, in {@reconciled.size} of {report.count(@listing.files.size, "file")}"
-  )
+  report.say(reconcile.summary(@reconciled, @listing))
 }
 
 pub fn run(edit workspace: Workspace) -> Progress {

@@ -7,14 +7,16 @@ import ./layout { Layout }
 import ./names
 import ./plan
 import ./report { Problem, Refusal }
+import ./retire
 import ./switch
 import ./workspace { Site }
 
 // Rebuilds a tree of delimited text files under a different nesting of keys.
 type Command =
-  | plan(tree: cli.File, Options)   // show what would be linked and split, and change nothing
+  | plan(tree: cli.File, Options)  // show what would be linked and split, and change nothing
   | build(tree: cli.File, Options)  // build the new tree beside the old, or bring it up to date
-  | switch(tree: cli.File)          // catch up, reconcile the rows, and exchange the two trees
+  | switch(tree: cli.File)  // catch up, reconcile the rows, and exchange the two trees
+  | retire(tree: cli.File, RetireOptions)  // remove the old tree, once its rows are accounted for
 
 data Options {
   by: Layout,             // the new nesting, such as region,month:day
@@ -22,6 +24,10 @@ data Options {
   delimiter: Delimiter?,  // one character, or "tab" (by default a comma, or a tab in .tsv files)
   no_quotes: Bool,        // treat " as an ordinary character
   columns: Text?,         // the columns of files that have no header row
+}
+
+data RetireOptions {
+  discard_hidden: Bool,  // also remove hidden files, such as _SUCCESS, which the new tree lacks
 }
 
 type KeyNames = Text
@@ -66,6 +72,7 @@ fn run(command: Command) -> List<Problem> {
     :plan(tree, options) => plan.run(io.Folder.open_to_read(tree.path()), options.settings())
     :build(tree, options) => build.run(site_of(tree.path()), options.settings())
     :switch(tree) => switch.run(site_of(tree.path()))
+    :retire(tree, options) => retire.run(site_of(tree.path()), options.discard_hidden)
   }
 }
 

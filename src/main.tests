@@ -270,3 +270,57 @@ test "a writer that still uses the old nesting is noticed" with scenarios {
       .contains("d.csv: it's in the live tree but not in its")
   })
 }
+
+test "retire leaves only the new tree" with scenarios {
+  with_sales(() => {
+    expect run_command(build_sales).exit_code == 0
+    expect run_command("retire sales") == stopped(2, "/here/sales: it hasn't been switched yet")
+    expect run_command("switch sales").exit_code == 0
+    expect run_command("retire sales")
+      == CommandResult { stdout: "{sales_reconciled}retired the old tree\n" }
+    expect run_command("retire sales")
+      == CommandResult { stdout: "there's no old tree to retire\n" }
+    expect files_in("sales") == reshaped_sales and inode_of("sales.reshape") is none
+  })
+}
+
+test "retire first includes a late file" with scenarios {
+  with_switched_sales(() => {
+    write_file("{standby}/day=2027-03-01/region=eu/d.csv", "id\n8\n")
+    expect run_command("retire sales").exit_code == 0
+    expect files_in("sales")["region=eu/month=2027-03/day=2027-03-01,d.csv"] == "id\n8\n"
+  })
+}
+
+test "retire removes nothing while a row is only in the old tree" with scenarios {
+  with_switched_sales(() => {
+    match each(0..5) {
+      0 => on_disk(() => io.append_lines("{standby}/day=2027-02-01/c.csv", "8,eu\n"))
+      1 => on_disk(() => io.save("{standby}/day=2027-01-06/b.csv", "id,region\n8,us\n"))
+      2 => remove_file("sales/region=/month=2027-02/day=2027-02-01,c.csv")
+      3 => write_file("{standby}/day=never/d.csv", "id\n8\n")
+      else => write_file("{standby}/.d.csv.part", "id\n8\n")
+    }
+
+    before = files_in(standby)
+    result = run_command("retire sales")
+    expect result.exit_code == 1 and result.stderr.lines().size == 1 and files_in(standby) == before
+  })
+}
+
+test "rows added to a linked file after the switch are in both trees" with scenarios {
+  with_switched_sales(() => {
+    on_disk(() => io.append_lines("{standby}/day=2027-01-05/region=eu/a.csv", "8\n"))
+    expect run_command("retire sales").exit_code == 0
+    expect files_in("sales")["region=eu/month=2027-01/day=2027-01-05,a.csv"] == "id\n1\n2\n8\n"
+  })
+}
+
+test "hidden files are discarded on request" with scenarios {
+  with_switched_sales(() => {
+    write_file("{standby}/_SUCCESS", "")
+    write_file("{standby}/.cache/a.csv", "id\n8\n")
+    expect run_command("retire sales --discard-hidden").exit_code == 0
+    expect files_in("sales") == reshaped_sales and inode_of("sales.reshape") is none
+  })
+}

@@ -99,3 +99,8 @@ pub fn Trees.reconcile_rest(
 
   problems
 }
+
+pub fn summary(reconciled: Map<Text, Reconciled>, listing: Listing) -> Text {
+  rows = report.count(reconciled.values().sum(file => file.rows), "row")
+  "{rows} reconciled, in {reconciled.size.with_commas()} of {report.count(listing.files.size, "file")}"
+}
