@@ -2,6 +2,7 @@
 import ./catch_up
 import ./data_file { Settings }
 import ./listing { Listing }
+import ./new_tree
 import ./plan
 import ./report { Problem }
 import ./workspace { Site, Workspace }
@@ -30,4 +31,17 @@ pub fn run(site: Site, settings: Settings) -> List<Problem> {
   progress.summarize(workspace.state)
   report.say("the new tree is in {site.shown(site.standby())}")
   progress.problems
+}
+
+// Removes the new tree.
+pub fn abandon(site: Site) {
+  var workspace = Workspace.open(site) else return report.say("there's no new tree to abandon")
+  if workspace.is_switched {
+    fail site.refusal(site.tree, "it has been switched, so the new tree is in use")
+  }
+
+  new_tree.forget(edit workspace, workspace.state.records.keys())
+  new_tree.publish(workspace)  // With no records left, this drops whatever is staged.
+  workspace.close()
+  report.say("abandoned the new tree")
 }

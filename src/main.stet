@@ -8,6 +8,7 @@ import ./names
 import ./plan
 import ./report { Problem, Refusal }
 import ./retire
+import ./status
 import ./switch
 import ./workspace { Site }
 
@@ -17,6 +18,8 @@ type Command =
   | build(tree: cli.File, Options)  // build the new tree beside the old, or bring it up to date
   | switch(tree: cli.File)  // catch up, reconcile the rows, and exchange the two trees
   | retire(tree: cli.File, RetireOptions)  // remove the old tree, once its rows are accounted for
+  | abandon(tree: cli.File)  // remove a new tree that hasn't been switched to
+  | status(tree: cli.File)  // say how far the reshape has got
 
 data Options {
   by: Layout,             // the new nesting, such as region,month:day
@@ -73,6 +76,14 @@ fn run(command: Command) -> List<Problem> {
     :build(tree, options) => build.run(site_of(tree.path()), options.settings())
     :switch(tree) => switch.run(site_of(tree.path()))
     :retire(tree, options) => retire.run(site_of(tree.path()), options.discard_hidden)
+    :abandon(tree) => {
+      build.abandon(site_of(tree.path()))
+      []
+    }
+    :status(tree) => {
+      status.run(site_of(tree.path()))
+      []
+    }
   }
 }
 

@@ -324,3 +324,32 @@ test "hidden files are discarded on request" with scenarios {
     expect files_in("sales") == reshaped_sales and inode_of("sales.reshape") is none
   })
 }
+
+test "abandon removes the new tree, but not after the switch" with scenarios {
+  with_sales(() => {
+    before = files_in("sales")
+    expect run_command("build sales --by region").exit_code == 0
+    expect run_command("abandon sales") == CommandResult { stdout: "abandoned the new tree\n" }
+    expect files_in("sales") == before and inode_of("sales.reshape") is none
+    expect run_command(build_sales).exit_code == 0 and run_command("switch sales").exit_code == 0
+    expect run_command("abandon sales").exit_code == 2 and files_in(standby) == before
+  })
+}
+
+test "status says what's left to do" with scenarios {
+  with_sales(() => {
+    expect run_command("status sales").stdout == "no reshape in progress\n"
+    expect run_command(build_sales).exit_code == 0
+    write_file("sales/d.csv", "id\n8\n")
+    write_file("sales/day=2027-01-06/b.csv", "id\n")
+    remove_file("sales/day=2027-02-01/c.csv")
+    expect run_command("status sales").stdout.lines() == [
+      "building by region,month:day",
+      "to add: d.csv",
+      "changed: day=2027-01-06/b.csv",
+      "gone: day=2027-02-01/c.csv",
+    ]
+    expect run_command("switch sales").exit_code == 0
+    expect run_command("status sales").stdout.starts_with("switched to region,month:day")
+  })
+}
