@@ -353,3 +353,84 @@ test "status says what's left to do" with scenarios {
     expect run_command("status sales").stdout.starts_with("switched to region,month:day")
   })
 }
+
+// Failures and races
+
+table Step | command: Str {
+  build    | "build sales --by region,month:day"
+  switch   | "switch sales"
+  retire   | "retire sales"
+}
+
+fn run_steps(steps: [Step]) {
+  for step in steps { expect run_command(step.command).exit_code == 0 }
+}
+
+// Tries a kill, a power cut and a failing disk at the step's file operations.
+fn check_failures_in(failing: Step) {
+  with_sales(() => {
+    before = files_in("sales")
+    run_steps(Step.all[..Int(failing)])
+    if simulate(() => run_command(failing.command)).exit_code == 0 {
+      scenarios.power_loss()
+      if failing is not :build { expect files_in("sales") == reshaped_sales }
+    }
+
+    live = files_in("sales")
+    expect (live == before and failing is not :retire)
+      or (live == reshaped_sales and failing is not :build)
+    run_steps(Step.all[Int(failing)..])
+    scenarios.power_loss()
+    expect files_in("sales") == reshaped_sales and inode_of("sales.reshape") is none
+  })
+}
+
+test "whatever fails in a build, the old tree is whole and the reshape can go on" with scenarios {
+  check_failures_in(:build)
+}
+
+test "whatever fails in a switch, the live tree is one or the other" with scenarios {
+  check_failures_in(:switch)
+}
+
+test "whatever fails in a retire, the new tree is whole" with scenarios {
+  check_failures_in(:retire)
+}
+
+test "whatever fails while a build catches up, no stale row is left" with scenarios {
+  with_sales(() => {
+    final = files_in("sales")["day=2027-02-01/c.csv"]
+    write_file("sales/day=2027-02-01/c.csv", "id,region\n8,eu\n9,asia\n")
+    run_steps([:build])
+    on_disk(() => io.save("sales/day=2027-02-01/c.csv", final))
+    _ = simulate(() => run_command(build_sales))
+    run_steps([:switch, :retire])
+    expect files_in("sales") == reshaped_sales and inode_of("sales/region=asia") is none
+  })
+}
+
+test "whatever fails, a late file is included once" with scenarios {
+  with_switched_sales(() => {
+    on_disk(() => io.save("{standby}/day=2027-02-01/d.csv", "id,region\n8,eu\n9,asia\n"))
+    _ = simulate(() => run_command("retire sales"))
+    run_steps([:retire])
+    scenarios.power_loss()
+    var expected = copy reshaped_sales
+    expected["region=eu/month=2027-02/day=2027-02-01,d.csv"] = "id,region\n8,eu\n"
+    expected["region=asia/month=2027-02/day=2027-02-01,d.csv"] = "id,region\n9,asia\n"
+    expect files_in("sales") == expected
+  })
+}
+
+test "whatever fails, a build can be abandoned" with scenarios {
+  with_sales(() => {
+    before = files_in("sales")
+    simulate(() => {
+      _ = run_command(build_sales)
+      _ = run_command("abandon sales")
+    })
+
+    expect run_command("abandon sales").exit_code == 0
+    expect files_in("sales") == before and inode_of("sales.reshape") is none
+  })
+}

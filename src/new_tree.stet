@@ -80,21 +80,36 @@ pub fn add(edit workspace: Workspace, sources: Map<Text, Stamp>) -> List<Problem
 pub fn publish(workspace: Workspace) {
   workspace.save()
   staging = workspace.site.home.subfolder(workspace.site.staging())
+  staging.remove_tree(staged_folder, durable: false)
   staged = Set.of(staging.list_names())
-  new_tree = workspace.new_tree()
-  staging.remove(staged_folder, durable: false)
+  var moves = Map<Text, Text>()
   for _, record in workspace.state.records {
     for index, output in record.placement.outputs {
       name = staged_name(record.serial, index)
-      if not staged.has(name) { continue }
-      make_folder(new_tree, names.folder_of(output.path), staging)
-      staging.rename_new(name, output.path, durable: false, into: new_tree)
+      if staged.has(name) { moves[name] = output.path }
     }
   }
 
-  for name in staging.list_names() { staging.remove(name, durable: false) }
+  // The folders have to be durable first, or a power cut could take one away with files in it.
+  new_tree = workspace.new_tree()
+  for _, path in moves { make_folder(new_tree, names.folder_of(path), staging) }
   new_tree.sync_tree()
   staging.sync()
+
+  for name, path in moves { move_new(staging, name, new_tree, path) }
+  new_tree.sync_tree()
+  for name in staging.list_names() { staging.remove(name, durable: false) }
+  staging.sync()
+}
+
+// Moves a file, and replaces nothing. A power cut during an earlier try can have left it with both
+// names, which makes it the same file at each.
+pub fn move_new(from: io.Folder, name: Str, into: io.Folder, path: Str) {
+  from.rename_new(name, path, durable: false, into: into) catch e {
+    if e.reason is not :exists or from.stat(name)?.inode != into.stat(path)?.inode { fail e }
+    into.sync(names.folder_of(path))
+    from.remove(name, durable: false)
+  }
 }
 
 const staged_folder = "folder"

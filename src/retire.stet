@@ -89,19 +89,19 @@ fn put_back(workspace: Workspace) -> List<Problem> {
   for path, record in workspace.state.records {
     name = "{record.serial}"
     if not left.has(name) { continue }
-    if old_tree.exists(path) {
+    folder = names.folder_of(path)
+    if not folder.is_empty() { old_tree.make_folders(folder) }
+    new_tree.move_new(removing, name, old_tree, path) catch io.Error { reason: :exists, .. } {
       kept = workspace.site.shown("{workspace.site.removing()}/{name}")
       problems.push(Problem {
         path,
         reason: "it has been made again, and the earlier one is {kept}",
       })
-    } else {
-      folder = names.folder_of(path)
-      if not folder.is_empty() { old_tree.make_folders(folder, durable: false) }
-      removing.rename_new(name, path, durable: false, into: old_tree)
     }
   }
 
+  if not left.is_empty() { old_tree.sync_tree() }
+  removing.sync()
   problems
 }
 

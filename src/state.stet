@@ -23,14 +23,10 @@ pub type Phase = building | switched | abandoned
 // from where the two trees are: at the tree's own name, and at the standby's. Returns none if
 // someone has moved them.
 pub fn State.phase(self, live_inode: Int, standby_inode: Int?) -> Phase? {
-  if live_inode == @old_inode {
-    standby = standby_inode else return :abandoned
-    if standby == @new_inode { return :building }
-  } else if live_inode == @new_inode and (standby_inode else @old_inode) == @old_inode {
-    return :switched
-  }
-
-  none
+  if live_inode == @new_inode { return :switched }
+  if live_inode != @old_inode { return none }
+  standby = standby_inode else return :abandoned
+  if standby == @new_inode { :building } else { none }
 }
 
 pub fn State.placements(self) -> List<Placement> { @records.map((_, record) => record.placement) }

@@ -56,7 +56,13 @@ pub fn Site.load(self) -> (State, Phase)? {
     fail @refusal(@state_file(), "it's damaged: {e}")
   }
 
-  phase = state.phase(live_inode, @home.stat(@standby())?.inode) else fail @moved()
+  // An empty folder is no tree at all, unless it's the new tree before its first file.
+  var standby_inode = @home.stat(@standby())?.inode
+  if standby_inode is some(inode) and inode != state.new_inode and live_inode == state.old_inode {
+    if @home.list_names(@standby()).is_empty() { standby_inode = none }
+  }
+
+  phase = state.phase(live_inode, standby_inode) else fail @moved()
   (state, phase)
 }
 
@@ -90,13 +96,13 @@ pub type Workspace {
 // Returns none if no reshape is in progress, after removing any traces of the last one.
 pub fn Workspace.open(site: Site) -> Workspace? {
   _ = site.home.subfolder(site.tree)
+
+  // The last command may have been killed between a change here, such as the swap, and its sync.
+  site.home.sync()
   if not site.home.exists(site.work()) { return none }
   lock = site.lock()
   if site.load() is some((state, phase)) and phase is not :abandoned {
     for folder in [site.staging(), site.removing()] { site.home.make_folders(folder, mode: 0o700) }
-
-    // A run may have been killed between its swap and its sync.
-    site.home.sync()
     site.home.sync(site.work())
     return Workspace { site, state, is_switched: phase is :switched, lock }
   }
