@@ -1,6 +1,8 @@
 // These tests run the real main on a simulated machine.
 import file_details
 import io
+import sim
+import tasks
 import server/scenarios { CommandResult, main_host, remove_file, run_command, write_file }
 
 // One file has its region in its path, one has a single region in its rows, and one has several.
@@ -432,5 +434,73 @@ test "whatever fails, a build can be abandoned" with scenarios {
 
     expect run_command("abandon sales").exit_code == 0
     expect files_in("sales") == before and inode_of("sales.reshape") is none
+  })
+}
+
+const last_file_operation = 600
+
+// Has a writer that's working in the old tree save c.csv with one more row, or a new file with that
+// row, just before one of the step's file operations. The row has to be included or reported.
+fn check_writer_during(racing: Step, name: Str, operation: Int) {
+  with_sales(() => {
+    // One file is enough, and takes fewer operations.
+    on_disk(() => for day in ["05", "06"] { io.remove_tree("sales/day=2027-01-{day}") })
+    path = "day=2027-02-01/{name}"
+    text = "{files_in("sales").get(path) else "id,region\n"}8,asia\n"
+    run_steps(Step.all[..Int(racing)])
+    (raced, wrote) = sim.pause_at_file_operation(
+      operation,
+      1m,
+      () => run_command(racing.command),
+      _ => {
+        main_host().edit_disk(disk => {
+          tree = if disk.is_folder("sales/day=2027-02-01") { "sales" } else { standby }
+          if not disk.is_folder("{tree}/day=2027-02-01") { return false }
+          disk.write_file("{tree}/{path}", text)
+          true
+        })
+      },
+    )
+
+    if operation == last_file_operation { expect wrote is none }  // So no operation was left out.
+    if wrote != some(true) { return }
+    expect raced.exit_code is 0 | 1
+    if raced.exit_code == 1 { expect raced.stderr.contains("reshape: {path}: ") }
+    if racing is :build or raced.stdout.ends_with("not switched\n") { run_steps([:switch]) }
+    retired = run_command("retire sales")
+    var expected = copy reshaped_sales
+    expected.retain((output, _) => output.ends_with("c.csv"))
+    if retired.exit_code == 0 {
+      expected["region=asia/month=2027-02/day=2027-02-01,{name}"] = "id,region\n8,asia\n"
+    } else {
+      expect retired.exit_code == 1 and retired.stderr.contains("reshape: {path}: ")
+      expect files_in(standby).get(path) == some(text)
+
+      // A change is only reported if it missed the switch, and a new file if removal had begun.
+      expect racing is :retire or (racing is :switch and name == "c.csv")
+    }
+
+    expect files_in("sales") == expected
+  })
+}
+
+test "a file that arrives at any moment is included or reported" with scenarios {
+  check_writer_during(each(Step.all), "d.csv", each(1..=last_file_operation))
+}
+
+test "a file that changes at any moment is included or reported" with scenarios {
+  check_writer_during(each(Step.all), "c.csv", each(1..=last_file_operation))
+}
+
+test "two commands at once do no harm" (first: Step, abandons: Bool) with scenarios {
+  with_sales(() => {
+    before = files_in("sales")
+    run_steps(Step.all[..Int(first)])
+    commands: [Str] = [first.command, if abandons { "abandon sales" } else { first.command }]
+    results = simulate(only: [], () => tasks.map_index(2, index => run_command(commands[index])))
+    expect results.all(result => result.exit_code is 0 | 2)
+    if files_in("sales") == before { run_steps([:build, :switch]) }
+    run_steps([:retire])
+    expect files_in("sales") == reshaped_sales and inode_of("sales.reshape") is none
   })
 }
