@@ -504,3 +504,70 @@ test "two commands at once do no harm" (first: Step, abandons: Bool) with scenar
     expect files_in("sales") == reshaped_sales and inode_of("sales.reshape") is none
   })
 }
+
+// A model of the whole job
+
+// How a region is written in a cell and in a path.
+table Region   | cell: Str                     | spelling: Str {
+  eu           | ",eu"                         | "eu"
+  odd          | ",\"a/\"\"b\"\",\n\""         | "a%2F%22b%22%2C%0A"
+  empty        | ","                           | ""
+  quoted_empty | ",\"\""                       | ""
+  like_missing | ",__HIVE_DEFAULT_PARTITION__" | "%5F_HIVE_DEFAULT_PARTITION__"
+  missing      | ""                            | "__HIVE_DEFAULT_PARTITION__"
+}
+
+table Day | date: Str    | month: Str {
+  first   | "2027-01-01" | "2027-01"
+  last    | "2027-01-31" | "2027-01"
+  next    | "2027-02-01" | "2027-02"
+  empty   | ""           | ""
+}
+
+data ModelFile { day: Day, in_path: Region?, rows: List<Region> }
+type ModelTree = List<ModelFile> where it.size <= 5
+
+// Returns the ids of the rows in each folder. Only a row's first line begins with its id.
+fn ids_by_folder() -> Map<Text, List<Int>> {
+  var ids = Map<Text, List<Int>>()
+  for path, text in files_in("sales") {
+    for id in text.lines().filter_map(line => line.cut(',').0.to_int()) {
+      edit found = ids.get_or_insert(names.folder_of(path), [])
+      found.push(id)
+      found.sort()
+    }
+  }
+
+  ids
+}
+
+test "there and back, each row is once under its keys" (tree: ModelTree) with scenarios {
+  scenarios.run(main, autostart: false, files: [("sales/day=/z.csv", "id,region\n")], () => {
+    var there = Map<Text, List<Int>>(), back = Map<Text, List<Int>>(), whole = List<Int?>(), id = 0
+    for index, file in tree {
+      var text = "id,region\n", regions = Set<Text>()
+      for in_row in file.rows {
+        id += 1
+        text.add("{id}{in_row.cell}\n")
+        region = (file.in_path else in_row).spelling
+        regions.add(region)
+        there.get_or_insert("region={region}/month={file.day.month}", []).push(id)
+        back.get_or_insert("day={file.day.date}/region={region}", []).push(id)
+      }
+
+      folder = if file.in_path is some(region) { "region={region.spelling}/" } else { "" }
+      path = "sales/day={file.day.date}/{folder}{index}.csv"
+      write_file(path, text)
+      if regions.size <= 1 { whole.push(inode_of(path)) }
+    }
+
+    run_steps(Step.all)
+    expect ids_by_folder() == there
+    inodes = files_in("sales").keys().map(path => inode_of("sales/{path}"))
+    expect whole.all(inode => inodes.has(inode))
+
+    expect run_command("build sales --by day,region").exit_code == 0
+    run_steps([:switch, :retire])
+    expect ids_by_folder() == back
+  })
+}
