@@ -17,6 +17,12 @@ pub data Progress {
   problems: List<Problem>,            // the trees may be switched if there are none
 }
 
+pub spec fn is_all_reconciled(listing: Listing, reconciled: Map<Text, Reconciled>) -> Bool {
+  (every path, stamp in listing.files {
+    reconciled.get(path) is some(file) and file.stamp == stamp
+  }) and (every path, _ in reconciled { listing.files.has(path) })
+}
+
 pub fn Progress.summarize(self, state: State) {
   placement.summarize(state.placements(), @listing.hidden.size)
   report.say(reconcile.summary(@reconciled, @listing))
@@ -24,6 +30,9 @@ pub fn Progress.summarize(self, state: State) {
 
 pub fn run(edit workspace: Workspace) -> Progress {
   require not workspace.is_switched
+  claim if succeeds and result.problems.is_empty() {
+    is_all_reconciled(result.listing, result.reconciled)
+  }
 
   new_tree.publish(workspace)
   trees = workspace.trees()
@@ -68,6 +77,8 @@ pub fn run(edit workspace: Workspace) -> Progress {
 // Returns the files that haven't been reconciled as they are now, and the ones that have gone
 // since.
 fn unreconciled(listing: Listing, reconciled: Map<Text, Reconciled>) -> List<Text> {
+  claim if result.is_empty() { is_all_reconciled(listing, reconciled) }
+
   var paths = List<Text>()
   for path, stamp in listing.files {
     if reconciled.get(path)?.stamp != some(stamp) { paths.push(path) }

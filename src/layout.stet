@@ -66,6 +66,11 @@ fn is_date(bytes: [u8]) -> Bool {
 
 // Returns the level's value, given its source's. Returns none if that should be a date and isn't.
 fn Level.value_from(self, take source: Value) -> Value? {
+  claim if @period is none { result == some(old source) }
+  claim (result == some(:missing)) == (old source is :missing)
+  claim (result is some(:present(value)) and value.is_empty())
+    == (old source is :present(bytes) and bytes.is_empty())
+
   period = @period else return source
   :present(bytes) = source else return source
   if bytes.is_empty() { return source }
@@ -81,6 +86,12 @@ type Lookup {
 }
 
 fn Lookup.value(self, take in_row: Value) -> Value {
+  // A level's folder never contradicts the key of the same name in the old path.
+  claim if succeeds and @stated is some(stated) { result == stated }
+  claim if @stated is none and @level.period is none {
+    succeeds and result == (@in_path else old in_row)
+  }
+
   value = @level.value_from(@in_path else in_row) else fail KeyError.not_a_date(@level.source)
   stated = @stated else return value
   if value != :missing and value != stated { fail KeyError.wrong_period(@level.name) }
@@ -135,6 +146,10 @@ pub fn Router.disagrees(self, cell: fn(Size) -> Value) -> Bool {
 
 // Returns the file's new name, which carries each key of its path that no folder will hold.
 pub fn Layout.carried(self, path: KeyedPath) -> KeyedPath {
+  claim every key in path.keys {
+    result.keys.has(key) != @levels.any(level => level.name == key.name)
+  }
+
   KeyedPath {
     keys: path.keys.filter(key => not @levels.any(level => level.name == key.name)),
     base: path.base,

@@ -12,6 +12,9 @@ import ./status
 import ./switch
 import ./workspace { Site }
 
+// Only a switch exchanges the trees.
+claim never uses io.Folder.swap except [switch.run]
+
 // Rebuilds a tree of delimited text files under a different nesting of keys.
 type Command =
   | plan(tree: cli.File, Options)  // show what would be linked and split, and change nothing

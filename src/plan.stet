@@ -41,6 +41,8 @@ fn show(source: Str, placement: Placement) {
 }
 
 pub fn run(tree: io.Folder, settings: Settings) -> List<Problem> {
+  claim never uses files except [files.read]
+
   listing = Listing.of(tree)
   refuse_unknown_keys(tree, listing, settings)
   sources = listing.files.keys()

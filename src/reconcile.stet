@@ -13,8 +13,17 @@ data Found { folder: Text, tally: Tally }
 
 // Whether each folder got the rows that belong in it, once, and nothing else.
 fn is_balanced(expected: Map<Text, Tally>, found: [Found]) -> Bool {
+  claim result
+    == ((every output in found { expected.get(output.folder) == some(output.tally) })
+      and (every folder, _ in expected { found.count(output => output.folder == folder) == 1 }))
+
   var seen = Set<Text>()
-  for output in found {
+  for at, output in found {
+    invariant every earlier in found[..at] { expected.get(earlier.folder) == some(earlier.tally) }
+    invariant every folder: Text {
+      found[..at].count(earlier => earlier.folder == folder) == if seen.has(folder) { 1 } else { 0 }
+    }
+
     if seen.has(output.folder) or expected.get(output.folder) != some(output.tally) { return false }
     seen.add(output.folder)
   }
@@ -47,6 +56,9 @@ pub data Trees { old_tree: io.Folder, new_tree: io.Folder, settings: Settings }
 
 // Fails unless the record's outputs hold just the rows of `source`, each in its right folder.
 pub fn Trees.reconcile(self, source: Str, stamp: Stamp, record: Record) -> Reconciled {
+  claim if succeeds { result.stamp == stamp and is_balanced returned true }
+  claim if succeeds { listing.require_settled(_, source, stamp) returned _ }
+
   expected = DataFile.open(@old_tree, source, @settings).survey()
   var found = List<Found>()
   for output in record.placement.outputs {

@@ -76,6 +76,10 @@ fn remove_files(workspace: Workspace, reconciled: Map<Text, Reconciled>) {
 }
 
 fn remove_if_unchanged(removing: io.Folder, name: Str, file: Reconciled) {
+  claim before io.Folder.remove(_, removed, _) {
+    last listing.require_settled(_, removed, file.stamp) returned _
+  }
+
   listing.require_settled(removing, name, file.stamp) catch listing.Unsettled(_) { return }
   removing.remove(name, durable: false)
 }

@@ -8,6 +8,11 @@ import ./permissions
 type Pending { pieces: List<List<u8>>, size: Size = 0 }
 
 fn Pending.add(edit self, piece: Size, row: [u8]) {
+  claim @pieces.size == (old @pieces).size
+  claim every index, bytes in @pieces {
+    bytes == if index == piece { (old @pieces)[index] + row } else { (old @pieces)[index] }
+  }
+
   @pieces[piece].extend(row)
   @size += row.size
 }

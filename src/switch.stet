@@ -8,6 +8,12 @@ import ./report { Problem }
 import ./workspace { Site, Workspace }
 
 pub fn run(site: Site) -> List<Problem> {
+  claim before Workspace.swap_trees(_) {
+    last catch_up.run returned progress
+      and progress.problems.is_empty()
+      and catch_up.is_all_reconciled(progress.listing, progress.reconciled)
+  }
+
   var workspace = Workspace.open(site) else fail site.refusal(site.tree, "build a new tree first")
   var reconciled = Map<Text, Reconciled>()
   if workspace.is_switched {
