@@ -193,6 +193,18 @@ test "someone else's file in the new tree is reported, and kept" with scenarios 
   })
 }
 
+test "a file that only its folder keeps private isn't exposed" with scenarios {
+  with_sales(() => {
+    on_disk(() => file_details.chmod("sales/day=2027-01-05", each(0o700, 0o750)))
+    result = run_command(build_sales)
+    expect result.exit_code == 1
+      and result.stderr.contains("a.csv: only the mode of day=2027-01-05 ")
+    expect not files_in(standby).any((path, _) => path.ends_with("a.csv"))
+    on_disk(() => file_details.chmod("sales/day=2027-01-05/region=eu/a.csv", 0o600))
+    expect run_command(build_sales).exit_code == 0 and files_in(standby) == reshaped_sales
+  })
+}
+
 const switched = "switched, and the old tree is in /here/{standby}\n"
 
 fn with_switched_sales(scene: fn()) {

@@ -20,6 +20,7 @@ fn staged_name(serial: Int, output: Size) -> Text { "{serial}-{output}" }
 
 fn stage(workspace: Workspace, old_tree: io.Folder, staging: io.Folder, job: Job) -> Survey {
   listing.require_settled(old_tree, job.source, job.stamp)
+  permissions.require_not_exposed(old_tree, job.source)
   settings = workspace.state.settings
   survey = DataFile.open(old_tree, job.source, settings).survey()
   if survey.fits_whole() {

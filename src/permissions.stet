@@ -1,6 +1,8 @@
 // Gives what's new the same readers and writers as what it replaces.
 import file_details
 import io
+import unix { Metadata }
+import ./names
 
 pub fn copy_to_file(from: io.File, to: io.File) {
   if not file_details.copy_permissions(from, to) { fail from.error(:denied) }
@@ -11,4 +13,38 @@ pub fn copy_to_folder(from: io.Folder, to: io.Folder) {
 
   // That left out the set-group-ID and sticky bits.
   file_details.set_metadata(to, mode: file_details.metadata_of(from).mode)
+}
+
+const may_read = 4
+const may_enter = 1
+
+// Whether the mode gives this right to someone who isn't the owner, and is in just this group.
+fn allows(metadata: Metadata, group: Int?, right: Int) -> Bool {
+  bits = if group == some(metadata.group) { metadata.mode >> 3 } else { metadata.mode }
+  (bits & right) != 0
+}
+
+pub data Exposed { folder: Text }
+
+pub Exposed is Shown {
+  fn text(self) -> Text {
+    "only the mode of {@folder} keeps others from reading it, so restrict the file itself"
+  }
+}
+
+// The new folders all get the top's permissions, since each mixes files from several old ones. So
+// this fails for a file that only a stricter folder protects.
+pub fn require_not_exposed(tree: io.Folder, path: Str) {
+  top = file_details.metadata_of(tree)
+  file = file_details.metadata_in(tree, path) else fail tree.error(path, :missing)
+  var folder = names.folder_of(path)
+  while not folder.is_empty() {
+    between = file_details.metadata_in(tree, folder) else fail tree.error(folder, :missing)
+    for group in [some(top.group), none] {
+      could_read = allows(top, group, may_enter) and allows(file, group, may_read)
+      if could_read and not allows(between, group, may_enter) { fail Exposed { folder } }
+    }
+
+    folder = names.folder_of(folder)
+  }
 }

@@ -4,6 +4,7 @@ import io
 import ./data_file { DataFile, Settings }
 import ./listing { Listing }
 import ./names
+import ./permissions
 import ./placement { Placement }
 import ./report { Problem, Refusal }
 
@@ -48,7 +49,10 @@ pub fn run(tree: io.Folder, settings: Settings) -> List<Problem> {
   sources = listing.files.keys()
   var problems = listing.problems(), placements = List<Placement>(), taken = Set<Text>()
   surveys = cores.map(sources, source => {
-    report.attempt(() => DataFile.open(tree, source, settings).survey())
+    report.attempt(() => {
+      permissions.require_not_exposed(tree, source)
+      DataFile.open(tree, source, settings).survey()
+    })
   })
 
   for index, source in sources {
