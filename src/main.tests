@@ -205,6 +205,26 @@ test "a file that only its folder keeps private isn't exposed" with scenarios {
   })
 }
 
+test "a file isn't exposed to its own group either" with scenarios {
+  with_sales(() => {
+    on_disk(() => {
+      file_details.chown("sales/day=2027-01-06/b.csv", none, 50)
+      file_details.chmod("sales/day=2027-01-06/b.csv", 0o640)
+      file_details.chmod("sales/day=2027-01-06", 0o750)
+    })
+
+    expect run_command(build_sales).stderr.contains("b.csv: only the mode of day=2027-01-06 ")
+  })
+}
+
+test "a top folder that's read-only is refused before anything is made" with scenarios {
+  with_sales(() => {
+    on_disk(() => file_details.chmod("sales", 0o555))
+    expect run_command(build_sales) == stopped(2, "/here/sales: its owner may not write in it")
+    expect inode_of("sales.reshape") is none
+  })
+}
+
 const switched = "switched, and the old tree is in /here/{standby}\n"
 
 fn with_switched_sales(scene: fn()) {

@@ -40,7 +40,7 @@ pub fn require_not_exposed(tree: io.Folder, path: Str) {
   var folder = names.folder_of(path)
   while not folder.is_empty() {
     between = file_details.metadata_in(tree, folder) else fail tree.error(folder, :missing)
-    for group in [some(top.group), none] {
+    for group in [some(top.group), some(file.group), none] {
       could_read = allows(top, group, may_enter) and allows(file, group, may_read)
       if could_read and not allows(between, group, may_enter) { fail Exposed { folder } }
     }

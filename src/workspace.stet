@@ -4,6 +4,7 @@
 //     TREE.reshape/state.json  the settings, and where each file's rows went
 //     TREE.reshape/staging     links and pieces on their way into the new tree
 //     TREE.reshape/removing    files on their way out of the old tree
+import file_details
 import file_trees
 import io
 import json
@@ -112,6 +113,11 @@ pub fn Workspace.open(site: Site) -> Workspace? {
 }
 
 pub fn Workspace.begin(site: Site, settings: Settings) -> Workspace {
+  // The work folder gets the same mode, and could then be neither filled nor removed.
+  if (file_details.metadata_of(site.home.subfolder(site.tree)).mode & 0o200) == 0 {
+    fail site.refusal(site.tree, "its owner may not write in it")
+  }
+
   site.home.make_folders(site.work())
   lock = site.lock()
   if site.home.exists(site.state_file()) { fail site.busy() }
