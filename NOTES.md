@@ -17,3 +17,32 @@
 5. A file that arrives or changes during the rebuild is included or reported. It's never removed
    with the old tree unless its rows are in the new one.
 6. No key that a path held is lost.
+
+## Other rules
+- Values are compared byte for byte, and so are the names of keys and columns. Nothing is trimmed.
+- In a path, a value is escaped as Hive does, with `%2C` for a comma too. A value that really is
+  `__HIVE_DEFAULT_PARTITION__` is written with `%5F` for its first byte.
+- A file's name can begin with keys, each as `KEY=VALUE,`. A path with two values for one key is
+  reported.
+- A name such as `_source=web` is a key, and isn't hidden. Every file that isn't hidden is data,
+  whatever its extension.
+- A date is `YYYY-MM-DD`, and may be followed by `T` or a space and anything else. Time zones aren't
+  converted. Any other value that isn't empty is reported.
+- If a path already has a `month`, it has to match the one that `month:KEY` gives.
+- A key that no file has in its path or header is refused as a typing mistake.
+- A blank line isn't a row, and is left out of a split file's pieces, unless the file has one column.
+- A file with no rows is linked, under "missing" for each key that its path lacks.
+- These are reported, and hold up the switch: a symbolic link or a pipe, a file with a zero byte (as
+  compressed and UTF-16 files have), an unclosed quote, text after a closing quote, a carriage return
+  with no line feed, a file that can't be read or linked, and a new name of over 255 bytes.
+- If a key comes from the rows, so are a row with extra cells and two columns with the key's name.
+- If a file's new name is taken, it gets a number, as in `part~2.csv`.
+- A piece has its source's header, permissions and modification time. New folders have the top
+  folder's permissions, so a file that only a stricter folder's mode protects is reported. ACLs on
+  the folders below the top aren't looked at or carried over.
+- Before the switch, a file that's removed from the old tree leaves the new one too. After it, that
+  only gets a warning, and late files are then reported and not included, since they may be the same
+  rows under another name.
+- A build or a switch catches up five times at most, and then reports what's still changing.
+- A build that's killed keeps the files of its finished passes, and does the last pass again.
+- If TREE is a symbolic link, its target is reshaped. TREE.reshape is beside that target.
