@@ -82,10 +82,11 @@ Proved, for every input:
 
 - A value reads back from its spelling, so two values never share one, and nor do missing and empty.
   No spelling has a `/`, `,` or `=` in it.
-- Taking a date's year, month or day keeps a missing value missing and an empty one empty, and makes
-  no other value either.
+- Taking a date's year, month or day keeps a missing value missing and an empty one empty, and turns
+  no other value into either.
 - Each key of an old path is either one of the new levels or is kept for the file's name, and a
-  level's value never contradicts the path's. Joining those into a path is only tested.
+  level's value never contradicts the path's. Looking the keys up, and joining them into the new
+  path, are only tested.
 - The comparison that reconciles a file passes exactly when each folder has one output, with the
   expected row count and fingerprint, and there's no other output.
 - The trees are exchanged only after every data file in the last listing has been reconciled, with

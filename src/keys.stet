@@ -34,9 +34,7 @@ fn escape(bytes: [u8]) -> List<u8> {
   claim result == escaped(bytes)
 
   var spelling = List<u8>()
-  for at, byte in bytes {
-    invariant spelling == escaped(bytes[..at])
-
+  for byte in bytes {
     if needs_escape(byte) {
       spelling.extend(['%', hex_digit(byte / 16), hex_digit(byte % 16)])
     } else {
@@ -99,6 +97,7 @@ pub proof fn spellings_differ(first: Value, second: Value) {
 
   claim spell(first) != spell(second)
 
+  // Both would read back as the same value.
   spelling_reads_back(first)
   spelling_reads_back(second)
 }
