@@ -4,6 +4,7 @@ import io
 import sim
 import tasks
 import server/scenarios { CommandResult, main_host, remove_file, run_command, write_file }
+import ./model { DrawnFile, DrawnRow, DrawnTree, Nesting }
 
 // One file has its region in its path, one has a single region in its rows, and one has several.
 fn with_sales(scene: fn()) {
@@ -602,4 +603,74 @@ test "there and back, each row is once under its keys" (tree: ModelTree) with sc
     run_steps([:switch, :retire])
     expect ids_by_folder() == back
   })
+}
+
+// Reshapes the tree by each nesting in turn. Each time, it has to have just the model's files, byte
+// for byte, and those that fit whole have to be links.
+fn check_against_model(tree: DrawnTree, nestings: [Nesting]) {
+  scenarios.run(main, autostart: false, () => {
+    var files = tree.written()
+    for file in files { write_file("sales/{file.path}", file.text) }
+    drawn_paths = Map.of(files, file => (inode_of("sales/{file.path}"), file.path))
+    for nesting in nestings {
+      before = files_in("sales")
+      expect run_command("build sales --by {nesting.by}{tree.options()}").exit_code == 0
+      expect files_in("sales") == before
+      run_steps([:switch, :retire])
+
+      files = files.flat_map(file => file.reshaped(nesting))
+      expected =
+        files.map(file => (model.unnumbered(file.path), file.text, file.link_to else "a piece"))
+      found = files_in("sales").map((path, text) => {
+        (model.unnumbered(path), text, drawn_paths.get(inode_of("sales/{path}")) else "a piece")
+      })
+
+      expect found.sorted() == expected.sorted()
+    }
+  })
+}
+
+test "two reshapes in a row give the model's files" (
+  tree: DrawnTree,
+  first: Nesting,
+  second: Nesting,
+) with scenarios {
+  check_against_model(tree, [first, second])
+}
+
+// A drawn tree seldom has all of these at once.
+test "an awkward tree gives the model's files, under each option" with scenarios {
+  rows: List<DrawnRow> = [
+    DrawnRow { has_crlf: true },
+    DrawnRow { date: :timed, region: :odd, shop: :empty, has_crlf: true },
+    DrawnRow { lacks: 4 },
+    DrawnRow { date: :empty, region: :like_missing, lacks: 1 },
+    DrawnRow { date: :far, region: :empty, shop: :accented, lacks: 2 },
+    DrawnRow { region: :quoted_eu },
+  ]
+  files: List<DrawnFile> = [
+    DrawnFile {
+      header: :key_first,
+      has_mark: true,
+      header_has_crlf: true,
+      has_twin: true,
+      lacks_last_ending: true,
+      rows,
+    },
+    DrawnFile { name: :numbered, has_twin: true, rows: rows[..1] },
+    DrawnFile {
+      date: (:next, :bare_folder),
+      region: (:accented, :bare_folder),
+      header: :one_column,
+      rows,
+    },
+    DrawnFile { date: (:timed, :in_name), shop: (:odd, :folder), name: :tabbed, rows },
+  ]
+  tree = DrawnTree {
+    files,
+    uses_from: each(false, true),
+    columns: each(none, some(model.Header.key_first)),
+  }
+
+  check_against_model(tree, [each(Nesting.all), :every_key])
 }
