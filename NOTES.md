@@ -36,7 +36,8 @@
   compressed and UTF-16 files have), an unclosed quote, text after a closing quote, a carriage return
   with no line feed, a file that can't be read or linked, and a new name of over 255 bytes.
 - If a key comes from the rows, so are a row with extra cells and two columns with the key's name.
-- If a file's new name is taken, it gets a number, as in `part~2.csv`.
+- If a file's new name is taken, it gets a number, as in `part~2.csv`. If its own name has a comma,
+  the number goes before the first one, as in `a~2,b.csv`.
 - A piece has its source's header, permissions and modification time. New folders have the top
   folder's permissions, so a file that only a stricter folder's mode protects is reported. ACLs on
   the folders below the top aren't looked at or carried over.

@@ -631,7 +631,7 @@ fn check_against_model(tree: DrawnTree, nestings: [Nesting]) {
 }
 
 test "two reshapes in a row give the model's files" (
-  tree: DrawnTree,
+  tree: model.SmallTree,
   first: Nesting,
   second: Nesting,
 ) with scenarios {
@@ -658,6 +658,7 @@ test "an awkward tree gives the model's files, under each option" with scenarios
       rows,
     },
     DrawnFile { name: :numbered, has_twin: true, rows: rows[..1] },
+    DrawnFile { name: :like_key, has_twin: true, rows: rows[..1] },
     DrawnFile {
       date: (:next, :bare_folder),
       region: (:accented, :bare_folder),

@@ -41,6 +41,7 @@ pub table Name | text: Str {
   plain        | "a.csv"
   numbered     | "a~2.csv"
   tabbed       | "a.tsv"
+  like_key     | "shop=x,.csv"
 }
 
 // How a path holds a key. A bare folder needs --from, and is only written at its key's depth.
@@ -74,7 +75,9 @@ pub data DrawnTree {
   files: List<DrawnFile>,
   uses_from: Bool = false,
   columns: Header? = none,  // for --columns, and then no file has a header row
-} where files.size <= 4
+}
+
+pub type SmallTree = DrawnTree where it.files.size <= 4
 
 // The keys are by name, and as a path spells them.
 data Row { text: Text, keys: Map<Text, Text> }

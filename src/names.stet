@@ -71,16 +71,22 @@ pub fn parse(path: Str, folder_keys: [Text] = []) -> KeyedPath {
   parsed
 }
 
-// Returns a file's name with these keys in it. An attempt after the first adds its number, as in
-// part~2.csv, for when the name is taken.
+// Returns a name such as part~2.csv. The number goes before any comma, since after one it could
+// turn a=b,.csv into a name with a key.
+fn numbered(base: Str, number: Int) -> Text {
+  if base.cut(',') is (first, some(rest)) { return "{first}~{number},{rest}" }
+
+  match base.cut_last('.') {
+    (stem, some(extension)) => "{stem}~{number}.{extension}"
+    else => "{base}~{number}"
+  }
+}
+
+// Returns a file's name with these keys in it. An attempt after the first adds its number, for when
+// the name is taken.
 pub fn KeyedPath.file_name(self, attempt: Int = 1) -> Text {
   prefix = @keys.map(key => "{key.spelling()},").join("")
-  if attempt == 1 { return "{prefix}{@base}" }
-
-  match @base.cut_last('.') {
-    (stem, some(extension)) => "{prefix}{stem}~{attempt}.{extension}"
-    else => "{prefix}{@base}~{attempt}"
-  }
+  if attempt == 1 { "{prefix}{@base}" } else { "{prefix}{numbered(@base, attempt)}" }
 }
 
 // Returns "" for a path with no folder.

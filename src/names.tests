@@ -32,6 +32,11 @@ test "a second attempt at a name keeps its extension" {
   expect parse("v=1.5/000000_0").file_name(3) == "v=1.5,000000_0~3"
 }
 
+test "a number doesn't turn part of a name into a key" {
+  expect parse(parse(each("a=b,", "a=b,.csv", "a=b,_c.csv")).file_name(2)).keys.is_empty()
+  expect parse("a=b,.csv").file_name(2) == "a=b~2,.csv"
+}
+
 test "keys read back from a file's name" (first: Value, second: Value) {
   path = KeyedPath {
     keys: [Key { name: "_a", value: first }, Key { name: "b", value: second }],
