@@ -43,7 +43,7 @@
   the folders below the top aren't looked at or carried over.
 - Before the switch, a file that's removed from the old tree leaves the new one too. After it, that
   only gets a warning, and late files are then reported and not included, since they may be the same
-  rows under another name.
+  rows under another name. A late file with the inode of one that is already included is reported too.
 - A build or a switch catches up five times at most, and then reports what's still changing.
 - A build that's killed keeps the files of its finished passes, and does the last pass again.
 - If TREE is a symbolic link, its target is reshaped. TREE.reshape is beside that target.

@@ -1,7 +1,7 @@
 // Files that reach the old tree too late for the switch: in the instant before it, or afterward
 // from a writer that still has one of its folders open. The new tree is live by then, so rows are
 // only ever added to it.
-import ./listing { Listing }
+import ./listing { Listing, Stamp }
 import ./names
 import ./new_tree
 import ./report { Problem }
@@ -25,8 +25,23 @@ pub fn include(edit workspace: Workspace, listing: Listing) -> List<Problem> {
     })
   }
 
-  problems = new_tree.add(edit workspace, arrived)
-  for path, _ in arrived {
+  // A renamed file's old name can still be listed, if it's in use again or the listing saw both.
+  by_inode =
+    Map.of(workspace.state.records.entry_list(), entry => (entry.value.stamp.inode, entry.key))
+  var problems = List<Problem>(), new_files = Map<Text, Stamp>()
+  for path, stamp in arrived {
+    if by_inode.get(stamp.inode) is some(earlier) {
+      problems.push(Problem {
+        path,
+        reason: "it arrived late, and may be {earlier} under a new name",
+      })
+    } else {
+      new_files[path] = stamp
+    }
+  }
+
+  problems += new_tree.add(edit workspace, new_files)
+  for path, _ in new_files {
     if workspace.state.records.has(path) { report.say("included {path}, which arrived late") }
   }
 

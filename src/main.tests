@@ -298,6 +298,16 @@ test "a file that's renamed late isn't added a second time" with scenarios {
   })
 }
 
+test "a renamed file isn't added again when its old name is reused" with scenarios {
+  with_switched_sales(() => {
+    on_disk(() => io.rename("{standby}/day=2027-01-06/b.csv", "{standby}/day=2027-01-06/z.csv"))
+    write_file("{standby}/day=2027-01-06/b.csv", "id,region\n")
+    result = run_command(each("switch sales", "retire sales"))
+    expect result.exit_code == 1 and files_in("sales") == reshaped_sales
+    expect result.stderr.contains("z.csv: it arrived late, and may be day=2027-01-06/b.csv under")
+  })
+}
+
 test "a writer that still uses the old nesting is noticed" with scenarios {
   with_switched_sales(() => {
     write_file("sales/day=2027-03-01/region=eu/d.csv", "id\n8\n")
@@ -391,10 +401,11 @@ test "status says what's left to do" with scenarios {
 
 // Failures and races
 
-table Step | command: Str {
-  build    | "build sales --by region,month:day"
-  switch   | "switch sales"
-  retire   | "retire sales"
+// `max_operations` is more than the file operations that the step takes in `with_writer`.
+table Step | command: Str                        | max_operations: Int {
+  build    | "build sales --by region,month:day" | 600
+  switch   | "switch sales"                      | 400
+  retire   | "retire sales"                      | 400
 }
 
 fn run_steps(steps: [Step]) {
@@ -523,6 +534,199 @@ test "a file that arrives at any moment is included or reported" with scenarios 
 
 test "a file that changes at any moment is included or reported" with scenarios {
   check_writer_during(each(Step.all), "c.csv", each(1..=last_file_operation))
+}
+
+// What else a writer does. `path` is the file that then has to be included or reported.
+table Act        | path: Str? {
+  publish        | "day=2027-02-01/d.csv"
+  replace_split  | "day=2027-02-01/c.csv"
+  replace_linked | "day=2027-01-06/b.csv"
+  new_folder     | "day=2027-04-01/region=asia/d.csv"
+  move_back      | "day=2027-01-06/c.csv"
+  move_on        | "day=2027-02-01/b.csv"
+  rotate         | "day=2027-02-01/z.csv"
+  remove_file    | none
+  remove_folder  | none
+}
+
+const linked_source = "day=2027-01-06/b.csv"
+const split_source = "day=2027-02-01/c.csv"
+const draft = "day=2027-02-01/.draft"
+const draft_text = "id,region\n8,asia\n"
+
+fn Act.has_draft(self) -> Bool { self is :publish | :replace_split | :replace_linked }
+
+// A smaller tree takes fewer operations.
+fn with_writer(act: Act, scene: fn()) {
+  scenarios.run(
+    main,
+    autostart: false,
+    files: [
+      ("sales/{linked_source}", "id,region\n3,us\n"),
+      ("sales/{split_source}", "id,region\n4,eu\n5,\n"),
+    ],
+    () => {
+      if act.has_draft() { write_file("sales/{draft}", draft_text) }
+      scene()
+    },
+  )
+}
+
+// Acts in the old tree, wherever that is. Returns false if what it needs has already been retired.
+fn Act.carry_out(self, old_inode: Int?) -> Bool {
+  old_path = if inode_of("sales") == old_inode { "sales" } else { standby }
+  on_disk(() => {
+    {
+      tree = io.Folder.open_to_edit(".").subfolder(old_path)
+      path = @path else ""
+      match self {
+        :publish | :replace_split | :replace_linked => tree.rename(draft, path)
+        :new_folder => {
+          tree.make_folders(names.folder_of(path))
+          tree.save(path, draft_text)
+        }
+        :move_back => tree.rename(split_source, path)
+        :move_on => tree.rename(linked_source, path)
+        :rotate => {
+          tree.rename(split_source, path)
+          tree.save(split_source, draft_text)
+        }
+        :remove_file => tree.remove(split_source)
+        :remove_folder => tree.remove_tree(names.folder_of(split_source))
+      }
+    } catch io.Error { reason: :missing, .. } {
+      return false
+    }
+
+    true
+  })
+}
+
+// Returns the new tree for these files, none of which has two rows in one region.
+fn reshaped(files: Map<Text, Text>) -> Map<Text, Text> {
+  var outputs = Map<Text, Text>()
+  for path, text in files {
+    (day, name) = (path[4..14], path.last_bytes(5))
+    for row in text.lines()[1..] {
+      outputs["region={row[2..]}/month={day[..7]}/day={day},{name}"] = "id,region\n{row}\n"
+    }
+  }
+
+  outputs
+}
+
+// Returns the old tree's data files, as the act leaves them.
+fn Act.applied_to(self, before: Map<Text, Text>) -> Map<Text, Text> {
+  var files = copy before
+  taken = match self {
+    :move_on => files.swap_remove(linked_source)
+    :move_back | :rotate | :remove_file | :remove_folder => files.swap_remove(split_source)
+    else => none
+  }
+
+  if @path is some(path) { files[path] = taken else draft_text }
+  if self is :rotate { files[split_source] = draft_text }
+  files
+}
+
+const retire_all = "retire sales --discard-hidden"
+
+// Finishes the reshape after an act. If that came too late for the switch, it may be reported and
+// left out. Otherwise the live tree has to have followed it. No row may be lost or doubled.
+fn check_outcome(act: Act, before: Map<Text, Text>, may_be_left_out: Bool) {
+  after = act.applied_to(before)
+  retired = run_command(retire_all)
+  live = files_in("sales")
+  if live == reshaped(after) {
+    expect retired.exit_code == 0 and inode_of("sales.reshape") is none
+    return
+  }
+
+  expect live == reshaped(before)
+  expect may_be_left_out
+  if act.path is some(path) {
+    expect retired.exit_code == 1 and retired.stderr.contains("reshape: {path}: ")
+    kept = files_in(standby)
+    expect after.all((name, text) => before.get(name) == some(text) or kept.get(name) == some(text))
+  } else {
+    expect retired.exit_code == 0
+  }
+}
+
+fn data_files_in_sales() -> Map<Text, Text> {
+  var files = files_in("sales")
+  _ = files.swap_remove(draft)
+  files
+}
+
+// Has the writer act just before one of the step's file operations.
+fn check_act_during(racing: Step, act: Act, operation: Int) {
+  with_writer(act, () => {
+    (before, old_inode) = (data_files_in_sales(), inode_of("sales"))
+    run_steps(Step.all[..Int(racing)])
+    (raced, acted) = sim.pause_at_file_operation(
+      operation,
+      1m,
+      () => run_command(if racing is :retire { retire_all } else { racing.command }),
+      _ => act.carry_out(old_inode),
+    )
+
+    if operation == racing.max_operations { expect acted is none }  // So none was left out.
+    if acted != some(true) { return }
+    if raced.exit_code != 0 {
+      after = act.applied_to(before)
+      touched = (before.keys() + after.keys()).filter(path => before.get(path) != after.get(path))
+      expect raced.exit_code == 1
+      expect touched.any(path => raced.stderr.contains("reshape: {path}: "))
+    }
+
+    is_in_time = racing is :build or raced.stdout.ends_with("not switched\n")
+    if is_in_time { run_steps([:switch]) }
+
+    // A new file is only left out once the removal has begun.
+    is_addition = act is :publish | :new_folder
+    check_outcome(act, before, racing is :retire or not (is_in_time or is_addition))
+  })
+}
+
+fn check_at_every_moment(act: Act) {
+  step = each(Step.all)
+  check_act_during(step, act, each(1..=step.max_operations))
+}
+
+test "a writer renames a hidden file into place at any moment" with scenarios {
+  check_at_every_moment(each(Act.publish, :replace_split, :replace_linked))
+}
+
+test "a writer makes a new folder at any moment" with scenarios {
+  check_at_every_moment(:new_folder)
+}
+
+test "a writer renames a data file at any moment" with scenarios {
+  check_at_every_moment(each(Act.move_back, :move_on, :rotate))
+}
+
+test "a writer removes a file or a folder at any moment" with scenarios {
+  check_at_every_moment(each(Act.remove_file, :remove_folder))
+}
+
+test "a writer acts between a killed retire and the next" with scenarios {
+  (act, operation) = (each(Act.all), each(1..=Step.retire.max_operations))
+  with_writer(act, () => {
+    (before, old_inode) = (data_files_in_sales(), inode_of("sales"))
+    run_steps([:build, :switch])
+    (first, _) = sim.pause_at_file_operation(
+      operation,
+      1m,
+      () => run_command(retire_all),
+      caller => sim.kill(caller),
+    )
+    if operation == Step.retire.max_operations { expect first.exit_code == 0 }
+    has_begun_removing = before.any((path, _) => inode_of("{standby}/{path}") is none)
+    if not act.carry_out(old_inode) { return }
+    expect first.exit_code == 137
+    check_outcome(act, before, has_begun_removing or act is not :publish | :new_folder)
+  })
 }
 
 test "two commands at once do no harm" (first: Step, abandons: Bool) with scenarios {
