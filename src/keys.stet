@@ -72,7 +72,9 @@ fn unescape(spelling: [u8]) -> List<u8> {
 pub fn spell(value: Value) -> List<u8> {
   // A value can't add a folder to a path, or a key to a name.
   claim every byte in result { byte is not '/' | ',' | '=' | 0 }
+  claim stands_for(result, value)
 
+  proof if value is :present(bytes) { escaping_is_undone(bytes, []) }
   match value {
     :missing => copy missing_mark
     :present(bytes) => if bytes == missing_mark { copy escaped_mark } else { escape(bytes) }
@@ -80,7 +82,17 @@ pub fn spell(value: Value) -> List<u8> {
 }
 
 pub fn read_spelling(spelling: [u8]) -> Value {
+  claim stands_for(spelling, result)
+
   if spelling == missing_mark { :missing } else { :present(unescape(spelling)) }
+}
+
+// Whether a reader takes this spelling to mean this value.
+pub spec fn stands_for(spelling: [u8], value: Value) -> Bool {
+  match value {
+    :missing => spelling == missing_mark
+    :present(bytes) => spelling != missing_mark and unescaped(spelling) == bytes
+  }
 }
 
 pub fn of_text(text: Str) -> Value { :present(copy text.bytes) }

@@ -21,18 +21,32 @@ pub PathError is Shown {
 
 // Whether readers such as Spark pass over this file or folder, as they do _SUCCESS.
 pub fn is_hidden(name: Str) -> Bool {
+  claim result == looks_hidden(name)
+
   name.starts_with(".") or (name.starts_with("_") and not name.has('='))
 }
 
 const separators = ascii_set("/=,:")
 
 pub fn is_key_name(name: Str) -> Bool {
+  claim result == can_name_key(name)
+
   not name.is_empty() and not name.starts_with(".") and name.find_in(separators) is none
 }
 
-pub fn Key.spelling(self) -> Text { "{@name}={system.decode_file_name(keys.spell(@value))}" }
+pub fn Key.spelling(self) -> Text {
+  claim if can_name_key(@name) { is_written(result, self) }
+
+  value = keys.spell(@value)
+  proof decoding_adds_no_ascii(value, '/')
+  proof decoding_adds_no_ascii(value, ',')
+  "{@name}={system.decode_file_name(value)}"
+}
 
 pub fn read_key(spelling: Str) -> Key? {
+  claim (result is not none) == is_key(spelling)
+  claim if result is some(key) { reads_as(spelling, key) }
+
   (name, value) = spelling.cut('=')
   if not is_key_name(name) { return none }
   Key { name, value: keys.read_spelling(system.raw_name_bytes(try value)) }
@@ -42,38 +56,103 @@ pub fn KeyedPath.value_of(self, name: Str) -> Value? {
   (try @keys.first_where(key => key.name == name)).value
 }
 
-fn KeyedPath.add(edit self, take key: Key) {
-  if @value_of(key.name) is some(earlier) {
-    if earlier != key.value { fail PathError.conflicting_key(key.name) }
-  } else {
-    @keys.push(key)
-  }
-}
-
 // `folder_keys` names the keys of folders that hold only a value, from the top down.
 pub fn parse(path: Str, folder_keys: [Text] = []) -> KeyedPath {
+  // It finds every key that the path holds, and no other.
+  claim if succeeds {
+    every key: Key { result.keys.has(key) == holds_key(path, folder_keys, key) }
+  }
+
+  claim if succeeds {
+    have_different_names(result.keys) and result.base == base_of(last_name(path))
+  }
+
+  claim if succeeds and (every name in folder_keys { can_name_key(name) }) {
+    are_named_well(result.keys)
+  }
+
+  claim every expected: List<Key> {
+    if is_path_with(path, expected) and have_different_names(expected) {
+      succeeds and result.keys == expected
+    }
+  }
+
   parts = path.split('/').list()
-  var parsed = KeyedPath { keys: [], base: "" }
-  for depth, folder in parts[..parts.size - 1] {
-    parsed.add(read_key(folder) else Key {
+  in_folders = read_folders(parts[..parts.size - 1], folder_keys)
+  name = read_file_name(parts[parts.size - 1])
+  found = in_folders + name.keys
+  prove every expected: List<Key> {
+    if is_path_with(path, expected) { found == expected }
+  }
+
+  prove every key: Key { found.has(key) == holds_key(path, folder_keys, key) }
+  KeyedPath { keys: without_repeats(found), base: name.base }
+}
+
+fn read_folders(folders: [Str], folder_keys: [Text]) -> List<Key> {
+  claim if every folder in folders { is_key(folder) } { succeeds }
+  claim if succeeds {
+    result.size == folders.size
+      and every depth, key in result { is_folder_key(folders[depth], folder_keys.get(depth), key) }
+  }
+
+  var found = List<Key>()
+  for depth, folder in folders {
+    found.push(read_key(folder) else Key {
       name: folder_keys.get(depth) else fail PathError.unnamed_folder(folder),
       value: :present(system.raw_name_bytes(folder)),
     })
   }
 
-  var base = parts[parts.size - 1]
+  found
+}
+
+fn read_file_name(name: Str) -> KeyedPath {
+  claim all_read_as(leading_keys(name), result.keys) and result.base == base_of(name)
+
+  var found = List<Key>(), base = name
+  spec var done: List<List<u8>> = []
   while base.cut(',') is (first, some(rest)) and not rest.is_empty() and not is_hidden(rest) {
-    parsed.add(read_key(first) else break)
+    invariant done + leading_keys(base) == leading_keys(name) and base_of(base) == base_of(name)
+    invariant all_read_as(done, found)
+
+    found.push(read_key(first) else break)
+    spec done = done + [first]
     base = rest
   }
 
-  parsed.base = base
-  parsed
+  KeyedPath { keys: found, base }
+}
+
+fn without_repeats(found: [Key]) -> List<Key> {
+  claim if have_different_names(found) { succeeds and result == found }
+  claim if succeeds { have_different_names(result) }
+  claim if succeeds {
+    (every key in found { result.has(key) }) and (every key in result { found.has(key) })
+  }
+
+  var kept = List<Key>()
+  for at, key in found {
+    invariant if have_different_names(found) { kept == found[..at] }
+    invariant have_different_names(kept)
+    invariant every earlier in found[..at] { kept.has(earlier) }
+    invariant every earlier in kept { found.has(earlier) }
+
+    if kept.first_where(earlier => earlier.name == key.name) is some(earlier) {
+      if earlier.value != key.value { fail PathError.conflicting_key(key.name) }
+    } else {
+      kept.push(key)
+    }
+  }
+
+  kept
 }
 
 // Returns a name such as part~2.csv. The number goes before any comma, since after one it could
 // turn a=b,.csv into a name with a key.
 fn numbered(base: Str, number: Int) -> Text {
+  claim if is_base(base) { is_base(result) }
+
   if base.cut(',') is (first, some(rest)) { return "{first}~{number},{rest}" }
 
   match base.cut_last('.') {
@@ -85,11 +164,149 @@ fn numbered(base: Str, number: Int) -> Text {
 // Returns a file's name with these keys in it. An attempt after the first adds its number, for when
 // the name is taken.
 pub fn KeyedPath.file_name(self, attempt: Int = 1) -> Text {
-  prefix = @keys.map(key => "{key.spelling()},").join("")
-  if attempt == 1 { "{prefix}{@base}" } else { "{prefix}{numbered(@base, attempt)}" }
+  claim if are_named_well(@keys) and is_base(@base) { is_name_with(result, @keys) }
+
+  var name = if attempt == 1 { copy @base } else { numbered(@base, attempt) }
+  for at, key in reverse @keys {
+    invariant if are_named_well(@keys) and is_base(@base) { is_name_with(name, @keys[at..]) }
+
+    spelling = key.spelling()
+    proof key_is_put_first(spelling, key, name, @keys[at + 1..])
+    name = "{spelling},{name}"
+  }
+
+  name
+}
+
+pub fn KeyedPath.path_in(self, folder: Str, attempt: Int) -> Text {
+  claim every levels: List<Key> {
+    if is_folder_with(folder, levels) and are_named_well(@keys) and is_base(@base) {
+      is_path_with(result, levels + @keys)
+    }
+  }
+
+  name = @file_name(attempt)
+  proof parts_join(folder, '/', name)
+  "{folder}/{name}"
 }
 
 // Returns "" for a path with no folder.
 pub fn folder_of(path: Str) -> Str {
   if path.cut_last('/') is (folder, some(_)) { folder } else { "" }
+}
+
+// How a path is read, for the claims
+
+pub spec fn looks_hidden(name: [u8]) -> Bool {
+  name.size > 0 and (name[0] == '.' or (name[0] == '_' and not name.has('=')))
+}
+
+pub spec fn can_name_key(name: [u8]) -> Bool {
+  name.size > 0 and name[0] != '.' and every byte in name { byte is not '/' | '=' | ',' | ':' }
+}
+
+spec fn is_key(part: [u8]) -> Bool { part.cut('=') is (name, some(_)) and can_name_key(name) }
+
+pub spec fn reads_as(part: [u8], key: Key) -> Bool {
+  part.cut('=') is (name, some(value))
+    and can_name_key(name)
+    and name == key.name
+    and keys.stands_for(system.unescaped_name(value), key.value)
+}
+
+// Whether it also stays in one piece in a path.
+pub spec fn is_written(part: [u8], key: Key) -> Bool {
+  reads_as(part, key) and not part.has('/') and not part.has(',')
+}
+
+pub spec fn all_read_as(parts: [[u8]], expected: [Key]) -> Bool {
+  parts.size == expected.size and every at, key in expected { reads_as(parts[at], key) }
+}
+
+spec fn is_folder_key(folder: [u8], given_name: Text?, key: Key) -> Bool {
+  if is_key(folder) { return reads_as(folder, key) }
+  given_name == some(key.name)
+    and key.value is :present(bytes)
+    and bytes == system.unescaped_name(folder)
+}
+
+spec fn starts_with_key(name: [u8]) -> Bool {
+  name.cut(',') is (first, some(rest))
+    and is_key(first)
+    and rest.size > 0
+    and not looks_hidden(rest)
+}
+
+spec fn leading_keys(name: [u8]) -> [[u8]] {
+  decreases name.size
+
+  if starts_with_key(name) and name.cut(',') is (first, some(rest)) {
+    [first] + leading_keys(rest)
+  } else {
+    []
+  }
+}
+
+spec fn base_of(name: [u8]) -> [u8] {
+  decreases name.size
+  claim if is_visible_name(name) { is_base(result) }
+
+  if starts_with_key(name) and name.cut(',') is (_, some(rest)) { base_of(rest) } else { name }
+}
+
+pub spec fn is_visible_name(name: [u8]) -> Bool {
+  name.size > 0 and not name.has('/') and not looks_hidden(name)
+}
+
+pub spec fn is_base(name: [u8]) -> Bool { is_visible_name(name) and not starts_with_key(name) }
+
+// Whether a file with this name is data, and its name has just these keys.
+pub spec fn is_name_with(name: [u8], expected: [Key]) -> Bool {
+  is_visible_name(name) and all_read_as(leading_keys(name), expected)
+}
+
+pub spec fn is_folder_with(folder: [u8], expected: [Key]) -> Bool {
+  all_read_as(folder.parts('/'), expected)
+}
+
+spec fn folders_in(path: [u8]) -> [[u8]] { path.parts('/')[..path.parts('/').size - 1] }
+
+pub spec fn last_name(path: [u8]) -> [u8] { path.parts('/')[path.parts('/').size - 1] }
+
+// Whether the path has just these keys, in this order, and its file's name isn't hidden.
+pub spec fn is_path_with(path: [u8], expected: [Key]) -> Bool {
+  depth = folders_in(path).size
+  depth <= expected.size
+    and all_read_as(folders_in(path), expected[..depth])
+    and is_name_with(last_name(path), expected[depth..])
+}
+
+pub spec fn holds_key(path: [u8], folder_keys: [Text], key: Key) -> Bool {
+  (any depth, folder in folders_in(path) { is_folder_key(folder, folder_keys.get(depth), key) })
+    or (any part in leading_keys(last_name(path)) { reads_as(part, key) })
+}
+
+pub spec fn have_different_names(found: [Key]) -> Bool {
+  every later in 0..found.size {
+    every earlier in 0..later { found[earlier].name != found[later].name }
+  }
+}
+
+pub spec fn are_named_well(found: [Key]) -> Bool {
+  every key in found { can_name_key(key.name) }
+}
+
+proof fn key_is_put_first(part: [u8], key: Key, name: [u8], others: [Key]) {
+  claim if is_written(part, key) and is_name_with(name, others) {
+    is_name_with(part + "," + name, [key] + others)
+  }
+
+  cut_join(part, ',', name)
+  cut_is(part, '=')
+}
+
+proof fn decoding_adds_no_ascii(bytes: [u8], byte: u8) {
+  require byte < 128
+
+  claim if not bytes.has(byte) { not system.escaped_name(bytes).has(byte) }
 }
