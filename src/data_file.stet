@@ -57,6 +57,10 @@ pub type DataFile {
 }
 
 pub fn DataFile.open(tree: io.Folder, path: Str, settings: Settings) -> DataFile {
+  claim if succeeds {
+    result.router.is_for(settings.layout, names.parse(path, settings.folder_keys), result.columns)
+  }
+
   keyed_path = names.parse(path, settings.folder_keys)
   file = tree.open(path)
   has_mark = file.read_exact(0, byte_order_mark.size) is some(start) and start == byte_order_mark
@@ -91,6 +95,10 @@ pub RowError is Shown {
 
 // Returns the current row's folder.
 pub fn DataFile.folder(self) -> Text {
+  claim if succeeds {
+    names.is_folder_with(result, @router.keys_of(column => @source.parser.cell(column)))
+  }
+
   parser = @source.parser
 
   // A stray delimiter could have moved another cell into a key's column.

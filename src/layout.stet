@@ -1,5 +1,4 @@
 // The new nesting of keys, and the folder that it gives each row.
-import system
 import time
 import ./keys { Value }
 import ./names { Key, KeyedPath }
@@ -16,8 +15,17 @@ pub type Level { pub readonly name: Text, pub readonly source: Text, period: Per
 
 // The levels from the top down, written as region,month:day.
 pub type Layout { pub readonly levels: List<Level> }
+  claim @levels.size > 0 and are_valid(@levels)
+
+spec fn are_valid(levels: [Level]) -> Bool {
+  every at, level in levels {
+    names.can_name_key(level.name) and every earlier in 0..at { levels[earlier].name != level.name }
+  }
+}
 
 fn read_level(text: Str) -> Level? {
+  claim if result is some(level) { names.can_name_key(level.name) }
+
   (name, date_key) = text.cut(':')
   source = date_key else name
   if not names.is_key_name(source) { return none }
@@ -36,6 +44,8 @@ pub Layout is Shown, FromText {
   fn read(text: Str) -> Layout? {
     var levels = List<Level>()
     for part in text.split(',') {
+      invariant are_valid(levels) and levels.size + _rest.remaining().size > 0
+
       level = try read_level(part)
       if levels.any(earlier => earlier.name == level.name) { return none }
       levels.push(level)
@@ -86,6 +96,10 @@ type Lookup {
 }
 
 fn Lookup.value(self, take in_row: Value) -> Value {
+  claim if succeeds {
+    result == @level.key(@stated, @in_path else old in_row).value
+  }
+
   // A level's folder never contradicts the key of the same name in the old path.
   claim if succeeds and @stated is some(stated) { result == stated }
   claim if @stated is none and @level.period is none {
@@ -100,8 +114,11 @@ fn Lookup.value(self, take in_row: Value) -> Value {
 
 // Decides where the rows of one file belong.
 pub type Router { lookups: List<Lookup> }
+  claim @lookups.size > 0 and every lookup in @lookups { names.can_name_key(lookup.level.name) }
 
 pub fn Router.new(layout: Layout, path: KeyedPath, columns: [Text]) -> Router {
+  claim if succeeds { result.is_for(layout, path, columns) }
+
   var lookups = List<Lookup>()
   for level in layout.levels {
     in_path = path.value_of(level.source)
@@ -116,6 +133,15 @@ pub fn Router.new(layout: Layout, path: KeyedPath, columns: [Text]) -> Router {
   Router { lookups }
 }
 
+pub spec fn Router.is_for(self, layout: Layout, path: KeyedPath, columns: [Text]) -> Bool {
+  @lookups.size == layout.levels.size and every at, lookup in @lookups {
+    lookup.level == layout.levels[at]
+      and lookup.in_path == path.value_of(lookup.level.source)
+      and lookup.column == columns.find(lookup.level.source)
+      and lookup.stated == path.value_of(lookup.level.name)
+  }
+}
+
 // Whether the folder can differ from one row to the next.
 pub fn Router.needs_rows(self) -> Bool {
   @lookups.any(lookup => lookup.in_path is none and lookup.column is not none)
@@ -123,16 +149,33 @@ pub fn Router.needs_rows(self) -> Bool {
 
 // Returns the folder of the row whose cells `cell` gives, as in region=eu/month=2027-01.
 pub fn Router.folder(self, cell: fn(Size) -> Value) -> Text {
-  var folder = List<u8>()
-  for lookup in @lookups {
+  claim if succeeds { names.is_folder_with(result, @keys_of(cell)) }
+
+  var folder = ""
+  for at, lookup in @lookups {
+    invariant if at == 0 {
+      folder == ""
+    } else {
+      names.is_folder_with(folder, @keys_of(cell)[..at])
+    }
+
     in_row = if lookup.column is some(column) { cell(column) } else { Value.missing }
-    if not folder.is_empty() { folder.push('/') }
-    folder.extend(system.raw_name_bytes(lookup.level.name))
-    folder.push('=')
-    folder.extend(keys.spell(lookup.value(in_row)))
+    key = Key { name: lookup.level.name, value: lookup.value(in_row) }
+    prove key == @keys_of(cell)[at]
+    spelling = key.spelling()
+    proof parts_join(folder, '/', spelling)
+    if at > 0 { folder.push('/') }
+    folder.add(spelling)
   }
 
-  system.decode_file_name(folder)
+  folder
+}
+
+pub spec fn Router.keys_of(self, cell: fn(Size) -> Value) -> [Key] {
+  @lookups.map(lookup => {
+    in_row = if lookup.column is some(column) { cell(column) } else { Value.missing }
+    lookup.level.key(lookup.stated, lookup.in_path else in_row)
+  })
 }
 
 // Whether one of the row's cells would put it somewhere other than its path does.
@@ -150,6 +193,9 @@ pub fn Layout.carried(self, path: KeyedPath) -> KeyedPath {
     result.keys.has(key) != @levels.any(level => level.name == key.name)
   }
 
+  claim result.base == path.base and every key in result.keys { path.keys.has(key) }
+  claim if names.have_different_names(path.keys) { names.have_different_names(result.keys) }
+
   KeyedPath {
     keys: path.keys.filter(key => not @levels.any(level => level.name == key.name)),
     base: path.base,
@@ -160,4 +206,99 @@ pub fn Layout.carried(self, path: KeyedPath) -> KeyedPath {
 pub fn Layout.fits(self, folder: Str) -> Bool {
   folder.split('/').map(name => names.read_key(name)?.name)
     == @levels.map(level => some(level.name))
+}
+
+// Where a row belongs, for the claims
+
+// The level's key, given its own value in the old path, and its source's.
+spec fn Level.key(self, stated: Value?, source: Value) -> Key {
+  Key { name: @name, value: stated else start_of(source, @period) }
+}
+
+spec fn start_of(value: Value, period: Period?) -> Value {
+  :present(date) = value else return :missing
+  known = period else return value
+  pattern = match known {
+    :year => "YYYY"
+    :month => "YYYY-MM"
+    :day => "YYYY-MM-DD"
+  }
+
+  :present(date[..min(pattern.size, date.size)])
+}
+
+// Each level's key, for a row of the file at `path`.
+pub spec fn Layout.keys_of(self, path: KeyedPath, columns: [Text], row: [Value]) -> [Key] {
+  @levels.map(level => {
+    in_row = if columns.find(level.source) is some(column) and column < row.size {
+      row[column]
+    } else {
+      Value.missing
+    }
+
+    level.key(path.value_of(level.name), path.value_of(level.source) else in_row)
+  })
+}
+
+// A row's new folder reads back as its key for each level, and its whole new path as just those
+// keys and the old path's. That holds whatever number the file's name gets.
+pub proof fn new_path_reads_back(
+  layout: Layout,
+  old_path: Str,
+  folder_keys: [Text],
+  columns: [Text],
+  row: [Value],
+  attempt: Int,
+  parsed: KeyedPath,
+  router: Router,
+  folder: Text,
+  carried: KeyedPath,
+  new_path: Text,
+) {
+  require names.is_visible_name(names.last_name(old_path))
+  require every name in folder_keys { names.can_name_key(name) }
+
+  // These are the steps that DataFile and placement take.
+  require names.parse(old_path, folder_keys) returns parsed
+  require Router(layout, parsed, columns) returns router
+  require router.folder(column => row.get(column) else :missing) returns folder
+  require layout.carried(parsed) == carried
+  require carried.path_in(folder, attempt) == new_path
+
+  spec levels = layout.keys_of(parsed, columns, row)
+  claim names.is_folder_with(folder, levels)
+  claim names.parse(new_path, folder_keys).keys == levels + carried.keys
+  claim every key: Key {
+    names.holds_key(new_path, folder_keys, key)
+      == (levels.has(key) or names.holds_key(old_path, folder_keys, key))
+  }
+
+  prove router.keys_of(column => row.get(column) else :missing) == levels
+  prove names.is_folder_with(folder, levels)
+  prove names.are_named_well(carried.keys) and names.is_base(carried.base)
+  prove names.is_path_with(new_path, names.AnyKeys { keys: levels + carried.keys }.keys)
+  keys_are_kept(layout, parsed, columns, row)
+  prove names.have_different_names(levels + carried.keys)
+  prove names.parse(new_path, folder_keys).keys == levels + carried.keys
+}
+
+proof fn keys_are_kept(layout: Layout, path: KeyedPath, columns: [Text], row: [Value]) {
+  require names.have_different_names(path.keys)
+
+  claim if layout.carried(path) returns carried {
+    names.have_different_names(layout.keys_of(path, columns, row) + carried.keys)
+  }
+
+  claim if layout.carried(path) returns carried {
+    every key in path.keys {
+      layout.keys_of(path, columns, row).has(key) or carried.keys.has(key)
+    }
+  }
+}
+
+// So a survey needn't work out each row's folder when the path settles it.
+pub proof fn path_settles_the_keys(router: Router, row: [Value]) {
+  require not router.needs_rows()
+
+  claim router.keys_of(column => row.get(column) else :missing) == router.keys_of(_ => :missing)
 }

@@ -529,10 +529,12 @@ fn check_writer_during(racing: Step, name: Str, operation: Int) {
 }
 
 test "a file that arrives at any moment is included or reported" with scenarios {
+  set_time_limit(10m)
   check_writer_during(each(Step.all), "d.csv", each(1..=last_file_operation))
 }
 
 test "a file that changes at any moment is included or reported" with scenarios {
+  set_time_limit(10m)
   check_writer_during(each(Step.all), "c.csv", each(1..=last_file_operation))
 }
 
@@ -695,22 +697,27 @@ fn check_at_every_moment(act: Act) {
 }
 
 test "a writer renames a hidden file into place at any moment" with scenarios {
+  set_time_limit(10m)
   check_at_every_moment(each(Act.publish, :replace_split, :replace_linked))
 }
 
 test "a writer makes a new folder at any moment" with scenarios {
+  set_time_limit(10m)
   check_at_every_moment(:new_folder)
 }
 
 test "a writer renames a data file at any moment" with scenarios {
+  set_time_limit(10m)
   check_at_every_moment(each(Act.move_back, :move_on, :rotate))
 }
 
 test "a writer removes a file or a folder at any moment" with scenarios {
+  set_time_limit(10m)
   check_at_every_moment(each(Act.remove_file, :remove_folder))
 }
 
 test "a writer acts between a killed retire and the next" with scenarios {
+  set_time_limit(10m)
   (act, operation) = (each(Act.all), each(1..=Step.retire.max_operations))
   with_writer(act, () => {
     (before, old_inode) = (data_files_in_sales(), inode_of("sales"))

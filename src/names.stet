@@ -53,6 +53,12 @@ pub fn read_key(spelling: Str) -> Key? {
 }
 
 pub fn KeyedPath.value_of(self, name: Str) -> Value? {
+  claim if result is some(value) {
+    any key in @keys { key.name == name and key.value == value }
+  } else {
+    every key in @keys { key.name != name }
+  }
+
   (try @keys.first_where(key => key.name == name)).value
 }
 
@@ -71,9 +77,9 @@ pub fn parse(path: Str, folder_keys: [Text] = []) -> KeyedPath {
     are_named_well(result.keys)
   }
 
-  claim every expected: List<Key> {
-    if is_path_with(path, expected) and have_different_names(expected) {
-      succeeds and result.keys == expected
+  claim every expected: AnyKeys {
+    if is_path_with(path, expected.keys) and have_different_names(expected.keys) {
+      succeeds and result.keys == expected.keys
     }
   }
 
@@ -81,8 +87,8 @@ pub fn parse(path: Str, folder_keys: [Text] = []) -> KeyedPath {
   in_folders = read_folders(parts[..parts.size - 1], folder_keys)
   name = read_file_name(parts[parts.size - 1])
   found = in_folders + name.keys
-  prove every expected: List<Key> {
-    if is_path_with(path, expected) { found == expected }
+  prove every expected: AnyKeys {
+    if is_path_with(path, expected.keys) { found == expected.keys }
   }
 
   prove every key: Key { found.has(key) == holds_key(path, folder_keys, key) }
@@ -196,6 +202,9 @@ pub fn folder_of(path: Str) -> Str {
 }
 
 // How a path is read, for the claims
+
+// Unlike a List, this has no limit on its size.
+pub spec data AnyKeys { keys: List<Key> }
 
 pub spec fn looks_hidden(name: [u8]) -> Bool {
   name.size > 0 and (name[0] == '.' or (name[0] == '_' and not name.has('=')))

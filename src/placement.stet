@@ -42,12 +42,27 @@ fn choose_paths(
   settings: Settings,
   is_taken: fn(Str) -> Bool fails io.Error,
 ) -> Placement {
+  claim if succeeds {
+    name = settings.layout.carried(names.parse(source, settings.folder_keys))
+    folders = survey.by_folder.entry_list()
+    result.outputs.size == folders.size and every at, output in result.outputs {
+      any attempt: Int { name.path_in(folders[at].key, attempt) == output.path }
+    }
+  }
+
   carried = settings.layout.carried(names.parse(source, settings.folder_keys))
   var outputs = List<Output>()
   for folder, tally in survey.by_folder {
+    invariant outputs.size + _rest.size() == survey.by_folder.size
+    invariant every at, output in outputs {
+      any attempt: Int {
+        carried.path_in(survey.by_folder.entry_list()[at].key, attempt) == output.path
+      }
+    }
+
     var attempt = 1
     loop {
-      path = "{folder}/{carried.file_name(attempt)}"
+      path = carried.path_in(folder, attempt)
       if path.split('/').any(name => system.raw_name_bytes(name).size > max_name_bytes) {
         fail NameTooLong { path }
       }
