@@ -1,10 +1,14 @@
 // Builds the new tree beside the old one.
+import file_details
+import io
 import ./catch_up
 import ./data_file { Settings }
 import ./listing { Listing }
 import ./new_tree
+import ./permissions
 import ./plan
 import ./report { Problem }
+import ./split
 import ./workspace { Site, Workspace }
 
 fn open_or_begin(site: Site, settings: Settings) -> Workspace {
@@ -26,6 +30,39 @@ fn open_or_begin(site: Site, settings: Settings) -> Workspace {
 }
 
 pub fn run(site: Site, settings: Settings) -> List<Problem> {
+  // It changes only the work folder, whatever fails. So the old tree is untouched, except that its
+  // files gain links.
+  claim before io.Folder.make_folders(folder, path, _, _) { site.leads_to_work(folder, path) }
+  claim before io.Folder.save(folder, path, _, _, _) { site.leads_to_work(folder, path) }
+  claim before io.Folder.remove(folder, path, _) { site.leads_to_work(folder, path) }
+  claim before io.Folder.remove_tree(folder, path, _) { site.leads_to_work(folder, path) }
+  claim before io.Folder.remove_folder_if_empty(folder, path, _) {
+    site.leads_to_work(folder, path)
+  }
+
+  claim before io.Folder.rename_new(folder, _, _, _, into) {
+    site.is_in_work(folder.name) and into is some(to) and site.is_in_work(to.name)
+  }
+
+  claim before permissions.copy_to_folder(_, to) { site.is_in_work(to.name) }
+  claim before file_details.make_hard_link_in(folder, _, link) { site.leads_to_work(folder, link) }
+  claim before split.write_pieces(_, _, into, _, _) { site.is_in_work(into.name) }
+  claim never uses files except [
+    files.read,
+    io.Folder.lock,
+    io.Folder.sync,
+    io.Folder.sync_tree,
+    io.Folder.make_folders,
+    io.Folder.save,
+    io.Folder.remove,
+    io.Folder.remove_tree,
+    io.Folder.remove_folder_if_empty,
+    io.Folder.rename_new,
+    permissions.copy_to_folder,
+    file_details.make_hard_link_in,
+    split.write_pieces,
+  ]
+
   var workspace = open_or_begin(site, settings)
   progress = catch_up.run(edit workspace)
   progress.summarize(workspace.state)
@@ -35,6 +72,34 @@ pub fn run(site: Site, settings: Settings) -> List<Problem> {
 
 // Removes the new tree.
 pub fn abandon(site: Site) {
+  // Like a build, it changes only the work folder.
+  claim before io.Folder.make_folders(folder, path, _, _) { site.leads_to_work(folder, path) }
+  claim before io.Folder.save(folder, path, _, _, _) { site.leads_to_work(folder, path) }
+  claim before io.Folder.remove(folder, path, _) { site.leads_to_work(folder, path) }
+  claim before io.Folder.remove_tree(folder, path, _) { site.leads_to_work(folder, path) }
+  claim before io.Folder.remove_folder_if_empty(folder, path, _) {
+    site.leads_to_work(folder, path)
+  }
+
+  claim before io.Folder.rename_new(folder, _, _, _, into) {
+    site.is_in_work(folder.name) and into is some(to) and site.is_in_work(to.name)
+  }
+
+  claim before permissions.copy_to_folder(_, to) { site.is_in_work(to.name) }
+  claim never uses files except [
+    files.read,
+    io.Folder.lock,
+    io.Folder.sync,
+    io.Folder.sync_tree,
+    io.Folder.make_folders,
+    io.Folder.save,
+    io.Folder.remove,
+    io.Folder.remove_tree,
+    io.Folder.remove_folder_if_empty,
+    io.Folder.rename_new,
+    permissions.copy_to_folder,
+  ]
+
   var workspace = Workspace.open(site) else return report.say("there's no new tree to abandon")
   if workspace.is_switched {
     fail site.refusal(site.tree, "it has been switched, so the new tree is in use")

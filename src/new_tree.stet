@@ -19,6 +19,10 @@ data Job { source: Text, stamp: Stamp, serial: Int }
 fn staged_name(serial: Int, output: Size) -> Text { "{serial}-{output}" }
 
 fn stage(workspace: Workspace, old_tree: io.Folder, staging: io.Folder, job: Job) -> Survey {
+  claim before file_details.make_hard_link_in(folder, _, link) {
+    workspace.site.leads_to_work(folder, link)
+  }
+
   listing.require_settled(old_tree, job.source, job.stamp)
   permissions.require_not_exposed(old_tree, job.source)
   settings = workspace.state.settings
@@ -46,7 +50,7 @@ pub fn add(edit workspace: Workspace, sources: Map<Text, Stamp>) -> List<Problem
   }
 
   old_tree = workspace.old_tree()
-  staging = workspace.site.home.subfolder(workspace.site.staging())
+  staging = workspace.staging()
   surveys = cores.map(jobs, job => {
     report.attempt(() => stage(workspace, old_tree, staging, job))
   })
@@ -80,7 +84,7 @@ pub fn add(edit workspace: Workspace, sources: Map<Text, Stamp>) -> List<Problem
 // Saves the state, moves the staged files that it records into the new tree, and drops the others.
 pub fn publish(workspace: Workspace) {
   workspace.save()
-  staging = workspace.site.home.subfolder(workspace.site.staging())
+  staging = workspace.staging()
   staging.remove_tree(staged_folder, durable: false)
   staged = Set.of(staging.list_names())
   var moves = Map<Text, Text>()
@@ -117,6 +121,15 @@ const staged_folder = "folder"
 
 // A folder is staged too, so that it never appears with the wrong permissions.
 fn make_folder(new_tree: io.Folder, path: Str, staging: io.Folder) {
+  claim before io.Folder.make_folders(folder, _, _, _) { folder.name == staging.name }
+  claim before permissions.copy_to_folder(_, to) {
+    to.name == workspace.joined(staging.name, staged_folder)
+  }
+
+  claim before io.Folder.rename_new(folder, _, _, _, into) {
+    folder.name == staging.name and into is some(to) and to.name == new_tree.name
+  }
+
   if path.is_empty() or new_tree.exists(path) { return }
   make_folder(new_tree, names.folder_of(path), staging)
   staging.make_folders(staged_folder, mode: 0o700, durable: false)

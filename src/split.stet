@@ -22,12 +22,16 @@ fn Pending.flush(edit self, into: io.Folder, names: [Text]) {
   for index, name in names {
     bytes = replace(edit @pieces[index], [])
     if bytes.is_empty() { continue }
-    piece = into.open_to_write(name, mode: 0o600, durable: false)
+    piece = into.open_to_write(name, create: false)
     piece.add(bytes)
     piece.close()
   }
 
   @size = 0
+}
+
+spec fn is_piece(file: io.File) -> Bool {
+  any io.Folder.open_to_write returned piece { piece.name == file.name }
 }
 
 // Writes the rows that belong in `folders[i]` to the new file `names[i]`, after the file's header.
@@ -42,6 +46,31 @@ pub fn write_pieces(
 ) {
   require names.size == folders.size
 
+  // It changes only files that it has just made. One that was already there could be a link to a
+  // file of the old tree.
+  claim before io.Folder.create_new(folder, _, _, _, _) { folder.name == into.name }
+  claim before io.Folder.open_to_write(folder, name, _, _, _) {
+    folder.name == into.name and io.Folder.create_new(_, name) returned _
+  }
+
+  claim before permissions.copy_to_file(_, to) { is_piece(to) }
+  claim before file_details.set_metadata<io.File>(changed, _, _, _, _, _, _) { is_piece(changed) }
+  claim never uses files except [
+    files.read,
+    io.Folder.create_new,
+    io.Folder.open_to_write,
+    io.File.add,
+    io.File.close,
+    permissions.copy_to_file,
+    file_details.set_metadata,
+  ]
+
+  for at, name in names {
+    invariant every made in names[..at] { io.Folder.create_new(_, made) returned _ }
+
+    into.create_new(name, replacing: none, mode: 0o600).close()
+  }
+
   var piece_of = Map<Text, Size>()
   for index, folder in folders { piece_of[folder] = index }
   var pending = Pending { pieces: List.filled(folders.size, file.preamble) }
@@ -53,7 +82,7 @@ pub fn write_pieces(
   pending.flush(into, names)
   modified = file.handle().stat().modified
   for name in names {
-    piece = into.open_to_write(name, mode: 0o600, durable: false)
+    piece = into.open_to_write(name, create: false)
     permissions.copy_to_file(file.handle(), piece)
     file_details.set_metadata(piece, modified: modified)
   }

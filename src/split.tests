@@ -31,3 +31,11 @@ test "a row that the survey didn't see isn't dropped" {
   io.save("source", "k\nx\ny\nz\n")
   expect split_by_k(["k=x", "k=y"]) fails io.Error { reason: :changed, .. }
 }
+
+test "a piece is never written through a link that has its name" {
+  io.save("source", "k\nx\ny\n")
+  io.save("other", "k\nz\n")
+  file_details.make_hard_link("other", "k=y")
+  expect split_by_k(["k=x", "k=y"]) fails io.Error { reason: :exists, .. }
+  expect io.read_text("other") == "k\nz\n"
+}

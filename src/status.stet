@@ -4,6 +4,8 @@ import ./report
 import ./workspace { Site }
 
 pub fn run(site: Site) {
+  claim never uses files except [files.read]
+
   some((state, phase)) = site.load() else return report.say("no reshape in progress")
   match phase {
     :abandoned => report.say("no reshape in progress")

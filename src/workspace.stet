@@ -23,6 +23,31 @@ pub fn Site.staging(self) -> Text { "{@work()}/staging" }
 pub fn Site.removing(self) -> Text { "{@work()}/removing" }
 fn Site.state_file(self) -> Text { "{@work()}/state.json" }
 
+// Whether an open file or folder with this name is the work folder, or is below it.
+pub spec fn Site.is_in_work(self, name: [u8]) -> Bool {
+  is_within(name, joined(@home.name, @tree + ".reshape"))
+}
+
+// The same, for a path from an open folder. Such a path can't hold `..` or follow a link.
+pub spec fn Site.leads_to_work(self, folder: io.Folder, path: [u8]) -> Bool {
+  @is_in_work(folder.name) or (folder.name == @home.name and is_within(path, @tree + ".reshape"))
+}
+
+spec fn is_within(path: [u8], folder: [u8]) -> Bool {
+  folder.is_prefix_of(path) and (path.size == folder.size or path[folder.size] == '/')
+}
+
+// The name of what is opened at `path`, below the folder with this name.
+pub spec fn joined(folder: [u8], path: [u8]) -> [u8] {
+  if folder == "." {
+    path
+  } else if folder.last() == some('/') {
+    folder + path
+  } else {
+    folder + "/" + path
+  }
+}
+
 // Returns the whole path, for a message.
 pub fn Site.shown(self, path: Str) -> Text { "{@home_path}/{path}" }
 
@@ -96,6 +121,8 @@ pub type Workspace {
 
 // Returns none if no reshape is in progress, after removing any traces of the last one.
 pub fn Workspace.open(site: Site) -> Workspace? {
+  claim if succeeds and result is some(opened) { identical(opened.site, site) }
+
   _ = site.home.subfolder(site.tree)
 
   // The last command may have been killed between a change here, such as the swap, and its sync.
@@ -113,6 +140,8 @@ pub fn Workspace.open(site: Site) -> Workspace? {
 }
 
 pub fn Workspace.begin(site: Site, settings: Settings) -> Workspace {
+  claim if succeeds { identical(result.site, site) and not result.is_switched }
+
   // The work folder gets the same mode, and could then be neither filled nor removed.
   if (file_details.metadata_of(site.home.subfolder(site.tree)).mode & 0o200) == 0 {
     fail site.refusal(site.tree, "its owner may not write in it")
@@ -172,7 +201,18 @@ pub fn Workspace.new_path(self) -> Text {
 }
 
 pub fn Workspace.old_tree(self) -> io.Folder { @site.home.subfolder(@old_path()) }
-pub fn Workspace.new_tree(self) -> io.Folder { @site.home.subfolder(@new_path()) }
+
+pub fn Workspace.new_tree(self) -> io.Folder {
+  claim if succeeds and not @is_switched { @site.is_in_work(result.name) }
+
+  @site.home.subfolder(@new_path())
+}
+
+pub fn Workspace.staging(self) -> io.Folder {
+  claim if succeeds { @site.is_in_work(result.name) }
+
+  @site.home.subfolder(@site.staging())
+}
 
 pub fn Workspace.trees(self) -> Trees {
   Trees { old_tree: @old_tree(), new_tree: @new_tree(), settings: @state.settings }
