@@ -10,6 +10,16 @@ import ./workspace { Workspace }
 // Adds the listing's new files to the live tree. Returns the ones that it couldn't add.
 pub fn include(edit workspace: Workspace, listing: Listing) -> List<Problem> {
   require workspace.is_switched
+  claim if succeeds and result.is_empty() {
+    every path, _ in listing.files { workspace.state.records.has(path) }
+  }
+
+  // A file that's in the live tree already isn't added again under another name.
+  claim before new_tree.add(_, added) {
+    every path, record in (old workspace).state.records {
+      listing.files.has(path) and every _, stamp in added { stamp.inode != record.stamp.inode }
+    }
+  }
 
   arrived = workspace.state.unrecorded(listing)
   gone = workspace.state.records.keys().filter(path => not listing.files.has(path))
@@ -30,6 +40,10 @@ pub fn include(edit workspace: Workspace, listing: Listing) -> List<Problem> {
     Map.of(workspace.state.records.entry_list(), entry => (entry.value.stamp.inode, entry.key))
   var problems = List<Problem>(), new_files = Map<Text, Stamp>()
   for path, stamp in arrived {
+    invariant if problems.is_empty() {
+      every done, _ in arrived { _rest.has(done) or new_files.has(done) }
+    }
+
     if by_inode.get(stamp.inode) is some(earlier) {
       problems.push(Problem {
         path,

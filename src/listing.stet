@@ -20,9 +20,39 @@ pub data Listing {
   folders: List<Text> = [],
 }
 
+pub spec fn is_hidden_path(path: [u8]) -> Bool {
+  any name in path.parts('/') { names.looks_hidden(name) }
+}
+
+spec fn Listing.has_all(self, entries: [io.Entry]) -> Bool {
+  every entry in entries {
+    entry.stat.kind is :folder
+      or @files.has(entry.name)
+      or @hidden.has(entry.name)
+      or @irregular.has(entry.name)
+  }
+}
+
 pub fn Listing.of(tree: io.Folder) -> Listing {
+  claim if succeeds {
+    any io.Folder.walk(walked, _, _, _) returned found {
+      walked.name == tree.name and result.has_all(found)
+    }
+  }
+
+  claim if succeeds {
+    every path in result.hidden { is_hidden_path(path) }
+  }
+
+  claim if succeeds {
+    every path, _ in result.files { not is_hidden_path(path) }
+  }
+
   var listing = Listing {}
-  for entry in tree.walk(enter: _ => true) {
+  entries = tree.walk(enter: _ => true)
+  for at, entry in entries {
+    invariant listing.has_all(entries[..at])
+
     if entry.stat.kind is :folder {
       listing.folders.push(entry.name)
     } else if entry.name.split('/').any(name => names.is_hidden(name)) {
@@ -53,6 +83,18 @@ pub Unsettled is Shown {
 
 // Fails unless the file still has this stamp, and nobody is known to have it open for writing.
 pub fn require_settled(tree: io.Folder, path: Str, stamp: Stamp) {
+  claim if succeeds {
+    any io.Folder.stat(folder, name) returned some(stat) {
+      folder.name == tree.name
+        and name == path
+        and (stat.inode, stat.size, stat.modified) == (stamp.inode, stamp.size, stamp.modified)
+    }
+  }
+
+  claim before io.Folder.stat(_, _) {
+    last io.Folder.is_open_for_writing(_, path) returned answer and answer != some(true)
+  }
+
   // In this order, a writer can't finish unseen between the two questions.
   if tree.is_open_for_writing(path) == some(true) { fail Unsettled.being_written }
   if tree.stat(path).map(stat => Stamp.of(stat)) != some(stamp) { fail Unsettled.changed }

@@ -74,6 +74,23 @@ fn site_of(tree: Path) -> Site {
 }
 
 fn run(command: Command) -> List<Problem> {
+  // Each command changes files only by its own function, whose claims say how.
+  claim before switch.run(_) { command is :switch(_) }
+  claim before retire.run(_, discards) {
+    command is :retire(_, options) and discards == options.discard_hidden
+  }
+
+  claim before build.run(_, _) { command is :build(_, _) }
+  claim before build.abandon(_) { command is :abandon(_) }
+  claim never uses files except [
+    files.read,
+    io.Folder.open_to_edit,
+    build.run,
+    build.abandon,
+    switch.run,
+    retire.run,
+  ]
+
   match command {
     :plan(tree, options) => plan.run(io.Folder.open_to_read(tree.path()), options.settings())
     :build(tree, options) => build.run(site_of(tree.path()), options.settings())

@@ -42,9 +42,18 @@ fn stage(workspace: Workspace, old_tree: io.Folder, staging: io.Folder, job: Job
 
 // Adds these files, which have no records yet. Returns the ones that it couldn't add.
 pub fn add(edit workspace: Workspace, sources: Map<Text, Stamp>) -> List<Problem> {
+  claim every path, _ in (old workspace).state.records { workspace.state.records.has(path) }
+  claim if succeeds and result.is_empty() {
+    every path, _ in sources { workspace.state.records.has(path) }
+  }
+
   if sources.is_empty() { return [] }
   var jobs = List<Job>()
   for source, stamp in sources {
+    invariant every path, _ in sources {
+      _rest.has(path) or any job in jobs { job.source == path }
+    }
+
     jobs.push(Job { source, stamp, serial: workspace.state.next_serial })
     workspace.state.next_serial += 1
   }
@@ -59,6 +68,11 @@ pub fn add(edit workspace: Workspace, sources: Map<Text, Stamp>) -> List<Problem
   new_tree = workspace.new_tree()
   var taken = workspace.state.output_paths(), problems = List<Problem>()
   for index, job in jobs {
+    invariant every path, _ in (old workspace).state.records { workspace.state.records.has(path) }
+    invariant if problems.is_empty() {
+      every done in jobs[..index] { workspace.state.records.has(done.source) }
+    }
+
     outcome = placement.place(job.source, surveys[index], workspace.state.settings, path => {
       taken.has(path) or new_tree.exists(path)
     })
@@ -110,10 +124,29 @@ pub fn publish(workspace: Workspace) {
 // Moves a file, and replaces nothing. A power cut during an earlier try can have left it with both
 // names, which makes it the same file at each.
 pub fn move_new(from: io.Folder, name: Str, into: io.Folder, path: Str) {
+  claim before io.Folder.remove(folder, removed, _) {
+    folder.name == from.name and is_second_name(folder, removed)
+  }
+
   from.rename_new(name, path, durable: false, into: into) catch e {
     if e.reason is not :exists or from.stat(name)?.inode != into.stat(path)?.inode { fail e }
     into.sync(names.folder_of(path))
     from.remove(name, durable: false)
+  }
+}
+
+// Whether a move of this file was refused, and the same file was found to be at its target already.
+pub spec fn is_second_name(folder: io.Folder, name: Str) -> Bool {
+  any io.Folder.rename_new(_, moved, path, _, into) failed _ {
+    moved == name and into is some(target) and any inode: Int? {
+      was_seen(folder, name, inode) and was_seen(target, path, inode)
+    }
+  }
+}
+
+spec fn was_seen(folder: io.Folder, path: Str, inode: Int?) -> Bool {
+  any io.Folder.stat(asked, name) returned stat {
+    asked.name == folder.name and name == path and stat?.inode == inode
   }
 }
 

@@ -5,7 +5,7 @@ import io
 import ./data_file { DataFile, Settings, Survey, Tally }
 import ./listing { Listing, Stamp }
 import ./names
-import ./report { Problem }
+import ./report { Outcome, Problem }
 import ./state { Record, State }
 
 // What a file in the new tree holds, and the folder that it's in.
@@ -83,6 +83,12 @@ pub fn Trees.reconcile(self, source: Str, stamp: Stamp, record: Record) -> Recon
   Reconciled { stamp, rows }
 }
 
+fn Trees.try_to_reconcile(self, source: Str, stamp: Stamp, record: Record) -> Outcome<Reconciled> {
+  claim if succeeds and result is :done(file) { file.stamp == stamp }
+
+  report.attempt(() => @reconcile(source, stamp, record))
+}
+
 pub fn Trees.require_settled(self, source: Str, reconciled: Reconciled) {
   listing.require_settled(@old_tree, source, reconciled.stamp)
 }
@@ -95,14 +101,34 @@ pub fn Trees.reconcile_rest(
   listing: Listing,
   edit reconciled: Map<Text, Reconciled>,
 ) -> List<Problem> {
+  claim every path, _ in reconciled { (old reconciled).has(path) or listing.files.has(path) }
+  claim if succeeds and result.is_empty() {
+    every path, stamp in listing.files {
+      if state.records.has(path) and not (old reconciled).has(path) {
+        reconciled.get(path) is some(file) and file.stamp == stamp
+      }
+    }
+  }
+
   sources =
     listing.files.keys().filter(path => state.records.has(path) and not reconciled.has(path))
   outcomes = cores.map(sources, source => {
-    report.attempt(() => @reconcile(source, listing.files[source], state.records[source]))
+    @try_to_reconcile(source, listing.files[source], state.records[source])
   })
+
+  prove every index, source in sources {
+    if outcomes[index] is :done(file) { some(file.stamp) == listing.files.get(source) }
+  }
 
   var problems = List<Problem>()
   for index, path in sources {
+    invariant every done, _ in reconciled { (old reconciled).has(done) or listing.files.has(done) }
+    invariant if problems.is_empty() {
+      every done in sources[..index] {
+        reconciled.get(done) is some(file) and some(file.stamp) == listing.files.get(done)
+      }
+    }
+
     match outcomes[index] {
       :done(proven) => reconciled[path] = proven
       :failed(reason) => problems.push(Problem { path, reason })

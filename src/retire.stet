@@ -1,14 +1,86 @@
 // Removes the old tree, a file at a time, and only the files whose rows are in the live tree.
+import file_details
 import io
+import ./catch_up
 import ./late
-import ./listing { Listing }
+import ./listing { Listing, Stamp, is_hidden_path }
 import ./names
 import ./new_tree
-import ./reconcile { Reconciled }
+import ./permissions
+import ./reconcile { Reconciled, Trees }
 import ./report { Problem }
+import ./split
 import ./workspace { Site, Workspace }
 
+// Whether the old tree has been listed, and each file in that listing has been reconciled as it was
+// listed, or else is hidden and may be discarded.
+spec fn is_all_accounted_for(site: Site, discards_hidden: Bool) -> Bool {
+  any Listing.of(tree) returned listed {
+    site.is_folder(tree, "standby")
+      and listed.irregular.is_empty()
+      and (discards_hidden or listed.hidden.is_empty())
+      and any Trees.reconcile_rest(_, _, _, reconciled) returned _ {
+        catch_up.is_all_reconciled(listed, reconciled)
+      }
+  }
+}
+
+// Whether this file has been found to have this stamp, and not to be open for writing.
+spec fn was_settled(folder: io.Folder, name: Str, stamp: Stamp) -> Bool {
+  any listing.require_settled(asked, path, expected) returned _ {
+    asked.name == folder.name and path == name and expected == stamp
+  }
+}
+
+spec fn is_as_reconciled(folder: io.Folder, name: Str) -> Bool {
+  any Trees.reconcile_rest(_, _, _, reconciled) returned _ {
+    any _, file in reconciled { was_settled(folder, name, file.stamp) }
+  }
+}
+
 pub fn run(site: Site, discards_hidden: Bool) -> List<Problem> {
+  // No file is moved out of the old tree, or removed, while any is unaccounted for.
+  claim before remove_files(_, _) { is_all_accounted_for(site, discards_hidden) }
+  claim before io.Folder.rename_new(folder, _, _, _, _) {
+    site.is_folder(folder, "staging")
+      or site.is_folder(folder, "removing")
+      or (site.is_folder(folder, "standby") and is_all_accounted_for(site, discards_hidden))
+  }
+
+  claim before io.Folder.remove(folder, path, _) {
+    site.is_bookkeeping(folder, path)
+      or new_tree.is_second_name(folder, path)
+      or is_all_accounted_for(site, discards_hidden)
+  }
+
+  // Data files go by way of the folder `removing`. Any other is hidden, and goes only on request.
+  claim before io.Folder.remove(folder, path, _) {
+    site.is_bookkeeping(folder, path)
+      or (site.is_folder(folder, "removing")
+        and (new_tree.is_second_name(folder, path) or is_as_reconciled(folder, path)))
+      or (site.is_folder(folder, "standby") and is_hidden_path(path) and discards_hidden)
+  }
+
+  claim before io.Folder.remove_tree(folder, _, _) { site.is_folder(folder, "staging") }
+  claim before io.Folder.save(folder, path, _, _, _) { site.is_bookkeeping(folder, path) }
+
+  // Of these, only the calls that are named above can move, remove or replace a file.
+  claim never uses files except [
+    files.read,
+    io.Folder.lock,
+    io.Folder.sync,
+    io.Folder.sync_tree,
+    io.Folder.make_folders,
+    io.Folder.save,
+    io.Folder.remove,
+    io.Folder.remove_tree,
+    io.Folder.remove_folder_if_empty,
+    io.Folder.rename_new,
+    permissions.copy_to_folder,
+    file_details.make_hard_link_in,
+    split.write_pieces,
+  ]
+
   var workspace = Workspace.open(site) else {
     report.say("there's no old tree to retire")
     return []
@@ -31,6 +103,8 @@ pub fn run(site: Site, discards_hidden: Bool) -> List<Problem> {
 
 // Removes nothing unless every file is accounted for.
 fn account_and_remove(edit workspace: Workspace, discards_hidden: Bool) -> List<Problem> {
+  require workspace.is_switched
+
   var problems = put_back(workspace)
   trees = workspace.trees()
   listing = Listing.of(trees.old_tree)
@@ -38,7 +112,13 @@ fn account_and_remove(edit workspace: Workspace, discards_hidden: Bool) -> List<
   problems += late.include(edit workspace, listing)
   problems += trees.reconcile_rest(workspace.state, listing, edit reconciled)
   problems += listing.problems()
-  for path in listing.hidden {
+  for at, path in listing.hidden {
+    invariant if problems.is_empty() {
+      (discards_hidden or at == 0)
+        and listing.irregular.is_empty()
+        and catch_up.is_all_reconciled(listing, reconciled)
+    }
+
     if not discards_hidden {
       problems.push(Problem { path, reason: "it's hidden, so move it or pass --discard-hidden" })
     } else if trees.old_tree.is_open_for_writing(path) == some(true) {
@@ -49,6 +129,7 @@ fn account_and_remove(edit workspace: Workspace, discards_hidden: Bool) -> List<
   late.warn_of_misplaced(workspace)
   if not problems.is_empty() { return problems }
 
+  prove is_all_accounted_for(workspace.site, discards_hidden)
   report.say(reconcile.summary(reconciled, listing))
   remove_files(workspace, reconciled)
   for path in listing.hidden { trees.old_tree.remove(path, durable: false) }
@@ -58,8 +139,15 @@ fn account_and_remove(edit workspace: Workspace, discards_hidden: Bool) -> List<
 // A writer could replace a file between a look at it and its removal. So the files are first moved
 // to where no writer can open them by name, and looked at there.
 fn remove_files(workspace: Workspace, reconciled: Map<Text, Reconciled>) {
+  require workspace.is_switched
+  claim before io.Folder.rename_new(folder, _, _, _, into) {
+    workspace.site.is_folder(folder, "standby")
+      and into is some(to)
+      and workspace.site.is_folder(to, "removing")
+  }
+
   old_tree = workspace.old_tree()
-  removing = workspace.site.home.subfolder(workspace.site.removing())
+  removing = workspace.removing()
   for path, _ in reconciled {
     name = "{workspace.state.records[path].serial}"
     old_tree.rename_new(
@@ -80,14 +168,22 @@ fn remove_if_unchanged(removing: io.Folder, name: Str, file: Reconciled) {
     last listing.require_settled(_, removed, file.stamp) returned _
   }
 
+  claim before io.Folder.remove(folder, removed, _) {
+    folder.name == removing.name and was_settled(folder, removed, file.stamp)
+  }
+
   listing.require_settled(removing, name, file.stamp) catch listing.Unsettled(_) { return }
   removing.remove(name, durable: false)
 }
 
 // Returns to the old tree the files that were moved out of it and not removed.
 fn put_back(workspace: Workspace) -> List<Problem> {
+  claim before io.Folder.rename_new(folder, _, _, _, _) {
+    workspace.site.is_folder(folder, "removing")
+  }
+
   old_tree = workspace.old_tree()
-  removing = workspace.site.home.subfolder(workspace.site.removing())
+  removing = workspace.removing()
   left = Set.of(removing.list_names())
   var problems = List<Problem>()
   for path, record in workspace.state.records {

@@ -42,6 +42,10 @@ pub fn State.output_paths(self) -> Set<Text> {
 
 // Returns the listing's data files that aren't in the new tree.
 pub fn State.unrecorded(self, listing: Listing) -> Map<Text, Stamp> {
+  claim every path: Text {
+    result.get(path) == if @records.has(path) { none } else { listing.files.get(path) }
+  }
+
   var files = copy listing.files
   files.retain((path, _) => not @records.has(path))
   files

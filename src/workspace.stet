@@ -33,6 +33,27 @@ pub spec fn Site.leads_to_work(self, folder: io.Folder, path: [u8]) -> Bool {
   @is_in_work(folder.name) or (folder.name == @home.name and is_within(path, @tree + ".reshape"))
 }
 
+// Whether this is in staging, or is the work folder itself, the state or an unfinished save.
+pub spec fn Site.is_bookkeeping(self, folder: io.Folder, path: Str) -> Bool {
+  if @is_folder(folder, "staging") { return true }
+  work = @tree + ".reshape"
+  if folder.name != @home.name or not is_within(path, work) { return false }
+  if path.size == work.size { return true }
+  name = path.bytes[work.size + 1..]
+  name == "state.json" or (name.size <= Size.max_items() and file_trees.is_unfinished(name))
+}
+
+// Whether this is the work folder's own folder of that name.
+pub spec fn Site.is_folder(self, folder: io.Folder, name: [u8]) -> Bool {
+  folder.name == name_in_work(@home.name, @tree, name)
+}
+
+spec fn name_in_work(home: [u8], tree: [u8], name: [u8]) -> [u8] {
+  opaque
+
+  joined(home, tree + ".reshape/" + name)
+}
+
 spec fn is_within(path: [u8], folder: [u8]) -> Bool {
   folder.is_prefix_of(path) and (path.size == folder.size or path[folder.size] == '/')
 }
@@ -94,6 +115,8 @@ pub fn Site.load(self) -> (State, Phase)? {
 
 // Empties the work folder, but only of what holds no rows.
 fn Site.clear(self) {
+  claim before io.Folder.remove(folder, path, _) { @is_bookkeeping(folder, path) }
+
   for folder in [@staging(), @removing(), @standby()] {
     if not @home.remove_folder_if_empty(folder) and @home.exists(folder) {
       fail @refusal(folder, "it holds files that reshape can't account for")
@@ -200,7 +223,11 @@ pub fn Workspace.new_path(self) -> Text {
   if @is_switched { @site.tree } else { @site.standby() }
 }
 
-pub fn Workspace.old_tree(self) -> io.Folder { @site.home.subfolder(@old_path()) }
+pub fn Workspace.old_tree(self) -> io.Folder {
+  claim if succeeds and @is_switched { @site.is_folder(result, "standby") }
+
+  @site.home.subfolder(@old_path())
+}
 
 pub fn Workspace.new_tree(self) -> io.Folder {
   claim if succeeds and not @is_switched { @site.is_in_work(result.name) }
@@ -209,11 +236,21 @@ pub fn Workspace.new_tree(self) -> io.Folder {
 }
 
 pub fn Workspace.staging(self) -> io.Folder {
-  claim if succeeds { @site.is_in_work(result.name) }
+  claim if succeeds {
+    @site.is_in_work(result.name) and @site.is_folder(result, "staging")
+  }
 
   @site.home.subfolder(@site.staging())
 }
 
+pub fn Workspace.removing(self) -> io.Folder {
+  claim if succeeds { @site.is_folder(result, "removing") }
+
+  @site.home.subfolder(@site.removing())
+}
+
 pub fn Workspace.trees(self) -> Trees {
+  claim if succeeds and @is_switched { @site.is_folder(result.old_tree, "standby") }
+
   Trees { old_tree: @old_tree(), new_tree: @new_tree(), settings: @state.settings }
 }
