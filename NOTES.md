@@ -7,6 +7,9 @@
   the row ends before it. An empty cell is empty, quoted or not. `NULL` and `\N` are plain values.
 - **Where does the day go, once the folders are months?** It may be nowhere in the rows, and a
   linked file can't gain a column. So a key that's no longer a folder moves into the file's name.
+- **Is a late copy of a file new data?** It's taken to be, as it is before the switch. So if a writer
+  copies or merges old files after the switch, and the copy is included while the originals are still
+  there, the live tree has those rows twice.
 
 ## Rules that must always hold
 1. Every row is in the new tree exactly once, byte for byte, under the keys that describe it.
@@ -36,6 +39,8 @@
   compressed and UTF-16 files have), an unclosed quote, text after a closing quote, a carriage return
   with no line feed, a file that can't be read or linked, and a new name of over 255 bytes.
 - If a key comes from the rows, so are a row with extra cells and two columns with the key's name.
+- With `--columns`, a file fails to reconcile and is reported if a byte-order mark from its middle
+  would become the start of a piece.
 - If a file's new name is taken, it gets a number, as in `part~2.csv`. If its own name has a comma,
   the number goes before the first one, as in `a~2,b.csv`.
 - A piece has its source's header, permissions and modification time. New folders have the top
@@ -43,7 +48,8 @@
   the folders below the top aren't looked at or carried over.
 - Before the switch, a file that's removed from the old tree leaves the new one too. After it, that
   only gets a warning, and late files are then reported and not included, since they may be the same
-  rows under another name. A late file with the inode of one that is already included is reported too.
+  rows under another name. So is a late file with the inode of one that's already included.
+- Once a `retire` has removed a data file, the next one reports a late file and doesn't include it.
 - A build or a switch catches up five times at most, and then reports what's still changing.
 - A build that's killed keeps the files of its finished passes, and does the last pass again.
 - If TREE is a symbolic link, its target is reshaped. TREE.reshape is beside that target.

@@ -66,7 +66,8 @@ before you retire it, or pass `retire --discard-hidden`.
 Writers can go on during a build. Move them to the new layout at the switch, which needs a moment
 with no changes. Once the new tree is live, reshape only adds to it:
 
-- A new file that still reaches the old tree is included by `switch` or `retire`.
+- A new file that still reaches the old tree is included by `switch` or `retire`. If it may be an old
+  file under a new name, it's reported and kept.
 - If an old file has changed so that the live tree no longer has just its rows, it's reported and
   kept. Carry the change over by hand, delete that file, and retire again.
 - A file that's written to the live tree in the old layout gets a warning. Another reshape with the
@@ -78,29 +79,59 @@ else, a writer is noticed only when it changes the file's size or time.
 
 ## What's proved, and what's tested
 
-Proved, for every input:
+**Proved of keys and paths,** for every input:
 
 - A value reads back from its spelling, so two values never share one, and nor do missing and empty.
   No spelling has a `/`, `,` or `=` in it.
 - Taking a date's year, month or day keeps a missing value missing and an empty one empty, and turns
   no other value into either.
-- Each key of an old path is either one of the new levels or is kept for the file's name, and a
-  level's value never contradicts the path's. Looking the keys up, and joining them into the new
-  path, are only tested.
+- If a path is accepted, every key that it holds is found, and no other.
+- If a row is given a new path, its folders read back as the row's key for each level: the old
+  path's value or else the cell's, cut to the year, month or day. The whole path reads back as just
+  those keys and the old path's, whatever number the name gets.
+- A file that's placed gets one such path for each folder that its rows were counted under.
+
+These start from a row's cells. Cutting a file into rows and cells, counting them by folder, writing
+them to the right piece and choosing a name that's free are only tested. So is which dates, paths and
+rows are refused.
+
+**Proved of the commands:**
+
+- `plan` and `status` change no file.
+- `build` and `abandon` change nothing outside TREE.reshape, even if they fail, except that old files
+  gain and lose links. Rows are written only to files that have just been created, so never through
+  a link to an old file.
 - The comparison that reconciles a file passes exactly when each folder has one output, with the
   expected row count and fingerprint, and there's no other output.
 - The trees are exchanged only after every data file in the last listing has been reconciled, with
   the inode, size and time that the listing shows.
-- `plan` writes no file.
+- After the switch, no file is added while an included one is missing from the old tree's listing, or
+  if it has the inode that an included one had.
+- `retire` moves no file out of the old tree, and removes none, until it has listed that tree and
+  reconciled every data file in the listing. Any other file there has to be hidden, and
+  `--discard-hidden` given.
+- A file that it then removes is either hidden, or has been moved aside and found to have the inode,
+  size and time of a reconciled one. Otherwise it removes only its own state and staged files, empty
+  folders, and a spare name that a power cut left for a file. It moves or removes no file of the
+  live tree.
 
-Checked on every run: reconciling reads both trees again, and compares each file's row counts and a
-64-bit fingerprint of its header and rows. `retire` does so once more, and looks at each file again
-just before it removes it.
+These are about the calls that one run makes, and know a folder by the path that it was opened at.
+They don't cover someone who moves the trees meanwhile, or a write that keeps a file's size and time.
+Nor do they say that a command ever succeeds. That's only tested, and so is that `switch` leaves the
+old tree alone before the exchange, though it catches up with the same code as `build`.
 
-Only tested: listing a tree, parsing paths and rows, splitting and linking, against a model of the
-whole job and against awk on two million rows; recovery from kills, power cuts and disk errors; a
-writer that acts before each file operation of `build`, `switch` and `retire`; and two commands at
-once.
+**Checked on every run:** reconciling reads both trees again, and compares each file's row counts and
+a 64-bit fingerprint of its header and rows. `retire` does so once more.
+
+**Only tested:**
+
+- The whole job, against a model that gives each new file's path and bytes, and says which are links.
+  It draws names that collide, dates and several keys in the rows, `--from`, `--columns`, tabs, CRLF,
+  byte-order marks, blank lines and a last row with no line ending. awk checks two million rows.
+- Recovery from kills, power cuts and disk errors, and two commands at once.
+- A writer that acts once, before any file operation of `build`, `switch` or `retire`. It saves a
+  file, renames a hidden one into place, moves or rotates one, removes a file or a folder, or makes a
+  new folder. All but the first also come between a killed `retire` and the next.
 
 On four cores, splitting 2.3 GB (40 million rows) took 19 s and 96 MB of memory, and `switch` and
 `retire` took 7 s each. Memory grows with the number of files and with the longest row.
