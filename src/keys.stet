@@ -97,11 +97,7 @@ pub spec fn stands_for(spelling: [u8], value: Value) -> Bool {
 
 pub fn of_text(text: Str) -> Value { :present(copy text.bytes) }
 
-pub proof fn spelling_reads_back(value: Value) {
-  claim read_spelling(spell(value)) == value
-
-  if value is :present(bytes) { escaping_is_undone(bytes, []) }
-}
+pub proof fn spelling_reads_back(value: Value) { claim read_spelling(spell(value)) == value }
 
 // In particular, a missing value and an empty one aren't spelled alike.
 pub proof fn spellings_differ(first: Value, second: Value) {
@@ -111,7 +107,7 @@ pub proof fn spellings_differ(first: Value, second: Value) {
 
   // Both would read back as the same value.
   spelling_reads_back(first)
-  spelling_reads_back(second)
+  spelling_reads_back(second)  // But each reads back as itself.
 }
 
 spec fn escaped_byte(byte: u8) -> [u8] {

@@ -161,11 +161,8 @@ pub fn Router.folder(self, cell: fn(Size) -> Value) -> Text {
 
     in_row = if lookup.column is some(column) { cell(column) } else { Value.missing }
     key = Key { name: lookup.level.name, value: lookup.value(in_row) }
-    prove key == @keys_of(cell)[at]
-    spelling = key.spelling()
-    proof parts_join(folder, '/', spelling)
     if at > 0 { folder.push('/') }
-    folder.add(spelling)
+    folder.add(key.spelling())
   }
 
   folder

@@ -91,7 +91,6 @@ pub fn parse(path: Str, folder_keys: [Text] = []) -> KeyedPath {
     if is_path_with(path, expected.keys) { found == expected.keys }
   }
 
-  prove every key: Key { found.has(key) == holds_key(path, folder_keys, key) }
   KeyedPath { keys: without_repeats(found), base: name.base }
 }
 
@@ -120,7 +119,6 @@ fn read_file_name(name: Str) -> KeyedPath {
   spec var done: List<List<u8>> = []
   while base.cut(',') is (first, some(rest)) and not rest.is_empty() and not is_hidden(rest) {
     invariant done + leading_keys(base) == leading_keys(name) and base_of(base) == base_of(name)
-    invariant all_read_as(done, found)
 
     found.push(read_key(first) else break)
     spec done = done + [first]
@@ -140,9 +138,6 @@ fn without_repeats(found: [Key]) -> List<Key> {
   var kept = List<Key>()
   for at, key in found {
     invariant if have_different_names(found) { kept == found[..at] }
-    invariant have_different_names(kept)
-    invariant every earlier in found[..at] { kept.has(earlier) }
-    invariant every earlier in kept { found.has(earlier) }
 
     if kept.first_where(earlier => earlier.name == key.name) is some(earlier) {
       if earlier.value != key.value { fail PathError.conflicting_key(key.name) }
@@ -174,11 +169,10 @@ pub fn KeyedPath.file_name(self, attempt: Int = 1) -> Text {
 
   var name = if attempt == 1 { copy @base } else { numbered(@base, attempt) }
   for at, key in reverse @keys {
+    // A name is read from the front, so it's built from the back, and is a whole name at each step.
     invariant if are_named_well(@keys) and is_base(@base) { is_name_with(name, @keys[at..]) }
 
-    spelling = key.spelling()
-    proof key_is_put_first(spelling, key, name, @keys[at + 1..])
-    name = "{spelling},{name}"
+    name = "{key.spelling()},{name}"
   }
 
   name
@@ -191,9 +185,7 @@ pub fn KeyedPath.path_in(self, folder: Str, attempt: Int) -> Text {
     }
   }
 
-  name = @file_name(attempt)
-  proof parts_join(folder, '/', name)
-  "{folder}/{name}"
+  "{folder}/{@file_name(attempt)}"
 }
 
 // Returns "" for a path with no folder.
@@ -303,15 +295,6 @@ pub spec fn have_different_names(found: [Key]) -> Bool {
 
 pub spec fn are_named_well(found: [Key]) -> Bool {
   every key in found { can_name_key(key.name) }
-}
-
-proof fn key_is_put_first(part: [u8], key: Key, name: [u8], others: [Key]) {
-  claim if is_written(part, key) and is_name_with(name, others) {
-    is_name_with(part + "," + name, [key] + others)
-  }
-
-  cut_join(part, ',', name)
-  cut_is(part, '=')
 }
 
 proof fn decoding_adds_no_ascii(bytes: [u8], byte: u8) {

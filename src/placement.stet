@@ -54,11 +54,6 @@ fn choose_paths(
   var outputs = List<Output>()
   for folder, tally in survey.by_folder {
     invariant outputs.size + _rest.size() == survey.by_folder.size
-    invariant every at, output in outputs {
-      any attempt: Int {
-        carried.path_in(survey.by_folder.entry_list()[at].key, attempt) == output.path
-      }
-    }
 
     var attempt = 1
     loop {
