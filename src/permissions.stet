@@ -4,11 +4,33 @@ import io
 import unix { Metadata }
 import ./names
 
+// `from` is in the old tree, so this changes only `to`.
 pub fn copy_to_file(from: io.File, to: io.File) {
+  claim before file_details.copy_permissions<io.File, io.File>(_, changed, _) {
+    changed.name == to.name
+  }
+
+  claim never uses files except [files.read, file_details.copy_permissions]
+
   if not file_details.copy_permissions(from, to) { fail from.error(:denied) }
 }
 
+// The same, for a folder.
 pub fn copy_to_folder(from: io.Folder, to: io.Folder) {
+  claim before file_details.copy_permissions<io.Folder, io.Folder>(_, changed, _) {
+    changed.name == to.name
+  }
+
+  claim before file_details.set_metadata<io.Folder>(changed, _, _, _, _, _, _) {
+    changed.name == to.name
+  }
+
+  claim never uses files except [
+    files.read,
+    file_details.copy_permissions,
+    file_details.set_metadata,
+  ]
+
   if not file_details.copy_permissions(from, to) { fail from.error("", :denied) }
 
   // That left out the set-group-ID and sticky bits.
