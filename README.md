@@ -99,8 +99,8 @@ rows are refused.
 
 - `plan` and `status` change no file.
 - `build` and `abandon` change nothing outside TREE.reshape, even if they fail, except that old files
-  gain and lose links. Rows are written only to files that have just been created, so never through
-  a link to an old file.
+  gain and lose links. Nor does `switch`, until it exchanges the trees. Rows are written only to files
+  that have just been created, so never through a link to an old file.
 - The comparison that reconciles a file passes exactly when each folder has one output, with the
   expected row count and fingerprint, and there's no other output.
 - The trees are exchanged only after every data file in the last listing has been reconciled, with
@@ -117,8 +117,8 @@ rows are refused.
 
 These are about the calls that one run makes, and know a folder by the path that it was opened at.
 They don't cover someone who moves the trees meanwhile, or a write that keeps a file's size and time.
-Nor do they say that a command ever succeeds. That's only tested, and so is that `switch` leaves the
-old tree alone before the exchange, though it catches up with the same code as `build`.
+Nor do they say that a command ever succeeds. That's only tested, and so is telling whether an
+earlier run has exchanged the trees.
 
 **Checked on every run:** reconciling reads both trees again, and compares each file's row counts and
 a 64-bit fingerprint of its header and rows. `retire` does so once more.

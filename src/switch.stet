@@ -1,11 +1,20 @@
 // Puts the new tree in the old one's place.
+import file_details
+import io
 import ./catch_up
 import ./late
 import ./listing { Listing }
 import ./new_tree
+import ./permissions
 import ./reconcile { Reconciled }
 import ./report { Problem }
+import ./split
 import ./workspace { Site, Workspace }
+
+// Whether the trees have been exchanged, by this run or an earlier one.
+spec fn is_exchanged() -> Bool {
+  Workspace.swap_trees returned _ or any Workspace.open returned some(opened) { opened.is_switched }
+}
 
 pub fn run(site: Site) -> List<Problem> {
   claim before Workspace.swap_trees(_) {
@@ -13,6 +22,55 @@ pub fn run(site: Site) -> List<Problem> {
       and progress.problems.is_empty()
       and catch_up.is_all_reconciled(progress.listing, progress.reconciled)
   }
+
+  // Until then it changes only the work folder, as a build does.
+  claim before io.Folder.make_folders(folder, path, _, _) {
+    is_exchanged() or site.leads_to_work(folder, path)
+  }
+
+  claim before io.Folder.save(folder, path, _, _, _) {
+    is_exchanged() or site.leads_to_work(folder, path)
+  }
+
+  claim before io.Folder.remove(folder, path, _) {
+    is_exchanged() or site.leads_to_work(folder, path)
+  }
+
+  claim before io.Folder.remove_tree(folder, path, _) {
+    is_exchanged() or site.leads_to_work(folder, path)
+  }
+
+  claim before io.Folder.remove_folder_if_empty(folder, path, _) {
+    is_exchanged() or site.leads_to_work(folder, path)
+  }
+
+  claim before io.Folder.rename_new(folder, _, _, _, into) {
+    is_exchanged()
+      or (site.is_in_work(folder.name) and into is some(to) and site.is_in_work(to.name))
+  }
+
+  claim before permissions.copy_to_folder(_, to) { is_exchanged() or site.is_in_work(to.name) }
+  claim before file_details.make_hard_link_in(folder, _, link) {
+    is_exchanged() or site.leads_to_work(folder, link)
+  }
+
+  claim before split.write_pieces(_, _, into, _, _) { is_exchanged() or site.is_in_work(into.name) }
+  claim never uses files except [
+    files.read,
+    io.Folder.lock,
+    io.Folder.sync,
+    io.Folder.sync_tree,
+    io.Folder.make_folders,
+    io.Folder.save,
+    io.Folder.remove,
+    io.Folder.remove_tree,
+    io.Folder.remove_folder_if_empty,
+    io.Folder.rename_new,
+    permissions.copy_to_folder,
+    file_details.make_hard_link_in,
+    split.write_pieces,
+    Workspace.swap_trees,
+  ]
 
   var workspace = Workspace.open(site) else fail site.refusal(site.tree, "build a new tree first")
   var reconciled = Map<Text, Reconciled>()

@@ -200,6 +200,8 @@ pub fn Workspace.save(self) { @site.home.save(@site.state_file(), json.encode(@s
 // Exchanges the two trees in one step, so a reader always finds one of them at the tree's name.
 pub fn Workspace.swap_trees(edit self) {
   require not @is_switched
+  claim if succeeds { io.Folder.swap returned true }
+  claim never uses files except [files.read, io.Folder.swap]
 
   if @state.phase(@site.inode_of(@site.tree), @site.inode_of(@site.standby())) != some(:building) {
     fail @site.moved()
