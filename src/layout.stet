@@ -160,9 +160,8 @@ pub fn Router.folder(self, cell: fn(Size) -> Value) -> Text {
     }
 
     in_row = if lookup.column is some(column) { cell(column) } else { Value.missing }
-    key = Key { name: lookup.level.name, value: lookup.value(in_row) }
     if at > 0 { folder.push('/') }
-    folder.add(key.spelling())
+    folder.add(names.spell_key(lookup.level.name, lookup.value(in_row)))
   }
 
   folder

@@ -34,13 +34,16 @@ pub fn is_key_name(name: Str) -> Bool {
   not name.is_empty() and not name.starts_with(".") and name.find_in(separators) is none
 }
 
-pub fn Key.spelling(self) -> Text {
-  claim if can_name_key(@name) { is_written(result, self) }
+// Returns NAME=VALUE. It runs for each row, so it takes a Key's parts, and the name isn't copied.
+pub fn spell_key(name: Str, value: Value) -> Text {
+  claim every key: Key {
+    if can_name_key(name) and key.name == name and key.value == value { is_written(result, key) }
+  }
 
-  value = keys.spell(@value)
-  proof decoding_adds_no_ascii(value, '/')
-  proof decoding_adds_no_ascii(value, ',')
-  "{@name}={system.decode_file_name(value)}"
+  spelling = keys.spell(value)
+  proof decoding_adds_no_ascii(spelling, '/')
+  proof decoding_adds_no_ascii(spelling, ',')
+  "{name}={system.decode_file_name(spelling)}"
 }
 
 pub fn read_key(spelling: Str) -> Key? {
@@ -172,7 +175,7 @@ pub fn KeyedPath.file_name(self, attempt: Int = 1) -> Text {
     // A name is read from the front, so it's built from the back, and is a whole name at each step.
     invariant if are_named_well(@keys) and is_base(@base) { is_name_with(name, @keys[at..]) }
 
-    name = "{key.spelling()},{name}"
+    name = "{spell_key(key.name, key.value)},{name}"
   }
 
   name
