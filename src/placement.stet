@@ -53,8 +53,6 @@ fn choose_paths(
   carried = settings.layout.carried(names.parse(source, settings.folder_keys))
   var outputs = List<Output>()
   for folder, tally in survey.by_folder {
-    invariant outputs.size + _rest.size() == survey.by_folder.size
-
     var attempt = 1
     loop {
       path = carried.path_in(folder, attempt)

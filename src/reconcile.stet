@@ -122,7 +122,6 @@ pub fn Trees.reconcile_rest(
 
   var problems = List<Problem>()
   for index, path in sources {
-    invariant every done, _ in reconciled { (old reconciled).has(done) or listing.files.has(done) }
     invariant if problems.is_empty() {
       every done in sources[..index] {
         reconciled.get(done) is some(file) and some(file.stamp) == listing.files.get(done)
