@@ -370,6 +370,19 @@ test "hidden files are discarded on request" with scenarios {
   })
 }
 
+test "a bare folder for a missing key isn't discarded as hidden" with scenarios {
+  with_sales(() => {
+    write_file("raw/2027-01-05/__HIVE_DEFAULT_PARTITION__/a.csv", "id\n1\n")
+    write_file("raw/2027-01-05/__HIVE_DEFAULT_PARTITION__/_SUCCESS", "")
+    write_file("raw/2027-01-05/_temporary/a.csv", "id\n2\n")
+    expect run_command("build raw --by region,day --from day,region").exit_code == 0
+    expect run_command("switch raw").exit_code == 0
+    expect run_command("retire raw --discard-hidden").exit_code == 0
+    expect files_in("raw")
+      == Map.of_pairs([("region=__HIVE_DEFAULT_PARTITION__/day=2027-01-05/a.csv", "id\n1\n")])
+  })
+}
+
 test "abandon removes the new tree, but not after the switch" with scenarios {
   with_sales(() => {
     before = files_in("sales")
