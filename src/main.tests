@@ -889,6 +889,7 @@ test "an awkward tree gives the model's files, under each option" with scenarios
       header: :one_column,
       rows,
     },
+    DrawnFile { date: (none, :bare_folder), region: (none, :folder), shop: (none, :in_name), rows },
     DrawnFile { date: (:timed, :in_name), shop: (:odd, :folder), name: :tabbed, rows },
   ]
   tree = DrawnTree {

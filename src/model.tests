@@ -58,10 +58,11 @@ pub data DrawnRow {
 // How many cells a row lacks at its end. If that's all of them, it's a blank line.
 pub type Lacks = Int where 0 <= it <= 4
 
+// A path can leave a key out, or hold it with no value, which says that it's missing.
 pub data DrawnFile {
-  date: (Date, Style)? = none,
-  region: (Word, Style)? = none,
-  shop: (Word, Style)? = none,
+  date: (Date?, Style)? = none,
+  region: (Word?, Style)? = none,
+  shop: (Word?, Style)? = none,
   name: Name = :plain,
   has_twin: Bool = false,  // another file with the same keys and name, under a different path
   has_mark: Bool = false,
@@ -109,9 +110,17 @@ fn DrawnRow.cell(self, column: Str, id: Int) -> (Text, Text) {
 // Returns the path, and its keys.
 fn DrawnFile.path(self, uses_from: Bool, is_twin: Bool) -> (Text, Map<Text, Text>) {
   var drawn = List<(Text, Text, Bool, Style)>()
-  if @date is some((date, style)) { drawn.push(("date", date.spelling, date.is_plain, style)) }
-  if @region is some((word, style)) { drawn.push(("region", word.spelling, word.is_plain, style)) }
-  if @shop is some((word, style)) { drawn.push(("shop", word.spelling, word.is_plain, style)) }
+  if @date is some((date, style)) {
+    drawn.push(("date", date?.spelling else missing, date?.is_plain else true, style))
+  }
+
+  if @region is some((word, style)) {
+    drawn.push(("region", word?.spelling else missing, word?.is_plain else true, style))
+  }
+
+  if @shop is some((word, style)) {
+    drawn.push(("shop", word?.spelling else missing, word?.is_plain else true, style))
+  }
 
   var folders = List<Text>(), prefix = "", keys = Map<Text, Text>()
   for (key, spelling, is_plain, style) in drawn {
