@@ -29,6 +29,8 @@
   reported.
 - A name such as `_source=web` is a key, and isn't hidden. Every file that isn't hidden is data,
   whatever its extension.
+- A folder that's called just `__HIVE_DEFAULT_PARTITION__` isn't hidden either. It says that the key
+  which `--from` gives its depth is missing.
 - A date is `YYYY-MM-DD`, and may be followed by `T` or a space and anything else. Time zones aren't
   converted. Any other value that isn't empty is reported.
 - If a path already has a `month`, it has to match the one that `month:KEY` gives.

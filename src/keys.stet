@@ -4,7 +4,7 @@
 pub type Value = missing | present(List<u8>)
 
 // How Hive, Spark and DuckDB spell a missing value.
-const missing_mark: [u8] = "__HIVE_DEFAULT_PARTITION__".bytes
+pub const missing_mark: [u8] = "__HIVE_DEFAULT_PARTITION__".bytes
 
 // The same word as a real value. Its first byte is escaped to keep the two apart.
 const escaped_mark: [u8] = "%5F_HIVE_DEFAULT_PARTITION__".bytes

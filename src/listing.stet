@@ -21,7 +21,18 @@ pub data Listing {
 }
 
 pub spec fn is_hidden_path(path: [u8]) -> Bool {
-  any name in path.parts('/') { names.looks_hidden(name) }
+  parts = path.parts('/')
+  any at, name in parts {
+    names.looks_hidden(name) and (at == parts.size - 1 or not names.is_missing_folder(name))
+  }
+}
+
+fn is_hidden(path: Str) -> Bool {
+  claim result == is_hidden_path(path)
+
+  parts = path.split('/').list()
+  names.is_hidden(parts[parts.size - 1])
+    or parts.any(name => names.is_hidden(name) and not names.is_missing_folder(name))
 }
 
 spec fn Listing.has_all(self, entries: [io.Entry]) -> Bool {
@@ -55,7 +66,7 @@ pub fn Listing.of(tree: io.Folder) -> Listing {
 
     if entry.stat.kind is :folder {
       listing.folders.push(entry.name)
-    } else if entry.name.split('/').any(name => names.is_hidden(name)) {
+    } else if is_hidden(entry.name) {
       listing.hidden.push(entry.name)
     } else if entry.stat.kind is :file {
       listing.files[entry.name] = Stamp.of(entry.stat)

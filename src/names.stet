@@ -26,6 +26,9 @@ pub fn is_hidden(name: Str) -> Bool {
   name.starts_with(".") or (name.starts_with("_") and not name.has('='))
 }
 
+// A folder that holds only a value has this name if the value is missing. It only looks hidden.
+pub fn is_missing_folder(name: [u8]) -> Bool { name == keys.missing_mark }
+
 const separators = ascii_set("/=,:")
 
 pub fn is_key_name(name: Str) -> Bool {
@@ -108,7 +111,11 @@ fn read_folders(folders: [Str], folder_keys: [Text]) -> List<Key> {
   for depth, folder in folders {
     found.push(read_key(folder) else Key {
       name: folder_keys.get(depth) else fail PathError.unnamed_folder(folder),
-      value: :present(system.raw_name_bytes(folder)),
+      value: if is_missing_folder(folder) {
+        :missing
+      } else {
+        :present(system.raw_name_bytes(folder))
+      },
     })
   }
 
@@ -229,9 +236,10 @@ pub spec fn all_read_as(parts: [[u8]], expected: [Key]) -> Bool {
 
 spec fn is_folder_key(folder: [u8], given_name: Text?, key: Key) -> Bool {
   if is_key(folder) { return reads_as(folder, key) }
-  given_name == some(key.name)
-    and key.value is :present(bytes)
-    and bytes == system.unescaped_name(folder)
+  given_name == some(key.name) and match key.value {
+    :missing => is_missing_folder(folder)
+    :present(bytes) => not is_missing_folder(folder) and bytes == system.unescaped_name(folder)
+  }
 }
 
 spec fn starts_with_key(name: [u8]) -> Bool {
