@@ -308,6 +308,20 @@ test "a renamed file isn't added again when its old name is reused" with scenari
   })
 }
 
+test "a file that's copied and then emptied isn't added a second time" with scenarios {
+  with_switched_sales(() => {
+    on_disk(() => {
+      io.copy_file("{standby}/day=2027-02-01/c.csv", "{standby}/day=2027-02-01/z.csv")
+      io.open_to_write("{standby}/day=2027-02-01/c.csv").resize(0)
+    })
+
+    result = run_command(each("switch sales", "retire sales"))
+    expect files_in("sales") == reshaped_sales
+    expect result.exit_code == 1
+      and result.stderr.contains("z.csv: it arrived late, and may repeat")
+  })
+}
+
 test "a writer that still uses the old nesting is noticed" with scenarios {
   with_switched_sales(() => {
     write_file("sales/day=2027-03-01/region=eu/d.csv", "id\n8\n")
