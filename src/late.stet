@@ -4,6 +4,7 @@
 import ./listing { Listing, Stamp }
 import ./names
 import ./new_tree
+import ./reconcile { Trees }
 import ./report { Problem }
 import ./workspace { Workspace }
 
@@ -18,6 +19,13 @@ pub fn include(edit workspace: Workspace, listing: Listing) -> List<Problem> {
   claim before new_tree.add(_, added) {
     every path, record in (old workspace).state.records {
       listing.files.has(path) and every _, stamp in added { stamp.inode != record.stamp.inode }
+    }
+  }
+
+  // Nor are rows that have left such a file.
+  claim before new_tree.add(_, _) {
+    any Trees.reconcile_rest(_, _, _, checked) returned _ {
+      every path, _ in (old workspace).state.records { checked.has(path) }
     }
   }
 

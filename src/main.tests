@@ -574,6 +574,7 @@ table Act        | path: Str? {
   move_back      | "day=2027-01-06/c.csv"
   move_on        | "day=2027-02-01/b.csv"
   rotate         | "day=2027-02-01/z.csv"
+  copy_away      | "day=2027-02-01/z.csv"
   remove_file    | none
   remove_folder  | none
 }
@@ -620,6 +621,12 @@ fn Act.carry_out(self, old_inode: Int?) -> Bool {
           tree.rename(split_source, path)
           tree.save(split_source, draft_text)
         }
+        :copy_away => {
+          tree.copy_file(split_source, path)
+          reused = tree.open_to_write(split_source)
+          reused.resize(0)
+          reused.add(draft_text)
+        }
         :remove_file => tree.remove(split_source)
         :remove_folder => tree.remove_tree(names.folder_of(split_source))
       }
@@ -649,12 +656,13 @@ fn Act.applied_to(self, before: Map<Text, Text>) -> Map<Text, Text> {
   var files = copy before
   taken = match self {
     :move_on => files.swap_remove(linked_source)
-    :move_back | :rotate | :remove_file | :remove_folder => files.swap_remove(split_source)
+    :move_back | :rotate | :copy_away | :remove_file | :remove_folder =>
+      files.swap_remove(split_source)
     else => none
   }
 
   if @path is some(path) { files[path] = taken else draft_text }
-  if self is :rotate { files[split_source] = draft_text }
+  if self is :rotate | :copy_away { files[split_source] = draft_text }
   files
 }
 
@@ -736,6 +744,11 @@ test "a writer makes a new folder at any moment" with scenarios {
 test "a writer renames a data file at any moment" with scenarios {
   set_time_limit(10m)
   check_at_every_moment(each(Act.move_back, :move_on, :rotate))
+}
+
+test "a writer copies a file's rows away and reuses it at any moment" with scenarios {
+  set_time_limit(10m)
+  check_at_every_moment(:copy_away)
 }
 
 test "a writer removes a file or a folder at any moment" with scenarios {
