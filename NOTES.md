@@ -50,7 +50,8 @@
   the folders below the top aren't looked at or carried over.
 - Before the switch, a file that's removed from the old tree leaves the new one too. After it, that
   only gets a warning, and late files are then reported and not included, since they may be the same
-  rows under another name. So is a late file with the inode of one that's already included.
+  rows under another name. So is a late file with the inode of one that's already included, and
+  every late file while an earlier one doesn't reconcile.
 - Once a `retire` has removed a data file, the next one reports a late file and doesn't include it.
 - A build or a switch catches up five times at most, and then reports what's still changing.
 - A build that's killed keeps the files of its finished passes, and does the last pass again.

@@ -66,8 +66,8 @@ before you retire it, or pass `retire --discard-hidden`.
 Writers can go on during a build. Move them to the new layout at the switch, which needs a moment
 with no changes. Once the new tree is live, reshape only adds to it:
 
-- A new file that still reaches the old tree is included by `switch` or `retire`. If it may be an old
-  file under a new name, it's reported and kept.
+- A new file that still reaches the old tree is included by `switch` or `retire`. If it may hold an
+  old file's rows under a new name, it's reported and kept.
 - If an old file has changed so that the live tree no longer has just its rows, it's reported and
   kept. Carry the change over by hand, delete that file, and retire again.
 - A file that's written to the live tree in the old layout gets a warning. Another reshape with the
@@ -105,8 +105,8 @@ rows are refused.
   expected row count and fingerprint, and there's no other output.
 - The trees are exchanged only after every data file in the last listing has been reconciled, with
   the inode, size and time that the listing shows.
-- After the switch, no file is added while an included one is missing from the old tree's listing, or
-  if it has the inode that an included one had.
+- After the switch, no file is added until every included one has been listed in the old tree and
+  reconciled, nor if it has the inode that an included one had.
 - `retire` moves no file out of the old tree, and removes none, until it has listed that tree and
   reconciled every data file in the listing. Any other file there has to be hidden, and
   `--discard-hidden` given.

@@ -4,13 +4,22 @@
 import ./listing { Listing, Stamp }
 import ./names
 import ./new_tree
-import ./reconcile { Trees }
+import ./reconcile { Reconciled, Trees }
 import ./report { Problem }
 import ./workspace { Workspace }
 
-// Adds the listing's new files to the live tree. Returns the ones that it couldn't add.
-pub fn include(edit workspace: Workspace, listing: Listing) -> List<Problem> {
+// Adds the listing's new files to the live tree. Returns the ones that it couldn't add. Earlier
+// files that it reconciles on the way go in `reconciled`.
+pub fn include(
+  edit workspace: Workspace,
+  listing: Listing,
+  edit reconciled: Map<Text, Reconciled>,
+) -> List<Problem> {
   require workspace.is_switched
+  claim if reconcile.is_current(old reconciled, listing) {
+    reconcile.is_current(reconciled, listing)
+  }
+
   claim if succeeds and result.is_empty() {
     every path, _ in listing.files { workspace.state.records.has(path) }
   }
@@ -60,6 +69,18 @@ pub fn include(edit workspace: Workspace, listing: Listing) -> List<Problem> {
     } else {
       new_files[path] = stamp
     }
+  }
+
+  if new_files.is_empty() { return problems }
+
+  // A writer may have moved an earlier file's rows into the new ones, and kept its name.
+  _ = workspace.trees().reconcile_rest(workspace.state, listing, edit reconciled)
+  for earlier, _ in workspace.state.records {
+    if reconciled.has(earlier) { continue }
+    return problems + new_files.map((path, _) => Problem {
+      path,
+      reason: "it arrived late, and may repeat the rows of {earlier}",
+    })
   }
 
   problems += new_tree.add(edit workspace, new_files)

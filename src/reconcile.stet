@@ -52,6 +52,11 @@ fn found_in(output: Str, survey: Survey) -> Found {
 // Shows that a file of the old tree, while it had this stamp, had all its rows in the new one.
 pub type Reconciled { pub readonly stamp: Stamp, pub readonly rows: Int }
 
+// Whether each of these files was reconciled as the listing shows it.
+pub spec fn is_current(reconciled: Map<Text, Reconciled>, listing: Listing) -> Bool {
+  every path, file in reconciled { listing.files.get(path) == some(file.stamp) }
+}
+
 pub data Trees { old_tree: io.Folder, new_tree: io.Folder, settings: Settings }
 
 // Fails unless the record's outputs hold just the rows of `source`, each in its right folder.
@@ -101,12 +106,10 @@ pub fn Trees.reconcile_rest(
   listing: Listing,
   edit reconciled: Map<Text, Reconciled>,
 ) -> List<Problem> {
-  claim every path, _ in reconciled { (old reconciled).has(path) or listing.files.has(path) }
+  claim if is_current(old reconciled, listing) { is_current(reconciled, listing) }
   claim if succeeds and result.is_empty() {
-    every path, stamp in listing.files {
-      if state.records.has(path) and not (old reconciled).has(path) {
-        reconciled.get(path) is some(file) and file.stamp == stamp
-      }
+    every path, _ in listing.files {
+      if state.records.has(path) { reconciled.has(path) }
     }
   }
 
@@ -122,10 +125,10 @@ pub fn Trees.reconcile_rest(
 
   var problems = List<Problem>()
   for index, path in sources {
+    invariant if is_current(old reconciled, listing) { is_current(reconciled, listing) }
+    invariant every earlier, _ in old reconciled { reconciled.has(earlier) }
     invariant if problems.is_empty() {
-      every done in sources[..index] {
-        reconciled.get(done) is some(file) and some(file.stamp) == listing.files.get(done)
-      }
+      every done in sources[..index] { reconciled.has(done) }
     }
 
     match outcomes[index] {

@@ -109,7 +109,7 @@ fn account_and_remove(edit workspace: Workspace, discards_hidden: Bool) -> List<
   trees = workspace.trees()
   listing = Listing.of(trees.old_tree)
   var reconciled = Map<Text, Reconciled>()
-  problems += late.include(edit workspace, listing)
+  problems += late.include(edit workspace, listing, edit reconciled)
   problems += trees.reconcile_rest(workspace.state, listing, edit reconciled)
   problems += listing.problems()
   for at, path in listing.hidden {

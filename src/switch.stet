@@ -94,7 +94,7 @@ pub fn run(site: Site) -> List<Problem> {
   trees = workspace.trees()
   listing = Listing.of(trees.old_tree)
   reconciled.retain((path, file) => listing.files.get(path) == some(file.stamp))
-  problems = late.include(edit workspace, listing)
+  problems = late.include(edit workspace, listing, edit reconciled)
   late.warn_of_misplaced(workspace)
   problems + trees.reconcile_rest(workspace.state, listing, edit reconciled) + listing.problems()
 }
