@@ -351,6 +351,20 @@ test "retire first includes a late file" with scenarios {
   })
 }
 
+test "a merged file is reported if its originals go after it was included" with scenarios {
+  with_switched_sales(() => {
+    merged = "{standby}/day=2027-01-06/merged.csv"
+    write_file(merged, "id,region\n3,us\n8,us\n")
+    expect run_command("switch sales").exit_code == 0
+    remove_file("{standby}/day=2027-01-06/b.csv")
+    result = run_command("retire sales")
+    expect result.exit_code == 1 and result.stderr.contains("merged.csv: it was included late")
+    expect result.stderr.contains("region=us/month=2027-01/day=2027-01-06,merged.csv")
+    remove_file(merged)
+    expect run_command("retire sales").exit_code == 0
+  })
+}
+
 test "retire removes nothing while a row is only in the old tree" with scenarios {
   with_switched_sales(() => {
     match each(0..5) {
