@@ -790,6 +790,37 @@ test "a writer acts between a killed retire and the next" with scenarios {
   })
 }
 
+test "rows that move in two steps are reported, or are in the live tree once" with scenarios {
+  with_writer(:copy_away, () => {
+    before = data_files_in_sales()
+    run_steps([:build, :switch])
+    source = each(linked_source, split_source)
+    write_file("{standby}/{names.folder_of(source)}/z.csv", before[source])
+
+    // A hidden file holds up a retire, once it has included the copy.
+    write_file("{standby}/_SUCCESS", "")
+    _ = run_command(each("status sales", "switch sales", "retire sales"))
+    on_disk(() => {
+      tree = io.Folder.open_to_edit(".").subfolder(standby)
+      match each(0..4) {
+        0 => tree.remove(source)
+        1 => tree.rename(source, ".trash")
+        2 => tree.save(source, "id,region\n")
+        else => tree.open_to_write(source).resize(0)
+      }
+    })
+
+    for _ in 0..2 {
+      result = run_command(retire_all)
+      rows = files_in("sales")
+        .values()
+        .flat_map(text => { text.lines().filter_map(line => line.cut(',').0.to_int()) })
+
+      expect result.exit_code == 1 or (result.exit_code == 0 and rows.sorted() == [3, 4, 5])
+    }
+  })
+}
+
 test "two commands at once do no harm" (first: Step, abandons: Bool) with scenarios {
   with_sales(() => {
     before = files_in("sales")
