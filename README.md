@@ -70,6 +70,9 @@ with no changes. Once the new tree is live, reshape only adds to it:
   old file's rows under a new name, it's reported and kept.
 - If an old file has changed so that the live tree no longer has just its rows, it's reported and
   kept. Carry the change over by hand, delete that file, and retire again.
+- If an old file goes after a late one was included, the late one is reported, since the two may have
+  been merged. Remove any repeated rows from the live tree, delete the late file from the old tree,
+  and retire again.
 - A file that's written to the live tree in the old layout gets a warning. Another reshape with the
   same `--by` puts it in its place.
 

@@ -6,10 +6,12 @@ import ./names
 import ./new_tree
 import ./reconcile { Reconciled, Trees }
 import ./report { Problem }
+import ./state { State }
 import ./workspace { Workspace }
 
-// Adds the listing's new files to the live tree. Returns the ones that it couldn't add. Earlier
-// files that it reconciles on the way go in `reconciled`.
+// Adds the listing's new files to the live tree. Returns the ones that it couldn't add, or that
+// perhaps shouldn't have been added. Earlier files that it reconciles on the way go in
+// `reconciled`.
 pub fn include(
   edit workspace: Workspace,
   listing: Listing,
@@ -42,11 +44,11 @@ pub fn include(
   gone = workspace.state.records.keys().filter(path => not listing.files.has(path))
   if gone.first() is some(example) {
     report.warn(
-      "{report.count(gone.size, "file")} left the old tree too late to leave the new one, such as {example}"
+      "the live tree keeps the rows of {report.count(gone.size, "file")} that a writer or an earlier retire took from the old tree, such as {example}"
     )
 
     // A writer may have renamed those files, or merged them into the new ones.
-    return arrived.map((path, _) => Problem {
+    return provisional_files(workspace.state, listing) + arrived.map((path, _) => Problem {
       path,
       reason: "it arrived late, and may repeat the rows of a file that has gone",
     })
@@ -89,6 +91,26 @@ pub fn include(
   }
 
   problems
+}
+
+// A writer that merges files may remove the originals only after its new file has been included.
+fn provisional_files(state: State, listing: Listing) -> List<Problem> {
+  state.records.filter_map((path, record) => {
+    if not (record.is_provisional and listing.files.has(path)) { return none }
+    outputs = record.placement.outputs.map(output => output.path).join(" and ")
+    Problem {
+      path,
+      reason: "it was included late, and may repeat the rows of a file that has gone, so check {outputs}",
+    }
+  })
+}
+
+// Accepts the late files for good. This comes just before the old tree is removed, since a file
+// that's gone after that says nothing about them.
+pub fn confirm(edit workspace: Workspace) {
+  if not workspace.state.records.any((_, record) => record.is_provisional) { return }
+  for _, edit record in workspace.state.records { record.is_provisional = false }
+  workspace.save()
 }
 
 // A writer that still uses the old nesting now puts its files in the live tree. They're safe there,

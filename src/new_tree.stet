@@ -85,6 +85,7 @@ pub fn add(edit workspace: Workspace, sources: Map<Text, Stamp>) -> List<Problem
           serial: job.serial,
           stamp: job.stamp,
           placement: placed,
+          is_provisional: workspace.is_switched,
         }
       }
     }

@@ -131,6 +131,7 @@ fn account_and_remove(edit workspace: Workspace, discards_hidden: Bool) -> List<
 
   prove is_all_accounted_for(workspace.site, discards_hidden)
   report.say(reconcile.summary(reconciled, listing))
+  late.confirm(edit workspace)
   remove_files(workspace, reconciled)
   for path in listing.hidden { trees.old_tree.remove(path, durable: false) }
   put_back(workspace) + remove_folders(workspace)

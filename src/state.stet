@@ -5,7 +5,12 @@ import ./listing { Listing, Stamp }
 import ./placement { Placement }
 
 // A file of the old tree whose rows have been put in the new one. No two have the same serial.
-pub data Record { serial: Int, stamp: Stamp, placement: Placement }
+pub data Record {
+  serial: Int,
+  stamp: Stamp,
+  placement: Placement,
+  is_provisional: Bool = false,  // It came after the switch, and may yet prove to repeat rows.
+}
 
 pub data State {
   settings: Settings,
