@@ -522,6 +522,16 @@ test "whatever fails, a build can be abandoned" with scenarios {
   })
 }
 
+test "a build that has filled the disk can be abandoned" with scenarios {
+  with_sales(() => {
+    write_file("sales/large.csv", "id,region\n{"8,eu\n9,us\n".repeat(1000)}")
+    main_host().edit_disk(disk => disk.free_bytes = 8000)
+    expect run_command(build_sales).exit_code == 3
+    expect run_command("abandon sales") == CommandResult { stdout: "abandoned the new tree\n" }
+    expect inode_of("sales.reshape") is none
+  })
+}
+
 const last_file_operation = 600
 
 // Has a writer that's working in the old tree save c.csv with one more row, or a new file with that
