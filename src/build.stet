@@ -74,7 +74,6 @@ pub fn run(site: Site, settings: Settings) -> List<Problem> {
 pub fn abandon(site: Site) {
   // Like a build, it changes only the work folder.
   claim before io.Folder.make_folders(folder, path, _, _) { site.leads_to_work(folder, path) }
-  claim before io.Folder.save(folder, path, _, _, _) { site.leads_to_work(folder, path) }
   claim before io.Folder.remove(folder, path, _) { site.leads_to_work(folder, path) }
   claim before io.Folder.remove_tree(folder, path, _) { site.leads_to_work(folder, path) }
   claim before io.Folder.remove_folder_if_empty(folder, path, _) {
@@ -86,13 +85,14 @@ pub fn abandon(site: Site) {
   }
 
   claim before permissions.copy_to_folder(_, to) { site.is_in_work(to.name) }
+
+  // It writes no file, since the build may have filled the disk.
   claim never uses files except [
     files.read,
     io.Folder.lock,
     io.Folder.sync,
     io.Folder.sync_tree,
     io.Folder.make_folders,
-    io.Folder.save,
     io.Folder.remove,
     io.Folder.remove_tree,
     io.Folder.remove_folder_if_empty,

@@ -532,6 +532,26 @@ test "a build that has filled the disk can be abandoned" with scenarios {
   })
 }
 
+test "wherever the disk fills, the command that frees it works" with scenarios {
+  with_sales(() => {
+    before = files_in("sales")
+    room = 100 * each(0..=40)
+    main_host().edit_disk(disk => disk.free_bytes = room)
+    is_built = run_command(build_sales).exit_code == 0
+    if room == 4000 { expect is_built }
+    goes_on = is_built and each(false, true)
+    main_host().edit_disk(disk => disk.free_bytes = 0)
+    if goes_on {
+      run_steps([:switch, :retire])
+    } else {
+      expect run_command("abandon sales").exit_code == 0
+    }
+
+    expect files_in("sales") == if goes_on { reshaped_sales } else { before }
+    expect inode_of("sales.reshape") is none
+  })
+}
+
 const last_file_operation = 600
 
 // Has a writer that's working in the old tree save c.csv with one more row, or a new file with that
