@@ -45,6 +45,7 @@ pub fn run(edit workspace: Workspace) -> Progress {
 
     outdated = workspace.state.outdated(listing) + mismatched.map(problem => problem.path)
     new_tree.forget(edit workspace, outdated)
+    if not outdated.is_empty() { workspace.save() }
     for path in outdated { _ = reconciled.swap_remove(path) }
 
     not_added = new_tree.add(edit workspace, workspace.state.unrecorded(listing))

@@ -92,13 +92,14 @@ pub fn add(edit workspace: Workspace, sources: Map<Text, Stamp>) -> List<Problem
   }
 
   staging.sync_tree()
+  workspace.save()
   publish(workspace)
   problems
 }
 
-// Saves the state, moves the staged files that it records into the new tree, and drops the others.
+// Moves the staged files that the state records into the new tree, and drops the others. Their
+// records have to be saved already.
 pub fn publish(workspace: Workspace) {
-  workspace.save()
   staging = workspace.staging()
   staging.remove_tree(staged_folder, durable: false)
   staged = Set.of(staging.list_names())
@@ -171,7 +172,8 @@ fn make_folder(new_tree: io.Folder, path: Str, staging: io.Folder) {
   staging.rename_new(staged_folder, path, durable: false, into: new_tree)
 }
 
-// Takes these files' rows out of the new tree, along with any folders that this empties.
+// Takes these files' rows out of the new tree, along with any folders that this empties. The state
+// isn't saved, since a record that outlives its rows only fails to reconcile and is done again.
 pub fn forget(edit workspace: Workspace, sources: [Text]) {
   require not workspace.is_switched
 
@@ -190,5 +192,4 @@ pub fn forget(edit workspace: Workspace, sources: [Text]) {
   }
 
   new_tree.sync_tree()
-  workspace.save()
 }
