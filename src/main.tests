@@ -145,6 +145,14 @@ test "build links the files that fit whole, and splits the rest" with scenarios 
   })
 }
 
+test "a file can be split by the month of a column that's called month" with scenarios {
+  with_sales(() => {
+    write_file("raw/a.csv", "id,month\n1,2027-01-01\n2,2027-02-01\n")
+    expect run_command("build raw --by month:month").exit_code == 0
+    expect files_in("raw.reshape/standby").keys() == ["month=2027-01/a.csv", "month=2027-02/a.csv"]
+  })
+}
+
 test "a build keeps the options that it began with" with scenarios {
   with_sales(() => {
     expect run_command("build sales --by regoin").exit_code == 2
