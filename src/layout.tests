@@ -66,3 +66,13 @@ test "a folder fits only with the same keys in the same order" {
   expect layout("a,b").fits("a=/b=1")
   expect not layout("a,b").fits(each("", "a=1", "b=1/a=1", "a=1/b", "a=1/b=1/c=1"))
 }
+
+// Reconciling reads a piece under its new path, and so does another reshape with the same levels.
+test "a row that has been placed belongs where it is" {
+  source = each("at", "year", "month", "day")
+  by = each("year:K", "month:K", "day:K", "year:K,month:K", "month:K,day:K", "day:K,year:K")
+    .replace("K", source)
+  (header, row) = ("id,{source}", each("1", "1,", "1,2027-01-05", "1,9999-12-31 23:00"))
+  placed = folder(by, "a", header, row)
+  expect folder(by, "{placed}/a", header, row) == placed
+}
