@@ -33,7 +33,10 @@
   which `--from` gives its depth is missing.
 - A date is `YYYY-MM-DD`, and may be followed by `T` or a space and anything else. Time zones aren't
   converted. Any other value that isn't empty is reported.
-- If a path already has a `month`, it has to match the one that `month:KEY` gives.
+- If a path already has a `month`, it has to match the one that `month:KEY` gives. Under
+  `month:month`, a path's `month=2027-01` is taken as placed already.
+- If one level replaces another's date, as in `month:day,day:ts`, a split file whose two dates
+  disagree is reported.
 - A key that no file has in its path or header is refused as a typing mistake.
 - A blank line isn't a row, and is left out of a split file's pieces, unless the file has one column.
 - A file with no rows is linked, under "missing" for each key that its path lacks.

@@ -74,6 +74,11 @@ fn is_date(bytes: [u8]) -> Bool {
     and (bytes.size == 10 or bytes[10] is 'T' | ' ')
 }
 
+// Whether this is such a period, as 2027-01 is a month.
+fn Period.is_named_by(self, bytes: [u8]) -> Bool {
+  bytes.size == @size and is_date(concat([bytes, "YYYY-01-01".bytes[@size..]]))
+}
+
 // Returns the level's value, given its source's. Returns none if that should be a date and isn't.
 fn Level.value_from(self, take source: Value) -> Value? {
   claim if @period is none { result == some(old source) }
@@ -95,6 +100,19 @@ type Lookup {
   stated: Value?,   // the value of a key in the path that has the level's own name
 }
 
+// A level such as month:month leaves only a period where the path would have the date. Returns the
+// stated value if the path is like that, and one of the two periods lies within the other.
+fn Lookup.already_placed(self) -> Value? {
+  claim if result is not none { result == @stated }
+
+  period = try @level.period
+  source_period = try Period.from_name(@level.source)
+  some(:present(stated)) = @stated else return none
+  some(:present(source)) = @in_path else return none
+  if not (period.is_named_by(stated) and source_period.is_named_by(source)) { return none }
+  if stated.starts_with(source) or source.starts_with(stated) { @stated } else { none }
+}
+
 fn Lookup.value(self, take in_row: Value) -> Value {
   claim if succeeds {
     result == @level.key(@stated, @in_path else old in_row).value
@@ -106,6 +124,7 @@ fn Lookup.value(self, take in_row: Value) -> Value {
     succeeds and result == (@in_path else old in_row)
   }
 
+  if @already_placed() is some(placed) { return placed }
   value = @level.value_from(@in_path else in_row) else fail KeyError.not_a_date(@level.source)
   stated = @stated else return value
   if value != :missing and value != stated { fail KeyError.wrong_period(@level.name) }
@@ -179,7 +198,9 @@ pub fn Router.disagrees(self, cell: fn(Size) -> Value) -> Bool {
   @lookups.any(lookup => {
     in_path = lookup.in_path else return false
     in_row = cell(lookup.column else return false)
-    in_row != :missing and lookup.level.value_from(in_row) != lookup.level.value_from(in_path)
+    in_row != :missing
+      and lookup.level.value_from(in_row)
+        != (lookup.already_placed() else lookup.level.value_from(in_path))
   })
 }
 

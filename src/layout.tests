@@ -47,6 +47,11 @@ test "a period that's already in the path is kept, and has to be right" {
   expect folder("month:day", "month=2027-01/a") == "month=2027-01"
   expect folder("month:day", "month=2027-01/day=2027-01-05,a") == "month=2027-01"
   expect folder("month:day", "month=01/day=2027-01-05/a") fails KeyError.wrong_period("month")
+  expect folder(
+    "month:month",
+    "month={each("2027-13", "2027", "January")}/a",
+  ) fails KeyError.not_a_date("month")
+  expect folder("year:month", "year=2026/month=2027-01/a") fails KeyError.not_a_date("month")
 }
 
 expect folder("a", "x", "a,a", "1,2") fails KeyError.repeated_column("a")
@@ -75,4 +80,5 @@ test "a row that has been placed belongs where it is" {
   (header, row) = ("id,{source}", each("1", "1,", "1,2027-01-05", "1,9999-12-31 23:00"))
   placed = folder(by, "a", header, row)
   expect folder(by, "{placed}/a", header, row) == placed
+  expect not router(by, "{placed}/a", header).disagrees(column => cell_of(row, column))
 }
