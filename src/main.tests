@@ -226,6 +226,19 @@ test "a file isn't exposed to its own group either" with scenarios {
   })
 }
 
+fn set_rights(path: Str, mode: Int, group: Int) {
+  on_disk(() => file_details.set_metadata(io.Folder.open_to_edit("."), path, mode, group: group))
+}
+
+test "a file isn't exposed to someone who's in two groups" with scenarios {
+  with_sales(() => {
+    set_rights("sales", 0o750, 50)
+    set_rights("sales/day=2027-01-06", 0o700, 50)
+    set_rights("sales/day=2027-01-06/b.csv", 0o640, 51)
+    expect run_command(build_sales).stderr.contains("b.csv: only the mode of day=2027-01-06 ")
+  })
+}
+
 test "a top folder that's read-only is refused before anything is made" with scenarios {
   with_sales(() => {
     on_disk(() => file_details.chmod("sales", 0o555))
