@@ -239,6 +239,37 @@ test "a file isn't exposed to someone who's in two groups" with scenarios {
   })
 }
 
+table Audience | mode: Int {
+  everyone     | 0o755
+  members      | 0o750
+  nobody       | 0o700
+  outsiders    | 0o705
+}
+
+fn Audience.admits(self, is_member: Bool) -> Bool {
+  self is :everyone or self == if is_member { :members } else { :outsiders }
+}
+
+test "a switch is held up just when it would give a file a new reader" with scenarios {
+  // These are for the top, a folder and its file.
+  audiences = [each(Audience.all), each(Audience.all), each(Audience.all)]
+  groups = [0, each(0..2), each(0..3)]
+  with_writer(:rotate, () => {
+    paths: List<Text> = ["sales", "sales/{names.folder_of(split_source)}", "sales/{split_source}"]
+    for at, path in paths { set_rights(path, audiences[at].mode, groups[at]) }
+    _ = run_command(build_sales)
+
+    // A reader has a bit for each group that they're in.
+    var has_new_reader = false
+    for reader in 0..8 {
+      passes = List.filled_by(3, at => audiences[at].admits(((reader >> groups[at]) & 1) == 1))
+      if passes == [true, false, true] { has_new_reader = true }
+    }
+
+    expect run_command("switch sales").exit_code == if has_new_reader { 1 } else { 0 }
+  })
+}
+
 test "a top folder that's read-only is refused before anything is made" with scenarios {
   with_sales(() => {
     on_disk(() => file_details.chmod("sales", 0o555))
