@@ -40,10 +40,17 @@ pub fn copy_to_folder(from: io.Folder, to: io.Folder) {
 const may_read = 4
 const may_enter = 1
 
-// Whether the mode gives this right to someone who isn't the owner, and is in just this group.
-fn allows(metadata: Metadata, group: Int?, right: Int) -> Bool {
-  bits = if group == some(metadata.group) { metadata.mode >> 3 } else { metadata.mode }
+// Whether the mode gives this right to someone who isn't the owner, and is in just these groups.
+fn allows(metadata: Metadata, groups: [Int], right: Int) -> Bool {
+  bits = if groups.has(metadata.group) { metadata.mode >> 3 } else { metadata.mode }
   (bits & right) != 0
+}
+
+// Returns each choice of these groups that a reader could be in.
+fn memberships(groups: [Int]) -> List<List<Int>> {
+  var choices: List<List<Int>> = [[]]
+  for group in groups { choices += choices.map(chosen => chosen + [group]) }
+  choices
 }
 
 pub data Exposed { folder: Text }
@@ -62,9 +69,9 @@ pub fn require_not_exposed(tree: io.Folder, path: Str) {
   var folder = names.folder_of(path)
   while not folder.is_empty() {
     between = file_details.metadata_in(tree, folder) else fail tree.error(folder, :missing)
-    for group in [some(top.group), some(file.group), none] {
-      could_read = allows(top, group, may_enter) and allows(file, group, may_read)
-      if could_read and not allows(between, group, may_enter) { fail Exposed { folder } }
+    for groups in memberships([top.group, between.group, file.group]) {
+      could_read = allows(top, groups, may_enter) and allows(file, groups, may_read)
+      if could_read and not allows(between, groups, may_enter) { fail Exposed { folder } }
     }
 
     folder = names.folder_of(folder)
