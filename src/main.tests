@@ -230,12 +230,28 @@ fn set_rights(path: Str, mode: Int, group: Int) {
   on_disk(() => file_details.set_metadata(io.Folder.open_to_edit("."), path, mode, group: group))
 }
 
+// Returns the mode, the owner and the group.
+fn rights_of(path: Str) -> (Int, Int, Int) {
+  found = on_disk(() => file_details.metadata_in(io.Folder.open_to_read("."), path))
+  metadata = found else panic("{path} is missing")
+  (metadata.mode, metadata.user, metadata.group)
+}
+
 test "a file isn't exposed to someone who's in two groups" with scenarios {
   with_sales(() => {
     set_rights("sales", 0o750, 50)
     set_rights("sales/day=2027-01-06", 0o700, 50)
     set_rights("sales/day=2027-01-06/b.csv", 0o640, 51)
     expect run_command(build_sales).stderr.contains("b.csv: only the mode of day=2027-01-06 ")
+  })
+}
+
+test "a file that's made private after the build stays private" with scenarios {
+  with_sales(() => {
+    run_steps([:build])
+    set_rights("sales/day=2027-02-01/c.csv", 0o600, 0)
+    run_steps([:switch])
+    expect rights_of("sales/region=eu/month=2027-02/day=2027-02-01,c.csv") == (0o600, 0, 0)
   })
 }
 
