@@ -226,8 +226,16 @@ test "a file isn't exposed to its own group either" with scenarios {
   })
 }
 
-fn set_rights(path: Str, mode: Int, group: Int) {
-  on_disk(() => file_details.set_metadata(io.Folder.open_to_edit("."), path, mode, group: group))
+fn set_rights(path: Str, mode: Int, group: Int, user: Int = 0) {
+  on_disk(
+    () => file_details.set_metadata(
+      io.Folder.open_to_edit("."),
+      path,
+      mode,
+      user: user,
+      group: group,
+    )
+  )
 }
 
 // Returns the mode, the owner and the group.
@@ -252,6 +260,28 @@ test "a file that's made private after the build stays private" with scenarios {
     set_rights("sales/day=2027-02-01/c.csv", 0o600, 0)
     run_steps([:switch])
     expect rights_of("sales/region=eu/month=2027-02/day=2027-02-01,c.csv") == (0o600, 0, 0)
+  })
+}
+
+test "permissions have the same effect whether they change before the build or after"
+    with scenarios {
+  changed = each("", "/k=x", "/k=x/linked", "/split")
+  (mode, user, group) = each((0o700, 0, 0), (0o775, 0, 0), (0o755, 7, 0), (0o755, 0, 50))
+  scenarios.run(main, autostart: false, () => {
+    outcomes = ["before", "after"].map(tree => {
+      write_file("{tree}/k=x/linked", "id\n1\n")
+      write_file("{tree}/split", "k\nx\ny\n")
+      set_rights("{tree}{changed}", 0o755, 0)
+      if tree == "after" { expect run_command("build {tree} --by k").exit_code == 0 }
+      set_rights("{tree}{changed}", mode, group, user)
+      if tree == "before" { _ = run_command("build {tree} --by k") }
+      result = run_command("switch {tree}")
+      paths = ["", ".reshape", "/k=x"].map(path => "{tree}{path}")
+        + files_in(tree).keys().map(path => "{tree}/{path}")
+      (result.exit_code, result.stderr, paths.map(path => rights_of(path)))
+    })
+
+    expect outcomes[0] == outcomes[1]
   })
 }
 
