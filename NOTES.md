@@ -49,8 +49,8 @@
 - If a file's new name is taken, it gets a number, as in `part~2.csv`. If its own name has a comma,
   the number goes before the first one, as in `a~2,b.csv`.
 - A piece has its source's header, permissions and modification time. New folders have the top
-  folder's permissions, so a file that only a stricter folder's mode protects is reported. ACLs on
-  the folders below the top aren't looked at or carried over.
+  folder's permissions, so a file that only a stricter folder's mode protects is reported. Until
+  the switch, the new tree follows changes of mode, owner and group.
 - Before the switch, a file that's removed from the old tree leaves the new one too. After it, that
   only gets a warning, and late files are then reported and not included, since they may be the same
   rows under another name. So is a late file with the inode of one that's already included, and

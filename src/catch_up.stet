@@ -1,6 +1,8 @@
 // Brings the new tree up to date before the switch, while others may be changing the old one.
+import cores
 import ./listing { Listing }
 import ./new_tree
+import ./permissions { Rights }
 import ./placement
 import ./reconcile { Reconciled }
 import ./report { Problem }
@@ -37,22 +39,24 @@ pub fn run(edit workspace: Workspace) -> Progress {
   new_tree.publish(workspace)
   trees = workspace.trees()
   var listing = Listing.of(trees.old_tree), reconciled = Map<Text, Reconciled>()
-  var not_added = List<Problem>(), mismatched = List<Problem>()
+  var not_added = List<Problem>(), mismatched = List<Problem>(), stale = List<Text>()
   for _ in 0..max_rounds {
     for problem in mismatched {
       report.warn("{problem.path}: {problem.reason}, so it's done again")
     }
 
-    outdated = workspace.state.outdated(listing) + mismatched.map(problem => problem.path)
+    outdated = workspace.state.outdated(listing) + mismatched.map(problem => problem.path) + stale
     new_tree.forget(edit workspace, outdated)
     if not outdated.is_empty() { workspace.save() }
     for path in outdated { _ = reconciled.swap_remove(path) }
 
     not_added = new_tree.add(edit workspace, workspace.state.unrecorded(listing))
     mismatched = trees.reconcile_rest(workspace.state, listing, edit reconciled)
+    stale = files_with_new_permissions(workspace)
+    new_tree.follow_top(edit workspace)
 
     earlier = replace(edit listing, Listing.of(trees.old_tree))
-    if listing.files == earlier.files and mismatched.is_empty() { break }
+    if listing.files == earlier.files and mismatched.is_empty() and stale.is_empty() { break }
   }
 
   var problems = not_added + mismatched + listing.problems() + strangers(workspace)
@@ -63,7 +67,7 @@ pub fn run(edit workspace: Workspace) -> Progress {
   }
 
   reported = Set.of(problems.map(problem => problem.path))
-  for path in unreconciled(listing, reconciled) {
+  for path in Set.of(unreconciled(listing, reconciled) + stale) {
     if not reported.has(path) {
       problems.push(Problem {
         path,
@@ -73,6 +77,19 @@ pub fn run(edit workspace: Workspace) -> Progress {
   }
 
   Progress { listing, reconciled, problems }
+}
+
+// Returns the recorded files whose own permissions have changed, or that only a folder now
+// protects. A stamp shows neither.
+fn files_with_new_permissions(workspace: Workspace) -> List<Text> {
+  old_tree = workspace.old_tree()
+  cores
+    .map(workspace.state.records.keys(), path => {
+      is_same = Rights.of(old_tree, path) == workspace.state.records[path].rights
+        and report.attempt(() => permissions.require_not_exposed(old_tree, path)) is :done(_)
+      if is_same { none } else { some(copy path) }
+    })
+    .filter_map(path => path)
 }
 
 // Returns the files that haven't been reconciled as they are now, and the ones that have gone

@@ -5,16 +5,16 @@ import cores
 import file_details
 import io
 import ./data_file { DataFile, Survey }
-import ./listing { Stamp }
+import ./listing { Listing, Stamp }
 import ./names
-import ./permissions
+import ./permissions { Rights }
 import ./placement
 import ./report { Problem }
 import ./split
 import ./state { Record }
 import ./workspace { Workspace }
 
-data Job { source: Text, stamp: Stamp, serial: Int }
+data Job { source: Text, stamp: Stamp, rights: Rights?, serial: Int }
 
 fn staged_name(serial: Int, output: Size) -> Text { "{serial}-{output}" }
 
@@ -48,17 +48,18 @@ pub fn add(edit workspace: Workspace, sources: Map<Text, Stamp>) -> List<Problem
   }
 
   if sources.is_empty() { return [] }
+  old_tree = workspace.old_tree()
   var jobs = List<Job>()
   for source, stamp in sources {
     invariant every path, _ in sources {
       _rest.has(path) or any job in jobs { job.source == path }
     }
 
-    jobs.push(Job { source, stamp, serial: workspace.state.next_serial })
+    rights = Rights.of(old_tree, source)
+    jobs.push(Job { source, stamp, rights, serial: workspace.state.next_serial })
     workspace.state.next_serial += 1
   }
 
-  old_tree = workspace.old_tree()
   staging = workspace.staging()
   surveys = cores.map(jobs, job => {
     report.attempt(() => stage(workspace, old_tree, staging, job))
@@ -85,6 +86,7 @@ pub fn add(edit workspace: Workspace, sources: Map<Text, Stamp>) -> List<Problem
           serial: job.serial,
           stamp: job.stamp,
           placement: placed,
+          rights: job.rights,
           is_provisional: workspace.is_switched,
         }
       }
@@ -170,6 +172,26 @@ fn make_folder(new_tree: io.Folder, path: Str, staging: io.Folder) {
   staging.make_folders(staged_folder, mode: 0o700, durable: false)
   permissions.copy_to_folder(new_tree, staging.subfolder(staged_folder))
   staging.rename_new(staged_folder, path, durable: false, into: new_tree)
+}
+
+// Gives the new folders the old top's permissions again, if those have changed.
+pub fn follow_top(edit workspace: Workspace) {
+  require not workspace.is_switched
+
+  rights = workspace.site.top_rights()
+  if workspace.state.top_rights == some(rights) { return }
+  top = workspace.old_tree()
+  work = workspace.site.home.subfolder(workspace.site.work())
+  new_tree = workspace.new_tree()
+  permissions.copy_to_folder(top, work)
+  permissions.copy_to_folder(top, new_tree)
+  for folder in Listing.of(new_tree).folders {
+    permissions.copy_to_folder(top, new_tree.subfolder(folder))
+  }
+
+  work.sync_tree()
+  workspace.state.top_rights = rights
+  workspace.save()
 }
 
 // Takes these files' rows out of the new tree, along with any folders that this empties. The state

@@ -4,6 +4,14 @@ import io
 import unix { Metadata }
 import ./names
 
+pub data Rights { mode: Int, user: Int, group: Int }
+
+// Returns none if nothing has that path.
+pub fn Rights.of(folder: io.Folder, path: Str) -> Rights? {
+  metadata = try file_details.metadata_in(folder, path)
+  Rights { mode: metadata.mode, user: metadata.user, group: metadata.group }
+}
+
 // `from` is in the old tree, so this changes only `to`.
 pub fn copy_to_file(from: io.File, to: io.File) {
   claim before file_details.copy_permissions<io.File, io.File>(_, changed, _) {

@@ -2,6 +2,7 @@
 import json { Json }
 import ./data_file { Settings }
 import ./listing { Listing, Stamp }
+import ./permissions { Rights }
 import ./placement { Placement }
 
 // A file of the old tree whose rows have been put in the new one. No two have the same serial.
@@ -9,6 +10,7 @@ pub data Record {
   serial: Int,
   stamp: Stamp,
   placement: Placement,
+  rights: Rights? = none,        // from just before it was linked or split
   is_provisional: Bool = false,  // It came after the switch, and may yet prove to repeat rows.
 }
 
@@ -16,6 +18,7 @@ pub data State {
   settings: Settings,
   old_inode: Int,  // of the old tree's top folder
   new_inode: Int,
+  top_rights: Rights? = none,  // of the old top, when the new folders were given them
   next_serial: Int = 0,
   records: Map<Text, Record> = Map(),  // by path in the old tree
 }

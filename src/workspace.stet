@@ -4,12 +4,11 @@
 //     TREE.reshape/state.json  the settings, and where each file's rows went
 //     TREE.reshape/staging     links and pieces on their way into the new tree
 //     TREE.reshape/removing    files on their way out of the old tree
-import file_details
 import file_trees
 import io
 import json
 import ./data_file { Settings }
-import ./permissions
+import ./permissions { Rights }
 import ./reconcile { Trees }
 import ./report { Refusal }
 import ./state { Phase, State }
@@ -95,6 +94,14 @@ fn Site.inode_of(self, path: Str) -> Int {
   (@home.subfolder(path).stat() else fail @home.error(path, :missing)).inode
 }
 
+pub fn Site.top_rights(self) -> Rights {
+  rights = Rights.of(@home, @tree) else fail @home.error(@tree, :missing)
+
+  // The work folder gets the same mode, and could then be neither filled nor removed.
+  if (rights.mode & 0o200) == 0 { fail @refusal(@tree, "its owner may not write in it") }
+  rights
+}
+
 // Returns none if no reshape has been started.
 pub fn Site.load(self) -> (State, Phase)? {
   live_inode = @inode_of(@tree)
@@ -165,11 +172,7 @@ pub fn Workspace.open(site: Site) -> Workspace? {
 pub fn Workspace.begin(site: Site, settings: Settings) -> Workspace {
   claim if succeeds { identical(result.site, site) and not result.is_switched }
 
-  // The work folder gets the same mode, and could then be neither filled nor removed.
-  if (file_details.metadata_of(site.home.subfolder(site.tree)).mode & 0o200) == 0 {
-    fail site.refusal(site.tree, "its owner may not write in it")
-  }
-
+  top_rights = site.top_rights()
   site.home.make_folders(site.work())
   lock = site.lock()
   if site.home.exists(site.state_file()) { fail site.busy() }
@@ -188,6 +191,7 @@ pub fn Workspace.begin(site: Site, settings: Settings) -> Workspace {
     settings,
     old_inode: site.inode_of(site.tree),
     new_inode: site.inode_of(site.standby()),
+    top_rights,
   }
 
   workspace = Workspace { site, state, is_switched: false, lock }
