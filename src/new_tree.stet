@@ -102,6 +102,8 @@ pub fn add(edit workspace: Workspace, sources: Map<Text, Stamp>) -> List<Problem
 // Moves the staged files that the state records into the new tree, and drops the others. Their
 // records have to be saved already.
 pub fn publish(workspace: Workspace) {
+  claim before permissions.copy_to_folder(_, to) { workspace.site.is_in_work(to.name) }
+
   staging = workspace.staging()
   staging.remove_tree(staged_folder, durable: false)
   staged = Set.of(staging.list_names())
