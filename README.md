@@ -105,9 +105,11 @@ rows are refused.
   gain and lose links. Nor does `switch`, until it exchanges the trees. Rows are written only to files
   that have just been created, so never through a link to an old file.
 - The comparison that reconciles a file passes exactly when each folder has one output, with the
-  expected row count and fingerprint, and there's no other output.
+  expected row count and fingerprint, and there's no other output. A file passes only if it has been
+  opened in the old tree, and each output has been opened in the new one or has the file's inode.
 - The trees are exchanged only after every data file in the last listing has been reconciled, with
-  the inode, size and time that the listing shows.
+  the inode, size and time that the listing shows, and that listing has no symbolic link or the like,
+  unless it's hidden. After the exchange, `switch` moves and removes no file of either tree.
 - After the switch, no file is added until every included one has been listed in the old tree and
   reconciled, nor if it has the inode that an included one had.
 - `retire` moves no file out of the old tree, and removes none, until it has listed that tree and
@@ -121,7 +123,8 @@ rows are refused.
 These are about the calls that one run makes, and know a folder by the path that it was opened at.
 They don't cover someone who moves the trees meanwhile, or a write that keeps a file's size and time.
 Nor do they say that a command ever succeeds. That's only tested, and so is telling whether an
-earlier run has exchanged the trees.
+earlier run has exchanged the trees. So is that the comparison is given what was read, that a file
+counts as reconciled only if it passed, and that the new tree has no other files at the switch.
 
 **Checked on every run:** reconciling reads both trees again, and compares each file's row counts and
 a 64-bit fingerprint of its header and rows. `retire` does so once more.

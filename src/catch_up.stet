@@ -33,7 +33,7 @@ pub fn Progress.summarize(self, state: State) {
 pub fn run(edit workspace: Workspace) -> Progress {
   require not workspace.is_switched
   claim if succeeds and result.problems.is_empty() {
-    is_all_reconciled(result.listing, result.reconciled)
+    is_all_reconciled(result.listing, result.reconciled) and result.listing.irregular.is_empty()
   }
 
   new_tree.publish(workspace)

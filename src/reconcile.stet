@@ -59,24 +59,42 @@ pub spec fn is_current(reconciled: Map<Text, Reconciled>, listing: Listing) -> B
 
 pub data Trees { old_tree: io.Folder, new_tree: io.Folder, settings: Settings }
 
+// Returns what an output holds, given its source's stamp and survey.
+fn Trees.inspect(self, output: Str, stamp: Stamp, expected: Survey) -> Found {
+  // It's read from the new tree, unless it's a link to the source.
+  claim if succeeds {
+    was_opened(@new_tree, output) or any io.Folder.stat(tree, path) returned some(stat) {
+      tree.name == @new_tree.name and path == output and stat.inode == stamp.inode
+    }
+  }
+
+  stat = @new_tree.stat(output) else fail Mismatch.gone(output)
+  if stat.inode == stamp.inode { return found_in(output, expected) }
+  found_in(output, DataFile.open(@new_tree, output, @settings).survey())
+}
+
+spec fn was_opened(tree: io.Folder, path: Str) -> Bool {
+  any DataFile.open(folder, name, _) returned _ { folder.name == tree.name and name == path }
+}
+
 // Fails unless the record's outputs hold just the rows of `source`, each in its right folder.
 pub fn Trees.reconcile(self, source: Str, stamp: Stamp, record: Record) -> Reconciled {
   claim if succeeds { result.stamp == stamp and is_balanced returned true }
   claim if succeeds { listing.require_settled(_, source, stamp) returned _ }
+  claim if succeeds {
+    was_opened(@old_tree, source) and every output in record.placement.outputs {
+      Trees.inspect(_, output.path, stamp) returned _
+    }
+  }
 
   expected = DataFile.open(@old_tree, source, @settings).survey()
   var found = List<Found>()
-  for output in record.placement.outputs {
-    stat = @new_tree.stat(output.path) else fail Mismatch.gone(output.path)
+  for at, output in record.placement.outputs {
+    invariant every done in record.placement.outputs[..at] {
+      Trees.inspect(_, done.path, stamp) returned _
+    }
 
-    // A link is the very file that was just read. A piece is read under its own path's keys.
-    found.push(
-      if stat.inode == stamp.inode {
-        found_in(output.path, expected)
-      } else {
-        found_in(output.path, DataFile.open(@new_tree, output.path, @settings).survey())
-      }
-    )
+    found.push(@inspect(output.path, stamp, expected))
   }
 
   listing.require_settled(@old_tree, source, stamp)

@@ -112,7 +112,10 @@ fn account_and_remove(edit workspace: Workspace, discards_hidden: Bool) -> List<
   problems += late.include(edit workspace, listing, edit reconciled)
   problems += trees.reconcile_rest(workspace.state, listing, edit reconciled)
   prove reconcile.is_current(reconciled, listing)
-  prove if problems.is_empty() { every path, _ in listing.files { reconciled.has(path) } }
+  prove if problems.is_empty() {
+    every path, _ in listing.files { reconciled.has(path) }
+  }
+
   prove if problems.is_empty() { catch_up.is_all_reconciled(listing, reconciled) }
   problems += listing.problems()
   for at, path in listing.hidden {

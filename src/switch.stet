@@ -20,6 +20,7 @@ pub fn run(site: Site) -> List<Problem> {
   claim before Workspace.swap_trees(_) {
     last catch_up.run returned progress
       and progress.problems.is_empty()
+      and progress.listing.irregular.is_empty()
       and catch_up.is_all_reconciled(progress.listing, progress.reconciled)
   }
 
@@ -55,6 +56,15 @@ pub fn run(site: Site) -> List<Problem> {
   }
 
   claim before split.write_pieces(_, _, into, _, _) { is_exchanged() or site.is_in_work(into.name) }
+
+  // From then on it moves, removes and replaces only its own files, and none of either tree.
+  claim before io.Folder.save(folder, path, _, _, _) { site.is_bookkeeping(folder, path) }
+  claim before io.Folder.rename_new(folder, _, _, _, _) { site.is_folder(folder, "staging") }
+  claim before io.Folder.remove_tree(folder, _, _) { site.is_folder(folder, "staging") }
+  claim before io.Folder.remove(folder, path, _) {
+    not is_exchanged() or site.is_bookkeeping(folder, path)
+  }
+
   claim never uses files except [
     files.read,
     io.Folder.lock,
