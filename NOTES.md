@@ -7,9 +7,19 @@
   the row ends before it. An empty cell is empty, quoted or not. `NULL` and `\N` are plain values.
 - **Where does the day go, once the folders are months?** It may be nowhere in the rows, and a
   linked file can't gain a column. So a key that's no longer a folder moves into the file's name.
-- **Is a late copy of a file new data?** It's taken to be, as it is before the switch. So if a writer
-  copies or merges old files after the switch, and the copy is included while the originals are still
-  there, the live tree has those rows twice.
+- **Is a copy of a file new data?** It's taken to be, so the live tree has its rows twice. If the
+  copy came late and its originals then go, that's reported. If it came before the switch and they go
+  after it, there's only a warning, since that looks just like deleting expired files. The
+  alternative is to hold up `retire` for every file that has gone.
+- **With `--from`, is a folder such as `_other` or `.NET` a value?** It's taken to be hidden, like
+  `_temporary`, so its rows stay out of the new tree and `--discard-hidden` deletes them. The
+  alternative is to hold up the switch for every file in such a folder.
+- **Do .tsv files use quotes?** They're taken to, unless `--no-quotes` is given. So a cell that begins
+  with a stray `"` and a later one that ends with one make a single row of the lines between them.
+- **Do ACLs have to be kept?** Only those of files and of the top folder are, as they were when the
+  new ones were made. A lower folder's ACL is neither carried over nor checked, so a file that only it
+  protects can gain readers. Default ACLs come from the folder above TREE, and not from TREE. The
+  alternative is to refuse a tree that has either kind.
 
 ## Rules that must always hold
 1. Every row is in the new tree exactly once, byte for byte, under the keys that describe it.
@@ -52,9 +62,9 @@
   folder's permissions, so a file that only a stricter folder's mode protects is reported. Until
   the switch, the new tree follows changes of mode, owner and group.
 - Before the switch, a file that's removed from the old tree leaves the new one too. After it, that
-  only gets a warning, and late files are then reported and not included, since they may be the same
-  rows under another name. So is a late file with the inode of one that's already included, and
-  every late file while an earlier one doesn't reconcile.
+  only gets a warning, and late files are then reported and no more are included, since they may be
+  the same rows under another name. Nor is a late file included if it has an included one's inode, or
+  while an included one doesn't reconcile.
 - Once a `retire` has removed a data file, the next one reports a late file and doesn't include it.
 - A build or a switch catches up five times at most, and then reports what's still changing.
 - A build that's killed keeps the files of its finished passes, and does the last pass again.

@@ -41,7 +41,7 @@ folder, so it moves into the file's name, where a later `--by day,region` finds 
 | `build TREE --by KEYS` | Builds the new tree in TREE.reshape/standby and reconciles it. Run it again to catch up with the old tree. |
 | `switch TREE` | Catches up, reconciles, and exchanges the trees, unless a file is left out or open for writing. Run it from outside TREE. |
 | `retire TREE` | Includes late files, reconciles again, and removes the old tree. If any file isn't accounted for, it's reported and nothing is removed. |
-| `abandon TREE` | Removes a new tree that hasn't been switched to. |
+| `abandon TREE` | Removes a new tree that hasn't been switched to, even if the disk is full. |
 | `status TREE` | Says how far the reshape has got. |
 
 After a crash or a power cut, run the same command again. The exit code is 0 for success, 1 if files
@@ -59,7 +59,8 @@ from the file system.
 | `--columns NAMES` | Names the columns of files that have no header row. |
 
 Names that begin with `.` or `_`, such as `_SUCCESS`, are hidden and stay in the old tree. Move them
-before you retire it, or pass `retire --discard-hidden`.
+before you retire it, or pass `retire --discard-hidden`. That deletes whatever is in a hidden folder
+too, so first read the list that a plain `retire` prints.
 
 ## Writers
 
@@ -134,10 +135,13 @@ a 64-bit fingerprint of its header and rows. `retire` does so once more.
 - The whole job, against a model that gives each new file's path and bytes, and says which are links.
   It draws names that collide, dates and several keys in the rows, `--from`, `--columns`, tabs, CRLF,
   byte-order marks, blank lines and a last row with no line ending. awk checks two million rows.
-- Recovery from kills, power cuts and disk errors, and two commands at once.
+- Recovery from kills, power cuts and disk errors, freeing a full disk, and two commands at once.
 - A writer that acts once, before any file operation of `build`, `switch` or `retire`. It saves a
-  file, renames a hidden one into place, moves or rotates one, removes a file or a folder, or makes a
-  new folder. All but the first also come between a killed `retire` and the next.
+  file, renames a hidden one into place, moves one, rotates one by renaming or copying, removes a file
+  or a folder, or makes a new folder. All but the first also come between a killed `retire` and the
+  next.
+- Reporting a late file whose originals go after it was included.
+- Carrying over modes, owners and groups, and holding back a file that would gain a reader.
 
 On four cores, splitting 2.3 GB (40 million rows) took 19 s and 96 MB of memory, and `switch` and
 `retire` took 7 s each. Memory grows with the number of files and with the longest row.
