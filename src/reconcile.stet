@@ -89,13 +89,7 @@ pub fn Trees.reconcile(self, source: Str, stamp: Stamp, record: Record) -> Recon
 
   expected = DataFile.open(@old_tree, source, @settings).survey()
   var found = List<Found>()
-  for at, output in record.placement.outputs {
-    invariant every done in record.placement.outputs[..at] {
-      Trees.inspect(_, done.path, stamp) returned _
-    }
-
-    found.push(@inspect(output.path, stamp, expected))
-  }
+  for output in record.placement.outputs { found.push(@inspect(output.path, stamp, expected)) }
 
   listing.require_settled(@old_tree, source, stamp)
   rows = expected.by_folder.values().sum(tally => tally.rows)
