@@ -1,16 +1,6 @@
 # Notes
 
 ## Open questions about the spec
-- **What if a path and a row disagree about a key?** The spec splits only for a key that's found
-  in the rows alone, so the path wins. The rows that disagree are counted in a warning.
-- **When is a row's key missing, and not empty?** It's missing if the file has no such column, or
-  the row ends before it. An empty cell is empty, quoted or not. `NULL` and `\N` are plain values.
-- **Where does the day go, once the folders are months?** It may be nowhere in the rows, and a
-  linked file can't gain a column. So a key that's no longer a folder moves into the file's name.
-- **Is a copy of a file new data?** It's taken to be, so the live tree has its rows twice. If the
-  copy came late and its originals then go, that's reported. If it came before the switch and they go
-  after it, there's only a warning, since that looks just like deleting expired files. The
-  alternative is to hold up `retire` for every file that has gone.
 - **With `--from`, is a folder such as `_other` or `.NET` a value?** It's taken to be hidden, like
   `_temporary`, so its rows stay out of the new tree and `--discard-hidden` deletes them. The
   alternative is to hold up the switch for every file in such a folder.
@@ -32,6 +22,11 @@
 6. No key that a path held is lost.
 
 ## Other rules
+- If a path and a row disagree about a key, the path wins. Such rows are counted in a warning.
+- A row's key is missing if the file has no such column, or the row ends before it. An empty cell is
+  empty, quoted or not. `NULL` and `\N` are plain values.
+- A key that's no longer a folder moves into the file's name.
+- A copy of a file is new data.
 - Values are compared byte for byte, and so are the names of keys and columns. Nothing is trimmed.
 - In a path, a value is escaped as Hive does, with `%2C` for a comma too. A value that really is
   `__HIVE_DEFAULT_PARTITION__` is written with `%5F` for its first byte.

@@ -77,6 +77,10 @@ with no changes. Once the new tree is live, reshape only adds to it:
 - A file that's written to the live tree in the old layout gets a warning. Another reshape with the
   same `--by` puts it in its place.
 
+A copy of a file is new data, so the live tree has its rows twice. If the copy is made before the
+switch and its original goes after it, there's only a warning, since that looks just like deleting an
+expired file.
+
 The file system has to support hard links and exchanging two folders, as ext4, XFS and Btrfs do and
 NFS doesn't. Linux tells only a file's owner and root whether it's open for writing. For anyone
 else, a writer is noticed only when it changes the file's size or time.
