@@ -509,6 +509,75 @@ test "a bare folder for a missing key isn't discarded as hidden" with scenarios 
   })
 }
 
+const by_bare_folders = "--from day,region --by region,month:day"
+
+test "a folder that could be a value is reported, and isn't counted as hidden" with scenarios {
+  scenarios.run(main, autostart: false, () => {
+    write_file("s/2027-01-05/eu/a.csv", "id\n1\n")
+    write_file("s/2027-01-05/eu/_SUCCESS", "")
+    for name in ["_other/b.csv", ".NET/c.csv"] { write_file("s/2027-01-05/{name}", "id\n2\n3\n") }
+    expect run_command("plan s {by_bare_folders}") == CommandResult {
+      exit_code: 1,
+      stdout: """
+        link 2027-01-05/eu/a.csv
+          region=eu/month=2027-01/day=2027-01-05,a.csv (1 row)
+        1 row in 1 folder
+        1 file: 1 linked, 0 split into 0 pieces
+        1 hidden file left out
+
+        """,
+      stderr: """
+        reshape: 2027-01-05/.NET/c.csv: the folder .NET may be a value, so rename it to region=.NET or move it out of the tree
+        reshape: 2027-01-05/_other/b.csv: the folder _other may be a value, so rename it to region=_other or move it out of the tree
+
+        """,
+    }
+  })
+}
+
+test "_temporary, a hidden name and a deeper folder still hide a file" with scenarios {
+  scenarios.run(main, autostart: false, () => {
+    write_file("s/2027-01-05/eu/a.csv", "id\n1\n")
+    write_file("s/_temporary/0/b.csv", "id\n2\n3\n")
+    write_file("s/2027-01-05/_other/_SUCCESS", "")
+    write_file("s/2027-01-05/eu/_tmp/c.csv", "id\n2\n3\n")
+    expect run_command("plan s {by_bare_folders}") == CommandResult {
+      stdout: """
+        link 2027-01-05/eu/a.csv
+          region=eu/month=2027-01/day=2027-01-05,a.csv (1 row)
+        1 row in 1 folder
+        1 file: 1 linked, 0 split into 0 pieces
+        3 hidden files left out
+
+        """,
+    }
+  })
+}
+
+test "a folder that could be a value is data once it's renamed" with scenarios {
+  scenarios.run(main, autostart: false, () => {
+    write_file("s/2027-01-05/eu/a.csv", "id\n1\n")
+    write_file("s/2027-01-05/_other/b.csv", "id\n2\n3\n")
+    expect run_command("build s {by_bare_folders}").exit_code == 1
+    expect run_command("switch s").stdout.ends_with("not switched\n")
+    on_disk(() => io.rename("s/2027-01-05/_other", "s/2027-01-05/region=_other"))
+    expect run_command("plan s {by_bare_folders}") == CommandResult {
+      stdout: """
+        link 2027-01-05/eu/a.csv
+          region=eu/month=2027-01/day=2027-01-05,a.csv (1 row)
+        link 2027-01-05/region=_other/b.csv
+          region=_other/month=2027-01/day=2027-01-05,b.csv (2 rows)
+        3 rows in 2 folders
+        2 files: 2 linked, 0 split into 0 pieces
+
+        """,
+    }
+
+    for command in ["switch s", "retire s"] { expect run_command(command).exit_code == 0 }
+    expect files_in("s")["region=_other/month=2027-01/day=2027-01-05,b.csv"] == "id\n2\n3\n"
+  })
+}
+
 test "abandon removes the new tree, but not after the switch" with scenarios {
   with_sales(() => {
     before = files_in("sales")
