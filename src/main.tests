@@ -578,6 +578,52 @@ test "a folder that could be a value is data once it's renamed" with scenarios {
   })
 }
 
+// What a folder's name does to the files beneath it, at a depth that --from names, and below those.
+table FolderName | text: Str                    | if_named: Fate | if_deeper: Fate {
+  key            | "k=v"                        | :kept          | :kept
+  missing        | "__HIVE_DEFAULT_PARTITION__" | :kept          | :reported
+  underscore     | "_other"                     | :reported      | :discarded
+  dot            | ".k=v"                       | :reported      | :discarded
+  temporary      | "_temporary"                 | :discarded     | :discarded
+  like_temporary | "_temporary2"                | :reported      | :discarded
+}
+
+type Fate = kept | reported | discarded
+
+test "whatever a file's folders are called, it's discarded only if it can't be data"
+    with scenarios {
+  folders = [each(FolderName.all), each(FolderName.all)]
+  (named_depths, name, is_late) = (each(0..=2), each("b", "_b"), each(false, true))
+  fates = List.filled_by(2, at => {
+    if at < named_depths { folders[at].if_named } else { folders[at].if_deeper }
+  })
+
+  is_hidden = name == "_b" or fates.has(:discarded)
+  is_reported = not is_hidden and fates.has(:reported)
+  path = "{folders[0].text}/{folders[1].text}/{name}"
+  scenarios.run(main, autostart: false, files: [("s/a", "id\n1\n")], () => {
+    if not is_late { write_file("s/{path}", "id\n2\n") }
+    _ = run_command("build s --by id {["", "--from x", "--from x,y"][named_depths]}")
+    if is_late {
+      expect run_command("switch s").exit_code == 0
+      write_file("s.reshape/standby/{path}", "id\n2\n")
+    }
+
+    for command in ["switch s", "retire s --discard-hidden"] {
+      result = run_command(command)
+      expect result.exit_code == if is_reported { 1 } else { 0 }
+      expect result.stderr.starts_with("reshape: {path}: ") == is_reported
+      if is_reported and not is_late {
+        expect files_in("s").has(path)
+        return
+      }
+    }
+
+    expect files_in("s").size == if is_hidden or is_reported { 1 } else { 2 }
+    if is_reported { expect files_in("s.reshape/standby").has(path) }
+  })
+}
+
 test "abandon removes the new tree, but not after the switch" with scenarios {
   with_sales(() => {
     before = files_in("sales")

@@ -38,6 +38,19 @@ spec fn is_as_reconciled(folder: io.Folder, name: Str) -> Bool {
   }
 }
 
+// Whether something hides this file besides the folders that could be values of a --from key.
+spec fn is_hidden_by_more_than_values(path: [u8]) -> Bool {
+  parts = path.parts('/')
+  any Workspace.open returned some(opened) {
+    any at, name in parts {
+      names.looks_hidden(name)
+        and (at == parts.size - 1
+          or at >= opened.state.settings.folder_keys.size
+          or name == "_temporary")
+    }
+  }
+}
+
 pub fn run(site: Site, discards_hidden: Bool) -> List<Problem> {
   // No file is moved out of the old tree, or removed, while any is unaccounted for.
   claim before remove_files(_, _) { is_all_accounted_for(site, discards_hidden) }
@@ -59,6 +72,12 @@ pub fn run(site: Site, discards_hidden: Bool) -> List<Problem> {
       or (site.is_folder(folder, "removing")
         and (new_tree.is_second_name(folder, path) or is_as_reconciled(folder, path)))
       or (site.is_folder(folder, "standby") and is_hidden_path(path) and discards_hidden)
+  }
+
+  claim before io.Folder.remove(folder, path, _) {
+    site.is_bookkeeping(folder, path)
+      or site.is_folder(folder, "removing")
+      or is_hidden_by_more_than_values(path)
   }
 
   claim before io.Folder.remove_tree(folder, _, _) { site.is_folder(folder, "staging") }
