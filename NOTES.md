@@ -1,9 +1,6 @@
 # Notes
 
 ## Open questions about the spec
-- **With `--from`, is a folder such as `_other` or `.NET` a value?** It's taken to be hidden, like
-  `_temporary`, so its rows stay out of the new tree and `--discard-hidden` deletes them. The
-  alternative is to hold up the switch for every file in such a folder.
 - **Do .tsv files use quotes?** They're taken to, unless `--no-quotes` is given. So a cell that begins
   with a stray `"` and a later one that ends with one make a single row of the lines between them.
 - **Do ACLs have to be kept?** Only those of files and of the top folder are, as they were when the
@@ -20,6 +17,8 @@
 5. A file that arrives or changes during the rebuild is included or reported. It's never removed
    with the old tree unless its rows are in the new one.
 6. No key that a path held is lost.
+7. `retire` never removes a file that's hidden only by a folder that could be a value of a `--from`
+   key.
 
 ## Other rules
 - If a path and a row disagree about a key, the path wins. Such rows are counted in a warning.

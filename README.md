@@ -62,6 +62,11 @@ Names that begin with `.` or `_`, such as `_SUCCESS`, are hidden and stay in the
 before you retire it, or pass `retire --discard-hidden`. That deletes whatever is in a hidden folder
 too, so first read the list that a plain `retire` prints.
 
+At a depth that `--from` names, a folder such as `_other` or `.NET` could be a value. A file that's
+hidden only by such folders is reported and holds up the switch, and `retire` keeps it, even with
+`--discard-hidden`. Rename the folder, as in `region=_other`, or move it out of the tree. A folder
+that's called exactly `_temporary` is never taken for a value, so it still hides all that's in it.
+
 ## Writers
 
 Writers can go on during a build. Move them to the new layout at the switch, which needs a moment

@@ -33,12 +33,12 @@ pub fn Progress.summarize(self, state: State) {
 pub fn run(edit workspace: Workspace) -> Progress {
   require not workspace.is_switched
   claim if succeeds and result.problems.is_empty() {
-    is_all_reconciled(result.listing, result.reconciled) and result.listing.irregular.is_empty()
+    is_all_reconciled(result.listing, result.reconciled) and result.listing.doubtful.is_empty()
   }
 
   new_tree.publish(workspace)
   trees = workspace.trees()
-  var listing = Listing.of(trees.old_tree), reconciled = Map<Text, Reconciled>()
+  var listing = trees.list_old(), reconciled = Map<Text, Reconciled>()
   var not_added = List<Problem>(), mismatched = List<Problem>(), stale = List<Text>()
   for _ in 0..max_rounds {
     for problem in mismatched {
@@ -55,7 +55,7 @@ pub fn run(edit workspace: Workspace) -> Progress {
     stale = files_with_new_permissions(workspace)
     new_tree.follow_top(edit workspace)
 
-    earlier = replace(edit listing, Listing.of(trees.old_tree))
+    earlier = replace(edit listing, trees.list_old())
     if listing.files == earlier.files and mismatched.is_empty() and stale.is_empty() { break }
   }
 
@@ -111,9 +111,9 @@ fn unreconciled(listing: Listing, reconciled: Map<Text, Reconciled>) -> List<Tex
 
 // Someone else's file in the new tree would add rows that the old tree doesn't have.
 fn strangers(workspace: Workspace) -> List<Problem> {
-  listing = Listing.of(workspace.new_tree())
+  listing = Listing.of(workspace.new_tree(), [])
   outputs = workspace.state.output_paths()
-  (listing.files.keys() + listing.irregular)
+  (listing.files.keys() + listing.doubtful.keys())
     .filter(path => not outputs.has(path))
     .map(path => Problem {
       path: workspace.site.shown("{workspace.new_path()}/{path}"),

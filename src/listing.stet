@@ -14,25 +14,49 @@ pub fn Stamp.of(stat: io.Stat) -> Stamp {
 
 // Paths are relative to the tree, and sorted.
 pub data Listing {
-  files: Map<Text, Stamp> = Map(),  // the data files
-  hidden: List<Text> = [],          // what readers pass over, such as _SUCCESS
-  irregular: List<Text> = [],       // symbolic links, pipes and the like
+  files: Map<Text, Stamp> = Map(),    // the data files
+  hidden: List<Text> = [],            // what readers pass over, such as _SUCCESS
+  doubtful: Map<Text, Text> = Map(),  // what may or may not be data, and why
   folders: List<Text> = [],
 }
 
-pub spec fn is_hidden_path(path: [u8]) -> Bool {
+// The scratch folder of Hadoop and Spark, which is never taken for a value.
+const scratch_folder: Str = "_temporary"
+
+// Down to `value_depth`, a folder's name may be just a value, and so proves nothing.
+pub spec fn is_hidden_path(path: [u8], value_depth: Int) -> Bool {
   parts = path.parts('/')
   any at, name in parts {
-    names.looks_hidden(name) and (at == parts.size - 1 or not names.is_missing_folder(name))
+    names.looks_hidden(name)
+      and (at == parts.size - 1
+        or (not names.is_missing_folder(name) and (at >= value_depth or name == "_temporary")))
   }
 }
 
-fn is_hidden(path: Str) -> Bool {
-  claim result == is_hidden_path(path)
+fn is_hiding_folder(name: Str) -> Bool {
+  names.is_hidden(name) and not names.is_missing_folder(name)
+}
+
+fn is_hidden(path: Str, value_depth: Size) -> Bool {
+  claim result == is_hidden_path(path, value_depth)
 
   parts = path.split('/').list()
+  for depth, name in parts {
+    if is_hiding_folder(name) and (depth >= value_depth or name == scratch_folder) { return true }
+  }
+
   names.is_hidden(parts[parts.size - 1])
-    or parts.any(name => names.is_hidden(name) and not names.is_missing_folder(name))
+}
+
+// Returns what to do about a file that isn't hidden, if one of its folders looks as if it were.
+fn doubt_about(path: Str, folder_keys: [Text]) -> Text? {
+  proved require not is_hidden_path(path, folder_keys.size)
+  claim (result is none) == not is_hidden_path(path, 0)
+
+  parts = path.split('/').list()
+  depth = try parts.find_where(name => is_hiding_folder(name))
+  renamed = names.spell_key(folder_keys[depth], :present(system.raw_name_bytes(parts[depth])))
+  "the folder {parts[depth]} may be a value, so rename it to {renamed} or move it out of the tree"
 }
 
 spec fn Listing.has_all(self, entries: [io.Entry]) -> Bool {
@@ -40,11 +64,12 @@ spec fn Listing.has_all(self, entries: [io.Entry]) -> Bool {
     entry.stat.kind is :folder
       or @files.has(entry.name)
       or @hidden.has(entry.name)
-      or @irregular.has(entry.name)
+      or @doubtful.has(entry.name)
   }
 }
 
-pub fn Listing.of(tree: io.Folder) -> Listing {
+// `folder_keys` names the keys of folders that hold only a value, from the top down.
+pub fn Listing.of(tree: io.Folder, folder_keys: [Text]) -> Listing {
   claim if succeeds {
     any io.Folder.walk(walked, _, _, _) returned found {
       walked.name == tree.name and result.has_all(found)
@@ -52,11 +77,11 @@ pub fn Listing.of(tree: io.Folder) -> Listing {
   }
 
   claim if succeeds {
-    every path in result.hidden { is_hidden_path(path) }
+    every path in result.hidden { is_hidden_path(path, folder_keys.size) }
   }
 
   claim if succeeds {
-    every path, _ in result.files { not is_hidden_path(path) }
+    every path, _ in result.files { not is_hidden_path(path, 0) }
   }
 
   var listing = Listing {}
@@ -66,21 +91,23 @@ pub fn Listing.of(tree: io.Folder) -> Listing {
 
     if entry.stat.kind is :folder {
       listing.folders.push(entry.name)
-    } else if is_hidden(entry.name) {
+    } else if is_hidden(entry.name, folder_keys.size) {
       listing.hidden.push(entry.name)
+    } else if doubt_about(entry.name, folder_keys) is some(reason) {
+      listing.doubtful[entry.name] = reason
     } else if entry.stat.kind is :file {
       listing.files[entry.name] = Stamp.of(entry.stat)
     } else {
-      listing.irregular.push(entry.name)
+      // A symbolic link may lead to rows, so it can't just be left out.
+      listing.doubtful[entry.name] = "it isn't a regular file"
     }
   }
 
   listing
 }
 
-// A symbolic link may lead to rows, so it can't just be left out.
 pub fn Listing.problems(self) -> List<Problem> {
-  @irregular.map(path => Problem { path, reason: "it isn't a regular file" })
+  @doubtful.map((path, reason) => Problem { path, reason })
 }
 
 pub table Unsettled | message: Str {

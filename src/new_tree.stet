@@ -187,7 +187,7 @@ pub fn follow_top(edit workspace: Workspace) {
   new_tree = workspace.new_tree()
   permissions.copy_to_folder(top, work)
   permissions.copy_to_folder(top, new_tree)
-  for folder in Listing.of(new_tree).folders {
+  for folder in Listing.of(new_tree, []).folders {
     permissions.copy_to_folder(top, new_tree.subfolder(folder))
   }
 

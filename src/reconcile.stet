@@ -59,6 +59,8 @@ pub spec fn is_current(reconciled: Map<Text, Reconciled>, listing: Listing) -> B
 
 pub data Trees { old_tree: io.Folder, new_tree: io.Folder, settings: Settings }
 
+pub fn Trees.list_old(self) -> Listing { Listing.of(@old_tree, @settings.folder_keys) }
+
 // Returns what an output holds, given its source's stamp and survey.
 fn Trees.inspect(self, output: Str, stamp: Stamp, expected: Survey) -> Found {
   // It's read from the new tree, unless it's a link to the source.

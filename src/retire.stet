@@ -15,9 +15,9 @@ import ./workspace { Site, Workspace }
 // Whether the old tree has been listed, and each file in that listing has been reconciled as it was
 // listed, or else is hidden and may be discarded.
 spec fn is_all_accounted_for(site: Site, discards_hidden: Bool) -> Bool {
-  any Listing.of(tree) returned listed {
+  any Listing.of(tree, _) returned listed {
     site.is_folder(tree, "standby")
-      and listed.irregular.is_empty()
+      and listed.doubtful.is_empty()
       and (discards_hidden or listed.hidden.is_empty())
       and any Trees.reconcile_rest(_, _, _, reconciled) returned _ {
         catch_up.is_all_reconciled(listed, reconciled)
@@ -40,14 +40,8 @@ spec fn is_as_reconciled(folder: io.Folder, name: Str) -> Bool {
 
 // Whether something hides this file besides the folders that could be values of a --from key.
 spec fn is_hidden_by_more_than_values(path: [u8]) -> Bool {
-  parts = path.parts('/')
   any Workspace.open returned some(opened) {
-    any at, name in parts {
-      names.looks_hidden(name)
-        and (at == parts.size - 1
-          or at >= opened.state.settings.folder_keys.size
-          or name == "_temporary")
-    }
+    is_hidden_path(path, opened.state.settings.folder_keys.size)
   }
 }
 
@@ -71,7 +65,7 @@ pub fn run(site: Site, discards_hidden: Bool) -> List<Problem> {
     site.is_bookkeeping(folder, path)
       or (site.is_folder(folder, "removing")
         and (new_tree.is_second_name(folder, path) or is_as_reconciled(folder, path)))
-      or (site.is_folder(folder, "standby") and is_hidden_path(path) and discards_hidden)
+      or (site.is_folder(folder, "standby") and is_hidden_path(path, 0) and discards_hidden)
   }
 
   claim before io.Folder.remove(folder, path, _) {
@@ -126,7 +120,11 @@ fn account_and_remove(edit workspace: Workspace, discards_hidden: Bool) -> List<
 
   var problems = put_back(workspace)
   trees = workspace.trees()
-  listing = Listing.of(trees.old_tree)
+  listing = trees.list_old()
+  prove every path in listing.hidden {
+    is_hidden_path(path, (old workspace).state.settings.folder_keys.size)
+  }
+
   var reconciled = Map<Text, Reconciled>()
   problems += late.include(edit workspace, listing, edit reconciled)
   problems += trees.reconcile_rest(workspace.state, listing, edit reconciled)
@@ -140,7 +138,7 @@ fn account_and_remove(edit workspace: Workspace, discards_hidden: Bool) -> List<
   for at, path in listing.hidden {
     invariant if problems.is_empty() {
       (discards_hidden or at == 0)
-        and listing.irregular.is_empty()
+        and listing.doubtful.is_empty()
         and catch_up.is_all_reconciled(listing, reconciled)
     }
 
@@ -234,13 +232,13 @@ fn put_back(workspace: Workspace) -> List<Problem> {
 // The system won't remove a folder that isn't empty, so this can't lose a file that has just come.
 fn remove_folders(workspace: Workspace) -> List<Problem> {
   old_tree = workspace.old_tree()
-  for _, folder in reverse Listing.of(old_tree).folders {
+  for _, folder in reverse Listing.of(old_tree, []).folders {
     _ = old_tree.remove_folder_if_empty(folder, durable: false)
   }
 
   if workspace.site.home.remove_folder_if_empty(workspace.site.standby()) { return [] }
-  left = Listing.of(old_tree)
-  paths = left.files.keys() + left.hidden + left.irregular
+  left = Listing.of(old_tree, [])
+  paths = left.files.keys() + left.hidden + left.doubtful.keys()
   (if paths.is_empty() { [workspace.site.shown(workspace.site.standby())] } else { paths }).map(
     path => {
       Problem { path, reason: "it arrived or changed while the old tree was being removed" }

@@ -3,7 +3,6 @@ import file_details
 import io
 import ./catch_up
 import ./late
-import ./listing { Listing }
 import ./new_tree
 import ./permissions
 import ./reconcile { Reconciled }
@@ -20,7 +19,7 @@ pub fn run(site: Site) -> List<Problem> {
   claim before Workspace.swap_trees(_) {
     last catch_up.run returned progress
       and progress.problems.is_empty()
-      and progress.listing.irregular.is_empty()
+      and progress.listing.doubtful.is_empty()
       and catch_up.is_all_reconciled(progress.listing, progress.reconciled)
   }
 
@@ -102,7 +101,7 @@ pub fn run(site: Site) -> List<Problem> {
 
   // Whatever came between the last look and the swap is in the old tree now.
   trees = workspace.trees()
-  listing = Listing.of(trees.old_tree)
+  listing = trees.list_old()
   reconciled.retain((path, file) => listing.files.get(path) == some(file.stamp))
   problems = late.include(edit workspace, listing, edit reconciled)
   late.warn_of_misplaced(workspace)
