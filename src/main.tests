@@ -89,6 +89,62 @@ test "the options say how the tree is read, and a taken name gets a number" with
   })
 }
 
+const stray_quotes = "region\tnote\neu\t\"big\nus\tx\nap\t12\"\n"
+
+const joined_lines =
+  "line 2: a quoted cell has a line break, so pass --no-quotes, or --quotes if that's meant"
+
+test "a tab-delimited file's lines are joined only with --quotes" with scenarios {
+  scenarios.run(main, autostart: false, () => {
+    write_file("s/day=2027-01-05/a.tsv", stray_quotes)
+    write_file("s/day=2027-01-05/b.tsv", "region\tnote\n\"us\"\t\"a\tb\"\n")
+    write_file("s/day=2027-01-05/c.csv", "region,note\nus,\"two\nlines\"\n")
+    others = """
+      link day=2027-01-05/b.tsv
+        region=us/day=2027-01-05,b.tsv (1 row)
+      link day=2027-01-05/c.csv
+        region=us/day=2027-01-05,c.csv (1 row)
+      """
+    expect run_command("plan s --by region") == CommandResult {
+      exit_code: 1,
+      stdout: "{others}\n2 rows in 1 folder\n2 files: 2 linked, 0 split into 0 pieces\n",
+      stderr: "reshape: day=2027-01-05/a.tsv: {joined_lines}\n",
+    }
+
+    expect run_command("plan s --by region --quotes") == CommandResult {
+      stdout: """
+        link day=2027-01-05/a.tsv
+          region=eu/day=2027-01-05,a.tsv (1 row)
+        {others}
+        3 rows in 2 folders
+        3 files: 3 linked, 0 split into 0 pieces
+
+        """,
+    }
+
+    both = run_command("{each("plan", "build")} s --by region --quotes --no-quotes")
+    expect both.exit_code == 2 and both.stdout == "" and both.stderr.contains("can't both")
+  })
+}
+
+test "--delimiter tab joins no lines either" with scenarios {
+  scenarios.run(main, autostart: false, () => {
+    write_file("s/a.txt", stray_quotes)
+    write_file("s/b.txt", "region\tnote\neu\tx\n")
+    expect run_command("plan s --by region --delimiter tab") == CommandResult {
+      exit_code: 1,
+      stdout: """
+        link b.txt
+          region=eu/b.txt (1 row)
+        1 row in 1 folder
+        1 file: 1 linked, 0 split into 0 pieces
+
+        """,
+      stderr: "reshape: a.txt: {joined_lines}\n",
+    }
+  })
+}
+
 test "mistakes on the command line are refused" with scenarios {
   with_sales(() => {
     expect run_command("plan sales --by region,month")
