@@ -60,3 +60,29 @@ test "the fingerprint notices another header, row or order" {
 test "a row can be longer than a chunk" {
   expect counts("a", "id,k\n\"{"\n".repeat(3 * chunk_size)}\",x\n2,y\n") == "k=x:1 k=y:1"
 }
+
+table Cell | text: Str {
+  plain    | "x"
+  opening  | "\"big"
+  closing  | "12\""
+  quote    | "\""
+  quoted   | "\"a\tb\"\"\""
+}
+
+// Whether a line has CR LF at its end, and its cells.
+type Lines = List<(Bool, Cell, List<Cell>)>
+
+test "a tab-delimited file has a row for each line, or is refused for one of them" (lines: Lines) {
+  (path, delimiter) = each(("k=z/a.tsv", none), ("k=z/a.csv", some(u8('\t'))))
+  settings = Settings { ..by("k"), delimiter, columns: ["id"] }
+  texts = lines.map(((has_crlf, first, rest)) => {
+    ([first] + rest).map(cell => cell.text).join("\t") + if has_crlf { "\r\n" } else { "\n" }
+  })
+
+  is_each_a_row = texts.all(text => (counts(path, text, settings) catch _ { "" }) == "k=z:1")
+  if is_each_a_row {
+    expect counts(path, texts.join(""), settings) == "k=z:{lines.size}"
+  } else {
+    expect counts(path, texts.join(""), settings) fails rows.Malformed { .. }
+  }
+}
