@@ -1,8 +1,6 @@
 # Notes
 
 ## Open questions about the spec
-- **Do .tsv files use quotes?** They're taken to, unless `--no-quotes` is given. So a cell that begins
-  with a stray `"` and a later one that ends with one make a single row of the lines between them.
 - **Do ACLs have to be kept?** Only those of files and of the top folder are, as they were when the
   new ones were made. A lower folder's ACL is neither carried over nor checked, so a file that only it
   protects can gain readers. Default ACLs come from the folder above TREE, and not from TREE. The
@@ -19,6 +17,7 @@
 6. No key that a path held is lost.
 7. `retire` never removes a file that's hidden only by a folder that could be a value of a `--from`
    key.
+8. Lines of a tab-delimited file are never joined into one row unless `--quotes` was passed.
 
 ## Other rules
 - If a path and a row disagree about a key, the path wins. Such rows are counted in a warning.
@@ -47,6 +46,7 @@
 - These are reported, and hold up the switch: a symbolic link or a pipe, a file with a zero byte (as
   compressed and UTF-16 files have), an unclosed quote, text after a closing quote, a carriage return
   with no line feed, a file that can't be read or linked, and a new name of over 255 bytes.
+- A line break is a line feed, so a quoted cell may hold a lone carriage return without `--quotes`.
 - If a key comes from the rows, so are a row with extra cells and two columns with the key's name.
 - With `--columns`, a file fails to reconcile and is reported if a byte-order mark from its middle
   would become the start of a piece.

@@ -56,7 +56,13 @@ from the file system.
 | `--from KEYS` | The keys of folders that hold only a value: `--from day,region` for 2027-01-05/eu/. |
 | `--delimiter CHAR` | One character, or `tab`. The default is a tab in .tsv files, and a comma in others. |
 | `--no-quotes` | Treats `"` as an ordinary character. |
+| `--quotes` | Says that quotes are meant, so a quoted cell may have line breaks even where the delimiter is a tab. It can't go with `--no-quotes`. |
 | `--columns NAMES` | Names the columns of files that have no header row. |
+
+Where the delimiter is a tab, a file with a line break inside a quoted cell is reported, since two
+stray quotes would look the same. Choose `--no-quotes` or `--quotes`. The choice is for the whole
+tree and the whole reshape: to change it, abandon the build, and after the switch, carry such a file
+over by hand. Stray quotes still go unnoticed with other delimiters, or if both are on one line.
 
 Names that begin with `.` or `_`, such as `_SUCCESS`, are hidden and stay in the old tree. Move them
 before you retire it, or pass `retire --discard-hidden`. That deletes whatever is in a hidden folder

@@ -12,12 +12,17 @@ pub data Settings {
   folder_keys: List<Text> = [],  // for folders that hold only a value
   delimiter: u8? = none,         // none means a tab in .tsv files, and a comma in others
   has_quotes: Bool = true,
-  columns: List<Text>? = none,  // for files with no header row
+  are_quotes_meant: Bool = false,  // even those that join the lines of a tab-delimited file
+  columns: List<Text>? = none,     // for files with no header row
 }
 
 fn Settings.dialect(self, path: Str) -> rows.Dialect {
   usual: u8 = if path.lower_ascii().ends_with(".tsv") { '\t' } else { ',' }
-  rows.Dialect { delimiter: @delimiter else usual, has_quotes: @has_quotes }
+  delimiter = @delimiter else usual
+
+  // Many tab-delimited files don't use quotes, and two stray ones would look like one long cell.
+  joins_lines = delimiter != '\t' or @are_quotes_meant
+  rows.Dialect { delimiter, has_quotes: @has_quotes, joins_lines }
 }
 
 const chunk_size = 1 << 16

@@ -29,8 +29,9 @@ data Options {
   from: KeyNames?,        // the keys of folders that hold only a value, from the top down
   delimiter: Delimiter?,  // one character, or "tab" (by default a comma, or a tab in .tsv files)
   no_quotes: Bool,        // treat " as an ordinary character
+  quotes: Bool,           // let a quoted cell have line breaks, even where the delimiter is a tab
   columns: Text?,         // the columns of files that have no header row
-}
+} where not (quotes and no_quotes), "--quotes and --no-quotes can't both be given"
 
 data RetireOptions {
   discard_hidden: Bool,  // also remove hidden files, such as _SUCCESS, which the new tree lacks
@@ -60,6 +61,7 @@ fn Options.settings(self) -> Settings {
     folder_keys: if @from is some(keys) { comma_separated(keys) } else { [] },
     delimiter: @delimiter.map(text => if text == "tab" { u8('\t') } else { text[0] }),
     has_quotes: not @no_quotes,
+    are_quotes_meant: @quotes,
     columns: @columns.map(text => comma_separated(text)),
   }
 }

@@ -127,6 +127,15 @@ test "a tab-delimited file's lines are joined only with --quotes" with scenarios
   })
 }
 
+test "a build remembers --quotes" with scenarios {
+  scenarios.run(main, autostart: false, files: [("s/a.tsv", stray_quotes)], () => {
+    expect run_command("build s --by region --quotes").exit_code == 0
+    expect run_command("build s --by region").exit_code == 2
+    for command in ["switch s", "retire s"] { expect run_command(command).exit_code == 0 }
+    expect files_in("s") == Map.of_pairs([("region=eu/a.tsv", stray_quotes)])
+  })
+}
+
 test "--delimiter tab joins no lines either" with scenarios {
   scenarios.run(main, autostart: false, () => {
     write_file("s/a.txt", stray_quotes)
@@ -1209,7 +1218,23 @@ fn check_against_model(tree: DrawnTree, nestings: [Nesting]) {
     drawn_paths = Map.of(files, file => (inode_of("sales/{file.path}"), file.path))
     for nesting in nestings {
       before = files_in("sales")
-      expect run_command("build sales --by {nesting.by}{tree.options()}").exit_code == 0
+      var options = "--by {nesting.by}{tree.options()}"
+      joined = files.filter(file => file.needs_quotes())
+      if not joined.is_empty() {
+        reported = run_command("plan sales {options}").stderr.lines().filter_map(line => {
+          if line.contains("a quoted cell has a line break") {
+            line.cut_text(": line ").0
+          } else {
+            none
+          }
+        })
+
+        expect reported.map(start => model.unnumbered(start)).sorted()
+          == joined.map(file => "reshape: {model.unnumbered(file.path)}").sorted()
+        options.add(" --quotes")
+      }
+
+      expect run_command("build sales {options}").exit_code == 0
       expect files_in("sales") == before
       run_steps([:switch, :retire])
 

@@ -209,6 +209,11 @@ pub fn DrawnTree.options(self) -> Text {
   if @columns is some(header) { "{from} --columns {header.columns}" } else { from }
 }
 
+// Whether it's reported unless --quotes is given. Only a quoted cell puts a line break in a row.
+pub fn File.needs_quotes(self) -> Bool {
+  @name is :tabbed and @rows.any(row => row.text.trim_suffix("\n").has('\n'))
+}
+
 fn File.folder(self, in_row: Map<Text, Text>, nesting: Nesting) -> Text {
   nesting.by.split(',')
     .map(level => {

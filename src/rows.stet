@@ -2,11 +2,16 @@
 // is. The library's CSV reader gives only the cells, and needs them to be UTF-8.
 import ./keys { Value }
 
-pub data Dialect { delimiter: u8 = ',', has_quotes: Bool = true }
+pub data Dialect {
+  delimiter: u8 = ',',
+  has_quotes: Bool = true,
+  joins_lines: Bool = true,  // whether a quoted cell may have a line break
+}
 
 pub table Flaw     | message: Str {
   unclosed_quote   | "a quote is never closed"
   text_after_quote | "there's text after a closing quote"
+  joined_lines     | "a quoted cell has a line break, so pass --no-quotes, or --quotes if that's meant"
   bare_return      | "a carriage return isn't followed by a line feed"
   not_text         | "there's a zero byte, so this isn't plain text"
 }
@@ -17,14 +22,15 @@ pub Malformed is Shown {
   fn text(self) -> Text { "line {@line}: {@flaw.message}" }
 }
 
-type ByteClass = other | delimiter | quote | line_feed | carriage_return | zero
+// A line feed is `hard_line_feed` where quotes can't hold one.
+type ByteClass = other | delimiter | quote | line_feed | hard_line_feed | carriage_return | zero
 type State = cell_start | unquoted | quoted | after_quote | after_return
 type Step = enter(State) | end_cell | end_row | refuse(Flaw)
 
 fn Dialect.class_of(self, byte: u8) -> ByteClass {
   match byte {
     0 => :zero
-    '\n' => :line_feed
+    '\n' => if @joins_lines { :line_feed } else { :hard_line_feed }
     '\r' => :carriage_return
     '"' if @has_quotes => :quote
     else => if byte == @delimiter { :delimiter } else { :other }
@@ -33,16 +39,17 @@ fn Dialect.class_of(self, byte: u8) -> ByteClass {
 
 // This is RFC 4180, except that a quote inside an unquoted cell is an ordinary byte.
 table step(state: State, class: ByteClass) -> Step {
-  _                           | :zero            => :refuse(:not_text)
-  :quoted                     | :quote           => :enter(:after_quote)
-  :quoted                     | _                => :enter(:quoted)
-  _                           | :line_feed       => :end_row
-  :after_return               | _                => :refuse(:bare_return)
-  _                           | :carriage_return => :enter(:after_return)
-  _                           | :delimiter       => :end_cell
-  :cell_start or :after_quote | :quote           => :enter(:quoted)
-  :after_quote                | _                => :refuse(:text_after_quote)
-  _                           | _                => :enter(:unquoted)
+  _                           | :zero                         => :refuse(:not_text)
+  :quoted                     | :quote                        => :enter(:after_quote)
+  :quoted                     | :hard_line_feed               => :refuse(:joined_lines)
+  :quoted                     | _                             => :enter(:quoted)
+  _                           | :line_feed or :hard_line_feed => :end_row
+  :after_return               | _                             => :refuse(:bare_return)
+  _                           | :carriage_return              => :enter(:after_return)
+  _                           | :delimiter                    => :end_cell
+  :cell_start or :after_quote | :quote                        => :enter(:quoted)
+  :after_quote                | _                             => :refuse(:text_after_quote)
+  _                           | _                             => :enter(:unquoted)
 }
 
 // The current row is `buffer[start..end]`. It's whole once `next` has returned true.
