@@ -2,22 +2,21 @@
 import file_details
 import io
 import sim
+import system { OpenFile }
 import tasks
+import unix { FileControl, FileInfo }
 import server/scenarios { CommandResult, main_host, remove_file, run_command, write_file }
 import ./model { DrawnFile, DrawnRow, DrawnTree, Nesting }
 
 // One file has its region in its path, one has a single region in its rows, and one has several.
+const sales_files: [(Str, [u8])] = [
+  ("sales/day=2027-01-05/region=eu/a.csv", "id\n1\n2\n"),
+  ("sales/day=2027-01-06/b.csv", "id,region\n3,us\n"),
+  ("sales/day=2027-02-01/c.csv", "id,region\n4,eu\n5,\n6\n7,eu\n"),
+]
+
 fn with_sales(scene: fn()) {
-  scenarios.run(
-    main,
-    autostart: false,
-    files: [
-      ("sales/day=2027-01-05/region=eu/a.csv", "id\n1\n2\n"),
-      ("sales/day=2027-01-06/b.csv", "id,region\n3,us\n"),
-      ("sales/day=2027-02-01/c.csv", "id,region\n4,eu\n5,\n6\n7,eu\n"),
-    ],
-    scene,
-  )
+  scenarios.run(main, autostart: false, files: sales_files, scene)
 }
 
 fn stopped(exit_code: Int, message: Str) -> CommandResult {
@@ -715,6 +714,121 @@ test "status says what's left to do" with scenarios {
     ]
     expect run_command("switch sales").exit_code == 0
     expect run_command("status sales").stdout.starts_with("switched to region,month:day")
+  })
+}
+
+// ACLs
+
+// The simulated disk stores only attributes that begin with `user.`, so this keeps ACLs as those.
+// Nothing enforces or inherits them. test/acls.py has real ones.
+type StoredAcls {}
+
+StoredAcls is FileInfo {
+  fn get_attribute(self, file: OpenFile, name: Str) -> FileInfo.get_attribute {
+    FileInfo.get_attribute(file, "user.{name}")
+  }
+
+  fn read_attributes(self, file: OpenFile) -> FileInfo.read_attributes {
+    match FileInfo.read_attributes(file) {
+      :ok(stored) => :ok(stored.map(name => copy name["user.".size..]))
+      :failed(reason) => :failed(reason)
+    }
+  }
+
+  forward stat, stat_of, id_of, open_parent, read_folder, read_names, read_link_in, disk_space
+  forward check_access, has_writer_in, real_path_of, take_cause, forget_causes
+  forward are_new_files_private
+}
+
+StoredAcls is FileControl {
+  fn set_attribute(self, file: OpenFile, name: Str, data: [u8]) -> FileControl.set_attribute {
+    FileControl.set_attribute(file, "user.{name}", data)
+  }
+
+  forward reopen, check_write_access_in, open_append, append, set_crash_log, set_crash_file
+  forward make_pipe_in, remove_in, remove_folder_in, rename_new_in, swap_in, link_in, symlink_in
+  forward any_link_in, chmod_in, chown_in, set_times_in, flock, sync_filesystem, send_to_drive
+  forward clone_file
+}
+
+fn main_with_acls() -> u8 {
+  with FileInfo, FileControl = StoredAcls {} { main() }
+}
+
+fn with_acls(scene: fn()) {
+  scenarios.run(main_with_acls, autostart: false, files: sales_files, scene)
+}
+
+table Acl | attribute: Str {
+  access  | "system.posix_acl_access"
+  default | "system.posix_acl_default"
+}
+
+// Returns Linux's form of the mode 0755, with one user shut out.
+fn acl_against(user: u32) -> List<u8> {
+  var acl = List<u8>()
+  acl.put_le32(2)
+  for (tag, rights) in [(1, 7), (2, 0), (4, 5), (16, 5), (32, 5)] {
+    acl.put_le16(u16(tag))
+    acl.put_le16(u16(rights))
+    acl.put_le32(if tag == 2 { user } else { 0xffff_ffff })
+  }
+
+  acl
+}
+
+fn set_acl(folder: Str, kind: Acl = :access, user: u32 = 1234) {
+  on_disk(() => {
+    opened = io.Folder.open_to_edit(".").subfolder(folder)
+    expect FileControl.set_attribute(opened.handle, "user.{kind.attribute}", acl_against(user))
+      == :done
+  })
+}
+
+// Returns the path that each line of standard error is about.
+fn named_in(result: CommandResult) -> List<Text> {
+  result.stderr.lines().map(line => copy line.trim_prefix("reshape: ").cut_text(": ").0)
+}
+
+test "a folder's ACL holds up the switch until it's dropped" with scenarios {
+  with_acls(() => {
+    before = files_in("sales")
+    set_acl("sales/day=2027-01-05/region=eu")
+    set_acl("sales", :default)
+    expect run_command(build_sales) == CommandResult {
+      exit_code: 1,
+      stdout: "{sales_summary}{sales_reconciled}the new tree is in /here/{standby}\n",
+      stderr: """
+        reshape: /here/sales: it has a default ACL that would be lost, so switch needs --drop-folder-acls
+        reshape: day=2027-01-05/region=eu: it has an ACL that would be lost, so switch needs --drop-folder-acls
+
+        """,
+    }
+
+    expect run_command("switch sales").exit_code == 1 and files_in("sales") == before
+    expect run_command("switch sales --drop-folder-acls")
+      == CommandResult { stdout: "{sales_summary}{sales_reconciled}{switched}" }
+    run_steps([:switch, :retire])
+    expect files_in("sales") == reshaped_sales
+  })
+}
+
+test "a late file beneath an ACL is kept until that's dropped" with scenarios {
+  with_acls(() => {
+    run_steps([:build, :switch])
+    for day in ["01-05/region=eu", "01-06"] {
+      write_file("{standby}/day=2027-{day}/d.csv", "id\n8\n")
+    }
+
+    set_acl("{standby}/day=2027-01-05", each(Acl.all))
+    set_acl(standby, :default)
+    command = each("switch sales", "retire sales")
+    result = run_command(command)
+    expect result.exit_code == 1 and named_in(result) == ["day=2027-01-05/region=eu/d.csv"]
+    expect files_in("sales").size == reshaped_sales.size + 1
+    expect run_command("{command} --drop-folder-acls").exit_code == 0
+    run_steps([:retire])
+    expect files_in("sales")["region=eu/month=2027-01/day=2027-01-05,d.csv"] == "id\n8\n"
   })
 }
 
