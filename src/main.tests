@@ -832,6 +832,71 @@ test "a late file beneath an ACL is kept until that's dropped" with scenarios {
   })
 }
 
+test "each ACL that a switch would lose is named once, and no other" with scenarios {
+  folders: List<Text> = ["", "day=2027-01-05", "day=2027-01-05/region=eu", "day=2027-03-01"]
+  kinds = folders.map(_ => each(List<Acl>(), [:access], [:default], [:access, :default]))
+  is_built_first = each(false, true)
+  with_acls(() => {
+    write_file("sales/day=2027-01-05/region=eu/d.csv", "id\n8\n")
+    write_file("sales/day=2027-03-01/_SUCCESS", "")  // This folder has no data file.
+    if is_built_first { run_steps([:build]) }
+    for at, folder in folders {
+      for kind in kinds[at] { set_acl("sales/{folder}".trim_suffix("/"), kind) }
+    }
+
+    lower = [1, 2].filter(at => not kinds[at].is_empty()).map(at => copy folders[at])
+    is_lost = kinds[0].has(:default) or not lower.is_empty()
+    for step in if is_built_first { Step.all[1..2] } else { Step.all[..2] } {
+      result = run_command(step.command)
+      expect result.exit_code == if is_lost { 1 } else { 0 }
+      expect named_in(result)
+        == if kinds[0].has(:default) { ["/here/sales"] + lower } else { copy lower }
+      expect result.stdout.contains("8 rows reconciled, in 4 of 4 files")
+    }
+
+    expect files_in("sales").has("day=2027-01-06/b.csv") == is_lost
+  })
+}
+
+test "an ACL that's set at any moment before the exchange is named" with scenarios {
+  set_time_limit(10m)
+  (folder, kind) = each(("sales", Acl.default), ("sales/day=2027-01-06", Acl.access))
+  operation = each(1..=Step.switch.max_operations)
+  with_acls(() => {
+    on_disk(() => for day in ["01-05", "02-01"] { io.remove_tree("sales/day=2027-{day}") })
+    run_steps([:build])
+    (raced, was_set) = sim.pause_at_file_operation(
+      operation,
+      1m,
+      () => run_command("switch sales"),
+      _ => {
+        if inode_of("sales/day=2027-01-06") is none { return false }
+        set_acl(folder, kind)
+        true
+      },
+    )
+
+    if operation == Step.switch.max_operations { expect was_set is none }  // So none was left out.
+    if was_set != some(true) { return }
+    expect raced.exit_code == 1 and named_in(raced) is [named] and "/here/{folder}".ends_with(named)
+  })
+}
+
+test "--drop-folder-acls excuses nothing else" with scenarios {
+  with_acls(() => {
+    set_acl("sales/day=2027-01-06")
+    _ = run_command(build_sales)
+    set_rights("sales/day=2027-01-06", 0o700, 0)
+    result = run_command("switch sales --drop-folder-acls")
+    expect named_in(result) == ["day=2027-01-06/b.csv"]
+      and result.stdout.ends_with("not switched\n")
+    set_rights("sales/day=2027-01-06", 0o755, 0)
+    expect run_command("switch sales --drop-folder-acls").exit_code == 0
+    write_file("{standby}/day=2027-01-06/_SUCCESS", "")
+    expect named_in(run_command("retire sales --drop-folder-acls")) == ["day=2027-01-06/_SUCCESS"]
+  })
+}
+
 // Failures and races
 
 // `max_operations` is more than the file operations that the step takes in `with_writer`.
