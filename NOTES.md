@@ -1,10 +1,7 @@
 # Notes
 
 ## Open questions about the spec
-- **Do ACLs have to be kept?** Only those of files and of the top folder are, as they were when the
-  new ones were made. A lower folder's ACL is neither carried over nor checked, so a file that only it
-  protects can gain readers. Default ACLs come from the folder above TREE, and not from TREE. The
-  alternative is to refuse a tree that has either kind.
+None.
 
 ## Rules that must always hold
 1. Every row is in the new tree exactly once, byte for byte, under the keys that describe it.
@@ -18,6 +15,7 @@
 7. `retire` never removes a file that's hidden only by a folder that could be a value of a `--from`
    key.
 8. Lines of a tab-delimited file are never joined into one row unless `--quotes` was passed.
+9. No folder's ACL stops protecting a data file unless `--drop-folder-acls` was passed.
 
 ## Other rules
 - If a path and a row disagree about a key, the path wins. Such rows are counted in a warning.

@@ -39,7 +39,7 @@ folder, so it moves into the file's name, where a later `--by day,region` finds 
 |-|-|
 | `plan TREE --by KEYS` | Shows what would be linked and split, and changes nothing. |
 | `build TREE --by KEYS` | Builds the new tree in TREE.reshape/standby and reconciles it. Run it again to catch up with the old tree. |
-| `switch TREE` | Catches up, reconciles, and exchanges the trees, unless a file is left out or open for writing. Run it from outside TREE. |
+| `switch TREE` | Catches up, reconciles, and exchanges the trees, unless a file is left out or open for writing, or a folder's ACL would be lost. Run it from outside TREE. |
 | `retire TREE` | Includes late files, reconciles again, and removes the old tree. If any file isn't accounted for, it's reported and nothing is removed. |
 | `abandon TREE` | Removes a new tree that hasn't been switched to, even if the disk is full. |
 | `status TREE` | Says how far the reshape has got. |
@@ -72,6 +72,21 @@ At a depth that `--from` names, a folder such as `_other` or `.NET` could be a v
 hidden only by such folders is reported and holds up the switch, and `retire` keeps it, even with
 `--discard-hidden`. Rename the folder, as in `region=_other`, or move it out of the tree. A folder
 that's called exactly `_temporary` is never taken for a value, so it still hides all that's in it.
+
+## ACLs
+
+The new tree doesn't get the ACLs of lower folders, or the top folder's default ACL. So `plan`,
+`build` and `switch` name each lower folder that has an ACL of either kind and a data file beneath
+it, and the top if it has a default ACL, and exit with 1. The files are still planned and built, but
+the trees are only exchanged by `switch --drop-folder-acls`.
+
+After the switch, a late file beneath such a lower folder is reported and kept, unless the `switch`
+or `retire` that would include it has that option too. Files that are already included don't hold up
+`retire`. The option isn't remembered, and excuses nothing else, such as a folder's strict mode.
+
+Only POSIX ACLs are looked for, and what they say isn't compared. One that's set in the moment
+between the last look and the exchange is named afterward, with exit code 1. If the folder above TREE
+has a default ACL, the new folders inherit that.
 
 ## Writers
 

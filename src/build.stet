@@ -64,7 +64,7 @@ pub fn run(site: Site, settings: Settings) -> List<Problem> {
   ]
 
   var workspace = open_or_begin(site, settings)
-  progress = catch_up.run(edit workspace)
+  progress = catch_up.run(edit workspace, drops_acls: false)
   progress.summarize(workspace.state)
   report.say("the new tree is in {site.shown(site.standby())}")
   progress.problems

@@ -1,5 +1,6 @@
 // Brings the new tree up to date before the switch, while others may be changing the old one.
 import cores
+import ./acls
 import ./listing { Listing }
 import ./new_tree
 import ./permissions { Rights }
@@ -30,10 +31,14 @@ pub fn Progress.summarize(self, state: State) {
   report.say(reconcile.summary(@reconciled, @listing))
 }
 
-pub fn run(edit workspace: Workspace) -> Progress {
+pub fn run(edit workspace: Workspace, drops_acls: Bool) -> Progress {
   require not workspace.is_switched
   claim if succeeds and result.problems.is_empty() {
     is_all_reconciled(result.listing, result.reconciled) and result.listing.doubtful.is_empty()
+  }
+
+  claim if succeeds and result.problems.is_empty() and not drops_acls {
+    acls.were_none_in(result.listing)
   }
 
   new_tree.publish(workspace)
@@ -60,6 +65,10 @@ pub fn run(edit workspace: Workspace) -> Progress {
   }
 
   var problems = not_added + mismatched + listing.problems() + strangers(workspace)
+  if not drops_acls {
+    problems += acls.at_risk(trees.old_tree, workspace.site.shown(workspace.site.tree), listing)
+  }
+
   for path, proven in reconciled {
     if report.attempt(() => trees.require_settled(path, proven)) is :failed(reason) {
       problems.push(Problem { path, reason })

@@ -1,6 +1,7 @@
 // Files that reach the old tree too late for the switch: in the instant before it, or afterward
 // from a writer that still has one of its folders open. The new tree is live by then, so rows are
 // only ever added to it.
+import ./acls
 import ./listing { Listing, Stamp }
 import ./names
 import ./new_tree
@@ -9,6 +10,10 @@ import ./report { Problem }
 import ./state { State }
 import ./workspace { Workspace }
 
+spec fn has_no_acl_above(path: Text) -> Bool {
+  any acls.folders_above(_, files) returned found { files.has(path) and found.is_empty() }
+}
+
 // Adds the listing's new files to the live tree. Returns the ones that it couldn't add, or that
 // perhaps shouldn't have been added. Earlier files that it reconciles on the way go in
 // `reconciled`.
@@ -16,6 +21,7 @@ pub fn include(
   edit workspace: Workspace,
   listing: Listing,
   edit reconciled: Map<Text, Reconciled>,
+  drops_acls: Bool,
 ) -> List<Problem> {
   require workspace.is_switched
   claim if reconcile.is_current(old reconciled, listing) {
@@ -38,6 +44,11 @@ pub fn include(
     any Trees.reconcile_rest(_, _, _, checked) returned _ {
       every path, _ in (old workspace).state.records { checked.has(path) }
     }
+  }
+
+  // Nor is a file beneath a folder with an ACL, except on request.
+  claim before new_tree.add(_, added) {
+    drops_acls or every path, _ in added { has_no_acl_above(path) }
   }
 
   arrived = workspace.state.unrecorded(listing)
@@ -67,6 +78,12 @@ pub fn include(
       problems.push(Problem {
         path,
         reason: "it arrived late, and may be {earlier} under a new name",
+      })
+    } else if not drops_acls
+        and acls.folders_above(workspace.old_tree(), [path]).first() is some(folder) {
+      problems.push(Problem {
+        path,
+        reason: "it arrived late, and would lose the ACL of {folder}, so pass --drop-folder-acls",
       })
     } else {
       new_files[path] = stamp

@@ -17,12 +17,13 @@ claim never uses io.Folder.swap except [switch.run]
 
 // Rebuilds a tree of delimited text files under a different nesting of keys.
 type Command =
-  | plan(tree: cli.File, Options)  // show what would be linked and split, and change nothing
+  | plan(tree: cli.File, Options)   // show what would be linked and split, and change nothing
   | build(tree: cli.File, Options)  // build the new tree beside the old, or bring it up to date
-  | switch(tree: cli.File)  // catch up, reconcile the rows, and exchange the two trees
+  // catch up, reconcile the rows, and exchange the two trees
+  | switch(tree: cli.File, SwitchOptions)
   | retire(tree: cli.File, RetireOptions)  // remove the old tree, once its rows are accounted for
-  | abandon(tree: cli.File)  // remove a new tree that hasn't been switched to
-  | status(tree: cli.File)  // say how far the reshape has got
+  | abandon(tree: cli.File)                // remove a new tree that hasn't been switched to
+  | status(tree: cli.File)                 // say how far the reshape has got
 
 data Options {
   by: Layout,             // the new nesting, such as region,month:day
@@ -33,8 +34,13 @@ data Options {
   columns: Text?,         // the columns of files that have no header row
 } where not (quotes and no_quotes), "--quotes and --no-quotes can't both be given"
 
+data SwitchOptions {
+  drop_folder_acls: Bool,  // go ahead, though the new tree lacks the old folders' ACLs
+}
+
 data RetireOptions {
-  discard_hidden: Bool,  // also remove hidden files, such as _SUCCESS, which the new tree lacks
+  discard_hidden: Bool,    // also remove hidden files, such as _SUCCESS, which the new tree lacks
+  drop_folder_acls: Bool,  // include a late file, though one of its folders has an ACL
 }
 
 type KeyNames = Text
@@ -77,9 +83,14 @@ fn site_of(tree: Path) -> Site {
 
 fn run(command: Command) -> List<Problem> {
   // Each command changes files only by its own function, whose claims say how.
-  claim before switch.run(_) { command is :switch(_) }
-  claim before retire.run(_, discards) {
-    command is :retire(_, options) and discards == options.discard_hidden
+  claim before switch.run(_, drops) {
+    command is :switch(_, options) and drops == options.drop_folder_acls
+  }
+
+  claim before retire.run(_, discards, drops) {
+    command is :retire(_, options)
+      and discards == options.discard_hidden
+      and drops == options.drop_folder_acls
   }
 
   claim before build.run(_, _) { command is :build(_, _) }
@@ -96,8 +107,9 @@ fn run(command: Command) -> List<Problem> {
   match command {
     :plan(tree, options) => plan.run(io.Folder.open_to_read(tree.path()), options.settings())
     :build(tree, options) => build.run(site_of(tree.path()), options.settings())
-    :switch(tree) => switch.run(site_of(tree.path()))
-    :retire(tree, options) => retire.run(site_of(tree.path()), options.discard_hidden)
+    :switch(tree, options) => switch.run(site_of(tree.path()), options.drop_folder_acls)
+    :retire(tree, options) =>
+      retire.run(site_of(tree.path()), options.discard_hidden, options.drop_folder_acls)
     :abandon(tree) => {
       build.abandon(site_of(tree.path()))
       []

@@ -1,6 +1,7 @@
 // Shows what a build would do.
 import cores
 import io
+import ./acls
 import ./data_file { DataFile, Settings }
 import ./listing { Listing }
 import ./names
@@ -67,5 +68,5 @@ pub fn run(tree: io.Folder, settings: Settings) -> List<Problem> {
   }
 
   placement.summarize(placements, listing.hidden.size)
-  problems
+  problems + acls.at_risk(tree, tree.name, listing)
 }

@@ -45,7 +45,7 @@ spec fn is_hidden_by_more_than_values(path: [u8]) -> Bool {
   }
 }
 
-pub fn run(site: Site, discards_hidden: Bool) -> List<Problem> {
+pub fn run(site: Site, discards_hidden: Bool, drops_acls: Bool) -> List<Problem> {
   // No file is moved out of the old tree, or removed, while any is unaccounted for.
   claim before remove_files(_, _) { is_all_accounted_for(site, discards_hidden) }
   claim before io.Folder.rename_new(folder, _, _, _, _) {
@@ -77,6 +77,8 @@ pub fn run(site: Site, discards_hidden: Bool) -> List<Problem> {
   claim before io.Folder.remove_tree(folder, _, _) { site.is_folder(folder, "staging") }
   claim before io.Folder.save(folder, path, _, _, _) { site.is_bookkeeping(folder, path) }
 
+  claim before late.include(_, _, _, drops) { drops == drops_acls }
+
   // Of these, only the calls that are named above can move, remove or replace a file.
   claim never uses files except [
     files.read,
@@ -102,7 +104,7 @@ pub fn run(site: Site, discards_hidden: Bool) -> List<Problem> {
   if not workspace.is_switched { fail site.refusal(site.tree, "it hasn't been switched yet") }
   new_tree.publish(workspace)  // This also makes the live tree durable.
   if site.home.exists(site.standby()) {
-    problems = account_and_remove(edit workspace, discards_hidden)
+    problems = account_and_remove(edit workspace, discards_hidden, drops_acls)
     if not problems.is_empty() {
       report.say("not retired, and what's left of the old tree is in {site.shown(site.standby())}")
       return problems
@@ -115,7 +117,11 @@ pub fn run(site: Site, discards_hidden: Bool) -> List<Problem> {
 }
 
 // Removes nothing unless every file is accounted for.
-fn account_and_remove(edit workspace: Workspace, discards_hidden: Bool) -> List<Problem> {
+fn account_and_remove(
+  edit workspace: Workspace,
+  discards_hidden: Bool,
+  drops_acls: Bool,
+) -> List<Problem> {
   require workspace.is_switched
 
   var problems = put_back(workspace)
@@ -126,7 +132,7 @@ fn account_and_remove(edit workspace: Workspace, discards_hidden: Bool) -> List<
   }
 
   var reconciled = Map<Text, Reconciled>()
-  problems += late.include(edit workspace, listing, edit reconciled)
+  problems += late.include(edit workspace, listing, edit reconciled, drops_acls)
   problems += trees.reconcile_rest(workspace.state, listing, edit reconciled)
   prove reconcile.is_current(reconciled, listing)
   prove if problems.is_empty() {

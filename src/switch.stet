@@ -1,8 +1,10 @@
 // Puts the new tree in the old one's place.
 import file_details
 import io
+import ./acls
 import ./catch_up
 import ./late
+import ./listing { Listing }
 import ./new_tree
 import ./permissions
 import ./reconcile { Reconciled }
@@ -15,13 +17,20 @@ spec fn is_exchanged() -> Bool {
   Workspace.swap_trees returned _ or any Workspace.open returned some(opened) { opened.is_switched }
 }
 
-pub fn run(site: Site) -> List<Problem> {
+pub fn run(site: Site, drops_acls: Bool) -> List<Problem> {
   claim before Workspace.swap_trees(_) {
     last catch_up.run returned progress
       and progress.problems.is_empty()
       and progress.listing.doubtful.is_empty()
       and catch_up.is_all_reconciled(progress.listing, progress.reconciled)
   }
+
+  // Nor are they exchanged if a folder of that listing was found to have an ACL, except on request.
+  claim before Workspace.swap_trees(_) {
+    drops_acls or (last catch_up.run returned progress and acls.were_none_in(progress.listing))
+  }
+
+  claim before late.include(_, _, _, drops) { drops == drops_acls }
 
   // Until then it changes only the work folder, as a build does.
   claim before io.Folder.make_folders(folder, path, _, _) {
@@ -82,11 +91,11 @@ pub fn run(site: Site) -> List<Problem> {
   ]
 
   var workspace = Workspace.open(site) else fail site.refusal(site.tree, "build a new tree first")
-  var reconciled = Map<Text, Reconciled>()
+  var reconciled = Map<Text, Reconciled>(), problems = List<Problem>()
   if workspace.is_switched {
     new_tree.publish(workspace)
   } else {
-    progress = catch_up.run(edit workspace)
+    progress = catch_up.run(edit workspace, drops_acls)
     progress.summarize(workspace.state)
     if not progress.problems.is_empty() {
       report.say("not switched")
@@ -95,6 +104,7 @@ pub fn run(site: Site) -> List<Problem> {
 
     workspace.swap_trees()
     reconciled = progress.reconciled
+    if not drops_acls { problems += acls_set_meanwhile(workspace, progress.listing) }
   }
 
   report.say("switched, and the old tree is in {site.shown(site.standby())}")
@@ -103,7 +113,16 @@ pub fn run(site: Site) -> List<Problem> {
   trees = workspace.trees()
   listing = trees.list_old()
   reconciled.retain((path, file) => listing.files.get(path) == some(file.stamp))
-  problems = late.include(edit workspace, listing, edit reconciled)
+  problems += late.include(edit workspace, listing, edit reconciled, drops_acls)
   late.warn_of_misplaced(workspace)
   problems + trees.reconcile_rest(workspace.state, listing, edit reconciled) + listing.problems()
+}
+
+// No system call both looks for ACLs and exchanges the trees, so one can come between the two.
+fn acls_set_meanwhile(workspace: Workspace, listing: Listing) -> List<Problem> {
+  top = workspace.site.shown(workspace.site.tree)
+  acls.at_risk(workspace.old_tree(), top, listing).map(problem => Problem {
+    path: problem.path,
+    reason: "it got an ACL just as the trees were switched, and the live tree lacks that",
+  })
 }
