@@ -897,6 +897,19 @@ test "--drop-folder-acls excuses nothing else" with scenarios {
   })
 }
 
+// Only root, who runs these commands, may then enter. The group's bits also limit any ACL.
+fn is_work_private() -> Bool { rights_of("sales.reshape") is (0o700, 0, _) }
+
+test "the unswitched tree is no way around an ACL" with scenarios {
+  with_acls(() => {
+    set_acl("sales/day=2027-01-06")
+    expect run_command(build_sales).exit_code == 1 and is_work_private()
+    expect run_command("switch sales").exit_code == 1 and is_work_private()
+    expect run_command("switch sales --drop-folder-acls").exit_code == 0
+    expect rights_of("sales.reshape") == rights_of("sales")
+  })
+}
+
 // Failures and races
 
 // `max_operations` is more than the file operations that the step takes in `with_writer`.

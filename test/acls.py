@@ -43,6 +43,7 @@ top = os.path.realpath("sales")
 expect_named("plan sales --by region", ["sales", lower])
 expect_named("build sales --by region", [top, lower])
 expect_named("switch sales", [top, lower])
+assert os.stat("sales.reshape").st_mode & 0o077 == 0
 expect_named("switch sales --drop-folder-acls", [])
 
 # This folder inherits its ACLs from the old top.
