@@ -910,6 +910,37 @@ test "the unswitched tree is no way around an ACL" with scenarios {
   })
 }
 
+// An ACL can be set while no command is running, and can shut out the top's owner.
+test "nobody else can ever enter the unswitched tree, whoever owns the top" with scenarios {
+  set_time_limit(10m)
+  step = each(Step.build, :switch)
+  operation = each(1..=step.max_operations)
+  with_writer(:rotate, () => {
+    run_steps(Step.all[..Int(step)])
+    set_rights("sales", 0o775, 50, 7)
+    (_, was_safe) = sim.pause_at_file_operation(
+      operation,
+      1m,
+      () => run_command(step.command),
+      _ => {
+        inode_of(standby) is none or inode_of("sales/{linked_source}") is none or is_work_private()
+      },
+    )
+
+    expect was_safe != some(false)
+    if operation == step.max_operations { expect was_safe is none }  // So none was left out.
+  })
+}
+
+test "a work folder that was left open is closed by the next command" with scenarios {
+  with_acls(() => {
+    run_steps([:build])
+    set_rights("sales.reshape", 0o755, 50, 7)
+    set_acl("sales/day=2027-01-06")
+    expect run_command(each(build_sales, "switch sales")).exit_code == 1 and is_work_private()
+  })
+}
+
 // Failures and races
 
 // `max_operations` is more than the file operations that the step takes in `with_writer`.
