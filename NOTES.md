@@ -16,6 +16,7 @@ None.
    key.
 8. Lines of a tab-delimited file are never joined into one row unless `--quotes` was passed.
 9. No folder's ACL stops protecting a data file unless `--drop-folder-acls` was passed.
+   That goes for the unswitched new tree too.
 
 ## Other rules
 - If a path and a row disagree about a key, the path wins. Such rows are counted in a warning.
@@ -60,4 +61,5 @@ None.
 - Once a `retire` has removed a data file, the next one reports a late file and doesn't include it.
 - A build or a switch catches up five times at most, and then reports what's still changing.
 - A build that's killed keeps the files of its finished passes, and does the last pass again.
+- If a `switch` is killed just after the exchange, TREE.reshape stays private until it's retired.
 - If TREE is a symbolic link, its target is reshaped. TREE.reshape is beside that target.

@@ -84,6 +84,10 @@ After the switch, a late file beneath such a lower folder is reported and kept, 
 or `retire` that would include it has that option too. Files that are already included don't hold up
 `retire`. The option isn't remembered, and excuses nothing else, such as a folder's strict mode.
 
+Until the switch, only the user who runs the build can enter TREE.reshape, since any folder could get
+an ACL meanwhile. So others can't look at the new tree or run `status`. At the switch, TREE.reshape
+gets the top folder's permissions.
+
 Only POSIX ACLs are looked for, and what they say isn't compared. One that's set in the moment
 between the last look and the exchange is named afterward, with exit code 1. If the folder above TREE
 has a default ACL, the new folders inherit that.

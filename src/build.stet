@@ -45,6 +45,7 @@ pub fn run(site: Site, settings: Settings) -> List<Problem> {
   }
 
   claim before permissions.copy_to_folder(_, to) { site.is_in_work(to.name) }
+  claim before permissions.make_private(folder, _) { site.is_in_work(folder.name) }
   claim before file_details.make_hard_link_in(folder, _, link) { site.leads_to_work(folder, link) }
   claim before split.write_pieces(_, _, into, _, _) { site.is_in_work(into.name) }
   claim never uses files except [
@@ -59,6 +60,7 @@ pub fn run(site: Site, settings: Settings) -> List<Problem> {
     io.Folder.remove_folder_if_empty,
     io.Folder.rename_new,
     permissions.copy_to_folder,
+    permissions.make_private,
     file_details.make_hard_link_in,
     split.write_pieces,
   ]

@@ -41,6 +41,9 @@ pub fn run(edit workspace: Workspace, drops_acls: Bool) -> Progress {
     acls.were_none_in(result.listing)
   }
 
+  claim before new_tree.publish(_) { Workspace.keep_private returned _ }
+
+  workspace.keep_private()
   new_tree.publish(workspace)
   trees = workspace.trees()
   var listing = trees.list_old(), reconciled = Map<Text, Reconciled>()

@@ -913,8 +913,7 @@ test "the unswitched tree is no way around an ACL" with scenarios {
 // An ACL can be set while no command is running, and can shut out the top's owner.
 test "nobody else can ever enter the unswitched tree, whoever owns the top" with scenarios {
   set_time_limit(10m)
-  step = each(Step.build, :switch)
-  operation = each(1..=step.max_operations)
+  (step, operation) = (each(Step.build, :switch), each(1..=last_file_operation))
   with_writer(:rotate, () => {
     run_steps(Step.all[..Int(step)])
     set_rights("sales", 0o775, 50, 7)
@@ -928,7 +927,7 @@ test "nobody else can ever enter the unswitched tree, whoever owns the top" with
     )
 
     expect was_safe != some(false)
-    if operation == step.max_operations { expect was_safe is none }  // So none was left out.
+    if operation == last_file_operation { expect was_safe is none }  // So none was left out.
   })
 }
 

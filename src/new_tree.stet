@@ -183,15 +183,13 @@ pub fn follow_top(edit workspace: Workspace) {
   rights = workspace.site.top_rights()
   if workspace.state.top_rights == some(rights) { return }
   top = workspace.old_tree()
-  work = workspace.site.home.subfolder(workspace.site.work())
   new_tree = workspace.new_tree()
-  permissions.copy_to_folder(top, work)
   permissions.copy_to_folder(top, new_tree)
   for folder in Listing.of(new_tree, []).folders {
     permissions.copy_to_folder(top, new_tree.subfolder(folder))
   }
 
-  work.sync_tree()
+  new_tree.sync_tree()
   workspace.state.top_rights = rights
   workspace.save()
 }

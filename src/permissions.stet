@@ -45,6 +45,17 @@ pub fn copy_to_folder(from: io.Folder, to: io.Folder) {
   file_details.set_metadata(to, mode: file_details.metadata_of(from).mode)
 }
 
+// Shuts everyone but `user` out of the folder. With this mode, an ACL grants nothing either.
+pub fn make_private(folder: io.Folder, user: Int) {
+  claim before file_details.set_metadata<io.Folder>(changed, _, _, _, _, _, _) {
+    changed.name == folder.name
+  }
+
+  claim never uses files except [files.read, file_details.set_metadata]
+
+  file_details.set_metadata(folder, mode: 0o700, user: user)
+}
+
 const may_read = 4
 const may_enter = 1
 

@@ -59,6 +59,7 @@ pub fn run(site: Site, drops_acls: Bool) -> List<Problem> {
   }
 
   claim before permissions.copy_to_folder(_, to) { is_exchanged() or site.is_in_work(to.name) }
+  claim before permissions.make_private(folder, _) { site.is_in_work(folder.name) }
   claim before file_details.make_hard_link_in(folder, _, link) {
     is_exchanged() or site.leads_to_work(folder, link)
   }
@@ -85,6 +86,7 @@ pub fn run(site: Site, drops_acls: Bool) -> List<Problem> {
     io.Folder.remove_folder_if_empty,
     io.Folder.rename_new,
     permissions.copy_to_folder,
+    permissions.make_private,
     file_details.make_hard_link_in,
     split.write_pieces,
     Workspace.swap_trees,
@@ -105,6 +107,9 @@ pub fn run(site: Site, drops_acls: Bool) -> List<Problem> {
     workspace.swap_trees()
     reconciled = progress.reconciled
     if not drops_acls { problems += acls_set_meanwhile(workspace, progress.listing) }
+
+    // The work folder now holds the old tree, which has its ACLs, and which writers may still need.
+    permissions.copy_to_folder(workspace.old_tree(), workspace.work())
   }
 
   report.say("switched, and the old tree is in {site.shown(site.standby())}")

@@ -4,6 +4,7 @@
 //     TREE.reshape/state.json  the settings, and where each file's rows went
 //     TREE.reshape/staging     links and pieces on their way into the new tree
 //     TREE.reshape/removing    files on their way out of the old tree
+import file_details
 import file_trees
 import io
 import json
@@ -97,7 +98,7 @@ fn Site.inode_of(self, path: Str) -> Int {
 pub fn Site.top_rights(self) -> Rights {
   rights = Rights.of(@home, @tree) else fail @home.error(@tree, :missing)
 
-  // The work folder gets the same mode, and could then be neither filled nor removed.
+  // The new folders get the same mode, and could then be neither filled nor removed.
   if (rights.mode & 0o200) == 0 { fail @refusal(@tree, "its owner may not write in it") }
   rights
 }
@@ -173,7 +174,7 @@ pub fn Workspace.begin(site: Site, settings: Settings) -> Workspace {
   claim if succeeds { identical(result.site, site) and not result.is_switched }
 
   top_rights = site.top_rights()
-  site.home.make_folders(site.work())
+  site.home.make_folders(site.work(), mode: 0o700)
   lock = site.lock()
   if site.home.exists(site.state_file()) { fail site.busy() }
 
@@ -182,10 +183,8 @@ pub fn Workspace.begin(site: Site, settings: Settings) -> Workspace {
     site.home.make_folders(folder, mode: 0o700)
   }
 
-  for folder in [site.work(), site.standby()] {
-    permissions.copy_to_folder(site.home.subfolder(site.tree), site.home.subfolder(folder))
-    site.home.sync(folder)
-  }
+  permissions.copy_to_folder(site.home.subfolder(site.tree), site.home.subfolder(site.standby()))
+  site.home.sync(site.standby())
 
   state = State {
     settings,
@@ -200,6 +199,16 @@ pub fn Workspace.begin(site: Site, settings: Settings) -> Workspace {
 }
 
 pub fn Workspace.save(self) { @site.home.save(@site.state_file(), json.encode(@state)) }
+
+// The new tree lacks the ACLs of the old one's folders, which can get one at any time. So until the
+// switch, only the user who made staging may enter the work folder.
+pub fn Workspace.keep_private(self) {
+  require not @is_switched
+
+  work = @work()
+  permissions.make_private(work, file_details.metadata_of(@staging()).user)
+  work.sync()
+}
 
 // Exchanges the two trees in one step, so a reader always finds one of them at the tree's name.
 pub fn Workspace.swap_trees(edit self) {
@@ -239,6 +248,12 @@ pub fn Workspace.new_tree(self) -> io.Folder {
   claim if succeeds and not @is_switched { @site.is_in_work(result.name) }
 
   @site.home.subfolder(@new_path())
+}
+
+pub fn Workspace.work(self) -> io.Folder {
+  claim if succeeds { @site.is_in_work(result.name) }
+
+  @site.home.subfolder(@site.work())
 }
 
 pub fn Workspace.staging(self) -> io.Folder {
