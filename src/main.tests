@@ -777,12 +777,21 @@ fn acl_against(user: u32) -> List<u8> {
   acl
 }
 
-fn set_acl(folder: Str, kind: Acl = :access, user: u32 = 1234) {
-  on_disk(() => {
-    opened = io.Folder.open_to_edit(".").subfolder(folder)
-    expect FileControl.set_attribute(opened.handle, "user.{kind.attribute}", acl_against(user))
-      == :done
-  })
+fn handle_of(path: Str) -> OpenFile {
+  here = io.Folder.open_to_edit(".")
+  if here.stat(path)?.kind == some(:folder) { return here.subfolder(path).into_handle() }
+  here.open_to_write(path, create: false).into_handle()
+}
+
+fn set_acl(path: Str, kind: Acl = :access, user: u32 = 1234) {
+  acl = acl_against(user)
+  expect on_disk(() => FileControl.set_attribute(handle_of(path), "user.{kind.attribute}", acl))
+    == :done
+}
+
+fn has_acl_against(path: Str, user: u32) -> Bool {
+  on_disk(() => FileInfo.get_attribute(handle_of(path), "user.{Acl.access.attribute}"))
+    == :ok(acl_against(user))
 }
 
 // Returns the path that each line of standard error is about.
@@ -894,6 +903,15 @@ test "--drop-folder-acls excuses nothing else" with scenarios {
     expect run_command("switch sales --drop-folder-acls").exit_code == 0
     write_file("{standby}/day=2027-01-06/_SUCCESS", "")
     expect named_in(run_command("retire sales --drop-folder-acls")) == ["day=2027-01-06/_SUCCESS"]
+  })
+}
+
+test "an ACL that the top gets after the build is kept" with scenarios {
+  with_acls(() => {
+    run_steps([:build])
+    set_acl("sales")
+    run_steps([:switch])
+    expect has_acl_against("sales", 1234)
   })
 }
 

@@ -51,3 +51,13 @@ write("sales.reshape/standby/day=2027-01-07/c.csv", "id,region\n4,ap\n")
 expect_named("retire sales", ["day=2027-01-07/c.csv"])
 expect_named("retire sales --drop-folder-acls", [])
 assert Path("sales/region=ap/day=2027-01-07,c.csv").read_text() == "id,region\n4,ap\n"
+
+# These don't change the modes, so only the ACLs show that anything has happened.
+write("later/a.csv", "region\neu\nus\n")
+os.chmod("later/a.csv", 0o755)
+expect_named("build later --by region", [])
+for path in ["later", "later/a.csv"]:
+    os.setxattr(path, ACCESS, ACL)
+expect_named("switch later", [])
+for path in ["later", "later/region=eu", "later/region=eu/a.csv"]:
+    assert os.getxattr(path, ACCESS) == ACL, path
