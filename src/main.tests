@@ -867,10 +867,11 @@ test "each ACL that a switch would lose is named once, and no other" with scenar
   })
 }
 
-test "an ACL that's set at any moment before the exchange is named" with scenarios {
+test "an ACL that's set at any moment before the exchange is kept or named" with scenarios {
   set_time_limit(10m)
-  (folder, kind) = each(("sales", Acl.default), ("sales/day=2027-01-06", Acl.access))
-  operation = each(1..=Step.switch.max_operations)
+  (folder, kind) =
+    each(("sales", Acl.default), ("sales", Acl.access), ("sales/day=2027-01-06", Acl.access))
+  operation = each(1..=last_file_operation)
   with_acls(() => {
     on_disk(() => for day in ["01-05", "02-01"] { io.remove_tree("sales/day=2027-{day}") })
     run_steps([:build])
@@ -885,8 +886,13 @@ test "an ACL that's set at any moment before the exchange is named" with scenari
       },
     )
 
-    if operation == Step.switch.max_operations { expect was_set is none }  // So none was left out.
+    if operation == last_file_operation { expect was_set is none }  // So none was left out.
     if was_set != some(true) { return }
+    if folder == "sales" and kind is :access and raced.exit_code == 0 {
+      expect has_acl_against("sales", 1234) and has_acl_against("sales/region=us", 1234)
+      return
+    }
+
     expect raced.exit_code == 1 and named_in(raced) is [named] and "/here/{folder}".ends_with(named)
   })
 }
@@ -912,6 +918,24 @@ test "an ACL that the top gets after the build is kept" with scenarios {
     set_acl("sales")
     run_steps([:switch])
     expect has_acl_against("sales", 1234)
+  })
+}
+
+test "the ACLs that are carried over are the latest ones" with scenarios {
+  (changed, carriers) = each(
+    ("s", ["s", "s/k=x", "s/k=y"][..]),
+    ("s/linked", ["s/k=x/linked"][..]),
+    ("s/split", ["s/k=x/split", "s/k=y/split"][..]),
+  )
+
+  with_acls(() => {
+    write_file("s/linked", "k\nx\n")
+    write_file("s/split", "k\nx\ny\n")
+    if each(false, true) { set_acl(changed, user: 1) }
+    expect run_command("build s --by k").exit_code == 0
+    set_acl(changed, user: 2)
+    expect run_command("switch s{each("", " --drop-folder-acls")}").exit_code == 0
+    expect carriers.all(path => has_acl_against(path, 2))
   })
 }
 
