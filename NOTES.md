@@ -53,7 +53,8 @@ None.
   the number goes before the first one, as in `a~2,b.csv`.
 - A piece has its source's header, permissions and modification time. New folders have the top
   folder's permissions, so a file that only a stricter folder's mode protects is reported. Until
-  the switch, the new tree follows changes of mode, owner and group.
+  the switch, the new tree follows changes of mode, owner and group, and of the access ACLs of files
+  and of the top folder, which are carried over.
 - Before the switch, a file that's removed from the old tree leaves the new one too. After it, that
   only gets a warning, and late files are then reported and no more are included, since they may be
   the same rows under another name. Nor is a late file included if it has an included one's inode, or

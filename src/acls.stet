@@ -6,7 +6,7 @@ import ./listing { Listing }
 import ./names
 import ./report { Problem }
 
-const access_acl: Str = "system.posix_acl_access"
+pub const access_acl: Str = "system.posix_acl_access"
 const default_acl: Str = "system.posix_acl_default"
 
 fn has_acl(folder: io.Folder, kinds: [Str]) -> Bool {

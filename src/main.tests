@@ -986,7 +986,7 @@ test "a work folder that was left open is closed by the next command" with scena
 
 // `max_operations` is more than the file operations that the step takes in `with_writer`.
 table Step | command: Str                        | max_operations: Int {
-  build    | "build sales --by region,month:day" | 600
+  build    | "build sales --by region,month:day" | 700
   switch   | "switch sales"                      | 400
   retire   | "retire sales"                      | 400
 }
@@ -1094,7 +1094,7 @@ test "wherever the disk fills, the command that frees it works" with scenarios {
   })
 }
 
-const last_file_operation = 600
+const last_file_operation = 700
 
 // Has a writer that's working in the old tree save c.csv with one more row, or a new file with that
 // row, just before one of the step's file operations. The row has to be included or reported.

@@ -1,15 +1,32 @@
 // Gives what's new the same readers and writers as what it replaces.
 import file_details
 import io
-import unix { Metadata }
+import unix { FileInfo, Metadata }
+import ./acls
 import ./names
+import ./report
 
-pub data Rights { mode: Int, user: Int, group: Int }
+pub data Rights { mode: Int, user: Int, group: Int, acl: List<u8>? = none }
 
-// Returns none if nothing has that path.
+// Returns none if nothing has that path, or it can't be opened.
 pub fn Rights.of(folder: io.Folder, path: Str) -> Rights? {
   metadata = try file_details.metadata_in(folder, path)
-  Rights { mode: metadata.mode, user: metadata.user, group: metadata.group }
+  :done(acl) = report.attempt(() => acl_of(folder, path, metadata)) else return none
+  Rights { mode: metadata.mode, user: metadata.user, group: metadata.group, acl }
+}
+
+fn acl_of(folder: io.Folder, path: Str, metadata: Metadata) -> List<u8>? {
+  handle = if metadata.kind is :folder {
+    folder.subfolder(path).into_handle()
+  } else {
+    folder.open(path).into_handle()
+  }
+
+  match FileInfo.get_attribute(handle, acls.access_acl) {
+    :ok(acl) => acl
+    :failed(:missing | :unsupported) => none
+    :failed(reason) => fail folder.error(path, reason)
+  }
 }
 
 // `from` is in the old tree, so this changes only `to`.

@@ -6,7 +6,7 @@ import ./catch_up
 import ./late
 import ./listing { Listing }
 import ./new_tree
-import ./permissions
+import ./permissions { Rights }
 import ./reconcile { Reconciled }
 import ./report { Problem }
 import ./split
@@ -106,7 +106,7 @@ pub fn run(site: Site, drops_acls: Bool) -> List<Problem> {
 
     workspace.swap_trees()
     reconciled = progress.reconciled
-    if not drops_acls { problems += acls_set_meanwhile(workspace, progress.listing) }
+    problems += acls_set_meanwhile(workspace, progress.listing, drops_acls)
 
     // The work folder now holds the old tree, which has its ACLs, and which writers may still need.
     permissions.copy_to_folder(workspace.old_tree(), workspace.work())
@@ -124,10 +124,21 @@ pub fn run(site: Site, drops_acls: Bool) -> List<Problem> {
 }
 
 // No system call both looks for ACLs and exchanges the trees, so one can come between the two.
-fn acls_set_meanwhile(workspace: Workspace, listing: Listing) -> List<Problem> {
+fn acls_set_meanwhile(workspace: Workspace, listing: Listing, drops_acls: Bool) -> List<Problem> {
   top = workspace.site.shown(workspace.site.tree)
-  acls.at_risk(workspace.old_tree(), top, listing).map(problem => Problem {
-    path: problem.path,
-    reason: "it got an ACL just as the trees were switched, and the live tree lacks that",
+  var folders = List<Text>()
+  if Rights.of(workspace.site.home, workspace.old_path())?.acl != workspace.state.top_rights?.acl {
+    folders.push(top)
+  }
+
+  if not drops_acls {
+    for problem in acls.at_risk(workspace.old_tree(), top, listing) {
+      folders.push_unique(problem.path)
+    }
+  }
+
+  folders.map(path => Problem {
+    path,
+    reason: "its ACL changed just as the trees were switched, so the live tree lacks that",
   })
 }
