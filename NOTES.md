@@ -1,7 +1,13 @@
 # Notes
 
 ## Open questions about the spec
-None.
+- **May TREE.reshape be private even if no folder has an ACL?** It is until the switch, since an ACL
+  that's set after the build must protect its files at once. So other users can't preview the new
+  tree or run `status`. The alternative leaves a way around such an ACL until the next command.
+- **Should an ACL that lets a user in hold up the switch?** It doesn't, if it's the top's access ACL
+  or a file's, as ACLs aren't compared. So a named user whom only a lower folder's mode kept out can
+  gain a file. The alternative is to report such a file whenever one of its folders is closed to
+  others.
 
 ## Rules that must always hold
 1. Every row is in the new tree exactly once, byte for byte, under the keys that describe it.

@@ -88,9 +88,13 @@ Until the switch, only the user who runs the build can enter TREE.reshape, since
 an ACL meanwhile. So others can't look at the new tree or run `status`. At the switch, TREE.reshape
 gets the top folder's permissions.
 
-Only POSIX ACLs are looked for, and what they say isn't compared. One that's set in the moment
-between the last look and the exchange is named afterward, with exit code 1. If the folder above TREE
-has a default ACL, the new folders inherit that.
+Files keep their own ACLs, and every new folder gets the top's access ACL, so a later reshape names
+those folders. If the folder above TREE has a default ACL, they inherit that too.
+
+Only POSIX ACLs are looked for, and what they say isn't compared. So a user whom the top's or a
+file's ACL lets in, and only a lower folder's mode keeps out, can gain that file. A folder's ACL that's
+set in the moment between the last look and the exchange is lost, and is named afterward with exit
+code 1.
 
 ## Writers
 
@@ -143,17 +147,19 @@ rows are refused.
   expected row count and fingerprint, and there's no other output. A file passes only if it has been
   opened in the old tree, and each output has been opened in the new one or has the file's inode.
 - The trees are exchanged only after every data file in the last listing has been reconciled, with
-  the inode, size and time that the listing shows, and that listing has no symbolic link or the like,
-  unless it's hidden. After the exchange, `switch` moves and removes no file of either tree.
+  the inode, size and time that the listing shows, and that listing has no other file, unless it's
+  hidden. After the exchange, `switch` moves and removes no file of either tree.
+- Without `--drop-folder-acls`, the trees are exchanged, or a late file is added, only after a look
+  for its folders' ACLs has found none. That the look finds each one is only tested.
 - After the switch, no file is added until every included one has been listed in the old tree and
   reconciled, nor if it has the inode that an included one had.
 - `retire` moves no file out of the old tree, and removes none, until it has listed that tree and
   reconciled every data file in the listing. Any other file there has to be hidden, and
   `--discard-hidden` given.
-- A file that it then removes is either hidden, or has been moved aside and found to have the inode,
-  size and time of a reconciled one. Otherwise it removes only its own state and staged files, empty
-  folders, and a spare name that a power cut left for a file. It moves or removes no file of the
-  live tree.
+- A file that it then removes is either hidden, by more than a folder that could be a `--from` value,
+  or has been moved aside and found to have the inode, size and time of a reconciled one. Otherwise
+  it removes only its own state and staged files, empty folders, and a spare name that a power cut
+  left for a file. It moves or removes no file of the live tree.
 
 These are about the calls that one run makes, and know a folder by the path that it was opened at.
 They don't cover someone who moves the trees meanwhile, or a write that keeps a file's size and time.
@@ -176,6 +182,9 @@ a 64-bit fingerprint of its header and rows. `retire` does so once more.
   next.
 - Reporting a late file whose originals go after it was included.
 - Carrying over modes, owners and groups, and holding back a file that would gain a reader.
+- That each line of a tab-delimited file is a row by itself, unless `--quotes` is given.
+- Naming each folder whose ACL would be lost, following the ACLs that are carried over, and keeping
+  TREE.reshape private. These check the modes and ACLs, and never try to read as another user.
 
 On four cores, splitting 2.3 GB (40 million rows) took 19 s and 96 MB of memory, and `switch` and
 `retire` took 7 s each. Memory grows with the number of files and with the longest row.
