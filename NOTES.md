@@ -51,8 +51,8 @@
 - These are reported, and hold up the switch: a symbolic link or a pipe, a file with a zero byte (as
   compressed and UTF-16 files have), an unclosed quote, text after a closing quote, a carriage return
   with no line feed, a file that can't be read or linked, and a new name of over 255 bytes.
-- A line break is a line feed, so a quoted cell may hold a lone carriage return without `--quotes`.
 - If a key comes from the rows, so are a row with extra cells and two columns with the key's name.
+- A line break is a line feed, so a quoted cell may hold a lone carriage return without `--quotes`.
 - With `--columns`, a file fails to reconcile and is reported if a byte-order mark from its middle
   would become the start of a piece.
 - If a file's new name is taken, it gets a number, as in `part~2.csv`. If its own name has a comma,

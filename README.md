@@ -92,9 +92,9 @@ Files keep their own ACLs, and every new folder gets the top's access ACL, so a 
 those folders. If the folder above TREE has a default ACL, they inherit that too.
 
 Only POSIX ACLs are looked for, and what they say isn't compared. So a user whom the top's or a
-file's ACL lets in, and only a lower folder's mode keeps out, can gain that file. A folder's ACL that's
-set in the moment between the last look and the exchange is lost, and is named afterward with exit
-code 1.
+file's ACL lets in, and only a lower folder's mode keeps out, can gain that file. A folder's ACL
+that's set in the moment between the last look and the exchange is lost, and is named afterward with
+exit code 1.
 
 ## Writers
 
