@@ -1,13 +1,7 @@
 # Notes
 
 ## Open questions about the spec
-- **May TREE.reshape be private even if no folder has an ACL?** It is until the switch, since an ACL
-  that's set after the build must protect its files at once. So other users can't preview the new
-  tree or run `status`. The alternative leaves a way around such an ACL until the next command.
-- **Should an ACL that lets a user in hold up the switch?** It doesn't, if it's the top's access ACL
-  or a file's, as ACLs aren't compared. So a named user whom only a lower folder's mode kept out can
-  gain a file. The alternative is to report such a file whenever one of its folders is closed to
-  others.
+None.
 
 ## Rules that must always hold
 1. Every row is in the new tree exactly once, byte for byte, under the keys that describe it.
@@ -23,6 +17,9 @@
 8. Lines of a tab-delimited file are never joined into one row unless `--quotes` was passed.
 9. No folder's ACL stops protecting a data file unless `--drop-folder-acls` was passed.
    That goes for the unswitched new tree too.
+10. Every row of a gzipped file is in the new tree exactly once, byte for byte when unpacked.
+11. No gzip file in either tree counts as reconciled unless it was read to its end and found sound.
+12. A file and its `.gz` twin never both give rows to the new tree.
 
 ## Other rules
 - If a path and a row disagree about a key, the path wins. Such rows are counted in a warning.
@@ -48,15 +45,24 @@
 - A key that no file has in its path or header is refused as a typing mistake.
 - A blank line isn't a row, and is left out of a split file's pieces, unless the file has one column.
 - A file with no rows is linked, under "missing" for each key that its path lacks.
-- These are reported, and hold up the switch: a symbolic link or a pipe, a file with a zero byte (as
-  compressed and UTF-16 files have), an unclosed quote, text after a closing quote, a carriage return
-  with no line feed, a file that can't be read or linked, and a new name of over 255 bytes.
+- These are reported, and hold up the switch: a symbolic link or a pipe, text with a zero byte (as
+  UTF-16 has, and compressed files other than `.gz`), an unclosed quote, text after a closing quote,
+  a carriage return with no line feed, a file that can't be read or linked, and a new name of over
+  255 bytes, with any `.gz` that it gets.
 - If a key comes from the rows, so are a row with extra cells and two columns with the key's name.
 - A line break is a line feed, so a quoted cell may hold a lone carriage return without `--quotes`.
 - With `--columns`, a file fails to reconcile and is reported if a byte-order mark from its middle
   would become the start of a piece.
 - If a file's new name is taken, it gets a number, as in `part~2.csv`. If its own name has a comma,
-  the number goes before the first one, as in `a~2,b.csv`.
+  the number goes before the first one, as in `a~2,b.csv`. It goes where it would without a final
+  `.gz`, and a name is taken if its folder has it with or without one.
+- Only one `.gz` is unpacked, so a.gz.gz is read once, and is the twin of a.gz.
+- A damaged `.gz` file is reported as that, even if its text or its path has a flaw too. Zeros
+  between two members are damage, as they are to `gzip`.
+- The keys in a damaged `.gz` file's path aren't typing mistakes, and such a file is never the only
+  evidence that a key is one.
+- If a plain twin arrives before the switch, the gzipped file's rows leave the new tree. If two twins
+  both arrive after it, the plain one is included and the gzipped one is reported.
 - A piece has its source's header, permissions and modification time. New folders have the top
   folder's permissions, so a file that only a stricter folder's mode protects is reported. Until
   the switch, the new tree follows changes of mode, owner and group, and of the access ACLs of files
@@ -68,5 +74,7 @@
 - Once a `retire` has removed a data file, the next one reports a late file and doesn't include it.
 - A build or a switch catches up five times at most, and then reports what's still changing.
 - A build that's killed keeps the files of its finished passes, and does the last pass again.
+- TREE.reshape is private until the switch, even if no folder has an ACL.
+- An ACL that lets a user in doesn't hold up the switch, if it's the top's access ACL or a file's.
 - If a `switch` is killed just after the exchange, TREE.reshape stays private until it's retired.
 - If TREE is a symbolic link, its target is reshaped. TREE.reshape is beside that target.
