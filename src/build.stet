@@ -47,7 +47,7 @@ pub fn run(site: Site, settings: Settings) -> List<Problem> {
   claim before permissions.copy_to_folder(_, to) { site.is_in_work(to.name) }
   claim before permissions.make_private(folder, _) { site.is_in_work(folder.name) }
   claim before file_details.make_hard_link_in(folder, _, link) { site.leads_to_work(folder, link) }
-  claim before split.write_pieces(_, _, into, _, _) { site.is_in_work(into.name) }
+  claim before split.write_pieces(_, _, into, _, _, _) { site.is_in_work(into.name) }
   claim never uses files except [
     files.read,
     io.Folder.lock,

@@ -2,6 +2,7 @@
 import io
 import system
 import xxh
+import ./contents { Contents }
 import ./layout { KeyError, Layout, Router }
 import ./names
 import ./rows
@@ -17,7 +18,7 @@ pub data Settings {
 }
 
 fn Settings.dialect(self, path: Str) -> rows.Dialect {
-  usual: u8 = if path.lower_ascii().ends_with(".tsv") { '\t' } else { ',' }
+  usual: u8 = if path.trim_suffix(".gz").lower_ascii().ends_with(".tsv") { '\t' } else { ',' }
   delimiter = @delimiter else usual
 
   // Many tab-delimited files don't use quotes, and two stray ones would look like one long cell.
@@ -25,10 +26,9 @@ fn Settings.dialect(self, path: Str) -> rows.Dialect {
   rows.Dialect { delimiter, has_quotes: @has_quotes, joins_lines }
 }
 
-const chunk_size = 1 << 16
 const byte_order_mark: [u8] = "\u{feff}".bytes
 
-type Source { file: io.File, at: Size, parser: rows.Parser }
+type Source { contents: Contents, parser: rows.Parser }
 
 fn Source.next(edit self, skips_blank_lines: Bool) -> Bool {
   loop {
@@ -37,14 +37,16 @@ fn Source.next(edit self, skips_blank_lines: Bool) -> Bool {
     }
 
     if @parser.is_finished { return false }
-    start = @at
-    @file.read_with(at: start, max_bytes: chunk_size, chunk => {
-      @parser.add(chunk)
-      @at += chunk.size
-    })
-
-    if @at == start { @parser.finish() }
+    if @contents.next() is some(chunk) { @parser.add(chunk) } else { @parser.finish() }
   }
+}
+
+// Returns whether the text begins with a byte-order mark, which the parser then isn't given.
+fn Source.skip_mark(edit self) -> Bool {
+  var start = List<u8>()
+  while start.size < byte_order_mark.size { start.append(@contents.next() else break) }
+  @parser.add(start.strip_prefix(byte_order_mark) else start)
+  start.starts_with(byte_order_mark)
 }
 
 fn Source.column_names(self) -> List<Text> {
@@ -67,10 +69,9 @@ pub fn DataFile.open(tree: io.Folder, path: Str, settings: Settings) -> DataFile
   }
 
   keyed_path = names.parse(path, settings.folder_keys)
-  file = tree.open(path)
-  has_mark = file.read_exact(0, byte_order_mark.size) is some(start) and start == byte_order_mark
-  var preamble = if has_mark { copy byte_order_mark } else { List<u8>() }
-  var source = Source { file, at: preamble.size, parser: rows.Parser(settings.dialect(path)) }
+  parser = rows.Parser(settings.dialect(path))
+  var source = Source { contents: Contents.open(tree, path), parser }
+  var preamble = if source.skip_mark() { copy byte_order_mark } else { List<u8>() }
   var columns: List<Text> = settings.columns else []
   if settings.columns is none and source.next(skips_blank_lines: true) {
     preamble.extend(source.parser.row())
@@ -85,7 +86,7 @@ pub fn DataFile.next(edit self) -> Bool { @source.next(skips_blank_lines: @colum
 
 pub fn DataFile.row(self) -> [u8] { @source.parser.row() }
 
-pub fn DataFile.handle(self) -> read io.File { @source.file }
+pub fn DataFile.handle(self) -> read io.File { @source.contents.file }
 
 pub type RowError = extra_cells(line: Int) | bad_key(line: Int, cause: KeyError)
 

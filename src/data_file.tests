@@ -1,3 +1,4 @@
+import gzip
 import system { FakeDisk }
 
 with Fs, Disk, FileInfo, FileControl = FakeDisk.new()
@@ -6,12 +7,12 @@ fn by(text: Str) -> Settings {
   Settings { layout: Layout.read(text) else panic("not a layout") }
 }
 
-fn survey_of(path: Str, text: Str, settings: Settings) -> Survey {
+fn survey_of(path: Str, text: [u8], settings: Settings) -> Survey {
   Fs.write_file("tree/{path}", text)
   DataFile.open(io.Folder.open_to_read("tree"), path, settings).survey()
 }
 
-fn counts(path: Str, text: Str, settings: Settings = by("k")) -> Text {
+fn counts(path: Str, text: [u8], settings: Settings = by("k")) -> Text {
   survey_of(path, text, settings).by_folder
     .map((folder, tally) => "{folder}:{tally.rows}")
     .join(" ")
@@ -57,6 +58,8 @@ test "the fingerprint notices another header, row or order" {
   expect other != survey_of("k=x/a", "id\n1\n2\n", by("k"))
 }
 
+const chunk_size = 1 << 16
+
 test "a row can be longer than a chunk" {
   expect counts("a", "id,k\n\"{"\n".repeat(3 * chunk_size)}\",x\n2,y\n") == "k=x:1 k=y:1"
 }
@@ -85,4 +88,43 @@ test "a tab-delimited file has a row for each line, or is refused for one of the
   } else {
     expect counts(path, texts.join(""), settings) fails rows.Malformed { .. }
   }
+}
+
+test "a gzipped file reads as its text does, wherever its members end" {
+  text = "\u{feff}k,id\r\nx,\"1\n2\"\n\ny,3".bytes
+  (first, second) = (each(0..=4), each(4..=text.size))
+  members = [text[..first], text[first..second], text[second..]].map(part => gzip.compress(part))
+  padding = List.filled(each(0, 3), u8(0))
+  expect survey_of("a.gz", concat([members.join(""), padding]), by("k"))
+    == survey_of("a", text, by("k"))
+}
+
+test "a gzipped file can be longer than a chunk, packed and unpacked" {
+  var text = "id,k\n"
+  for id in 0..10_000 { text.add("{xxh.xxh64("{id}")},{id % 3}\n") }
+  packed = gzip.compress(text)
+  expect packed.size > chunk_size
+  expect survey_of("a.gz", packed, by("k")) == survey_of("a", text, by("k"))
+}
+
+test "a gzipped file's delimiter goes by its name without .gz" {
+  expect counts(each("a.tsv.gz", "a.TSV.gz"), gzip.compress("id\tk\n1,2\tx\n")) == "k=x:1"
+  expect counts("a.tsv.gz", gzip.compress("k\n\"x\ny\"\n")) fails rows.Malformed {
+    flaw: :joined_lines,
+    ..,
+  }
+}
+
+test "a sound gzip of no text has no rows" {
+  expect counts("k=z/a.gz", gzip.compress("")) == "k=z:0"
+}
+
+test "only a name that ends in .gz is unpacked, and only once" {
+  packed = gzip.compress("k\nx\n")
+  expect counts(each("a.GZ", "a.gz.csv", "agz"), packed) fails rows.Malformed {
+    flaw: :not_text,
+    ..,
+  }
+
+  expect counts("a.gz.gz", gzip.compress(packed)) fails rows.Malformed { flaw: :not_text, .. }
 }

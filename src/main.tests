@@ -1,5 +1,6 @@
 // These tests run the real main on a simulated machine.
 import file_details
+import gzip
 import io
 import sim
 import system { OpenFile }
@@ -172,12 +173,16 @@ fn on_disk<R>(f: fn() -> R fails io.Error) -> R {
   main_host().run_function(() => f() catch e { panic("{e}") })
 }
 
-// Returns the text of each file below a folder.
+// Returns the text of each file below a folder, unpacked if it's gzipped.
 fn files_in(folder: Str) -> Map<Text, Text> {
   on_disk(() => {
     tree = io.Folder.open_to_read(".").subfolder(folder)
     files = tree.walk(enter: _ => true).filter(entry => entry.stat.kind is :file)
-    Map.of(files, file => (file.name, tree.read_text(file.name)))
+    Map.of(files, file => {
+      if not file.name.ends_with(".gz") { return (file.name, tree.read_text(file.name)) }
+      text = gzip.decompress(tree.read(file.name)).into_text() catch _ { none }
+      (file.name, text else "damaged")
+    })
   })
 }
 
@@ -714,6 +719,43 @@ test "status says what's left to do" with scenarios {
     ]
     expect run_command("switch sales").exit_code == 0
     expect run_command("status sales").stdout.starts_with("switched to region,month:day")
+  })
+}
+
+// Gzip
+
+fn write_gzipped(path: Str, text: Str) { write_file(path, gzip.compress(text)) }
+
+fn with_gzipped_sales(scene: fn()) {
+  scenarios.run(main, autostart: false, () => {
+    for (path, text) in sales_files { write_file("{path}.gz", gzip.compress(text)) }
+    scene()
+  })
+}
+
+const gzipped_sales: Map<Text, Text> =
+  Map.of_pairs(reshaped_sales.map((path, text) => ("{path}.gz", copy text)))
+
+test "a gzipped file is linked, or split into gzipped pieces" with scenarios {
+  with_gzipped_sales(() => {
+    inode = inode_of("sales/day=2027-01-06/b.csv.gz")
+    expect run_command(build_sales) == CommandResult {
+      stdout: "{sales_summary}{sales_reconciled}the new tree is in /here/{standby}\n",
+    }
+
+    run_steps([:switch, :retire])
+    expect files_in("sales") == gzipped_sales
+    expect inode_of("sales/region=us/month=2027-01/day=2027-01-06,b.csv.gz") == inode
+  })
+}
+
+test "a late file is unpacked too" with scenarios {
+  with_switched_sales(() => {
+    write_gzipped("{standby}/day=2027-03-01/d.tsv.gz", "id\tregion\n8\teu\n9\tus\n")
+    run_steps([each(Step.switch, :retire)])
+    live = files_in("sales")
+    expect live["region=eu/month=2027-03/day=2027-03-01,d.tsv.gz"] == "id\tregion\n8\teu\n"
+    expect live["region=us/month=2027-03/day=2027-03-01,d.tsv.gz"] == "id\tregion\n9\tus\n"
   })
 }
 

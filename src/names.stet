@@ -29,6 +29,8 @@ pub fn is_hidden(name: Str) -> Bool {
 // A folder that holds only a value has this name if the value is missing. It only looks hidden.
 pub fn is_missing_folder(name: [u8]) -> Bool { name == keys.missing_mark }
 
+pub fn is_gzipped(path: Str) -> Bool { path.ends_with(".gz") }
+
 const separators = ascii_set("/=,:")
 
 pub fn is_key_name(name: Str) -> Bool {

@@ -33,7 +33,8 @@ fn stage(workspace: Workspace, old_tree: io.Folder, staging: io.Folder, job: Job
   } else {
     folders = survey.by_folder.keys()
     pieces = List.filled_by(folders.size, output => staged_name(job.serial, output))
-    split.write_pieces(DataFile.open(old_tree, job.source, settings), folders, staging, pieces)
+    file = DataFile.open(old_tree, job.source, settings)
+    split.write_pieces(file, folders, staging, pieces, names.is_gzipped(job.source))
   }
 
   listing.require_settled(old_tree, job.source, job.stamp)

@@ -1,11 +1,12 @@
 // Splits a file whose rows belong in several folders.
 import file_details
+import gzip
 import io
 import ./data_file { DataFile }
 import ./permissions
 
 // What hasn't been written to each piece yet.
-type Pending { pieces: List<List<u8>>, size: Size = 0 }
+type Pending { pieces: List<List<u8>>, is_gzipped: Bool, size: Size = 0 }
 
 fn Pending.add(edit self, piece: Size, row: [u8]) {
   claim @pieces.size == (old @pieces).size
@@ -18,12 +19,13 @@ fn Pending.add(edit self, piece: Size, row: [u8]) {
 }
 
 // A piece is open only while it's written, so there can be more pieces than file descriptors.
+// Likewise each write is a whole gzip member, so that no piece keeps a compressor in memory.
 fn Pending.flush(edit self, into: io.Folder, names: [Text]) {
   for index, name in names {
     bytes = replace(edit @pieces[index], [])
     if bytes.is_empty() { continue }
     piece = into.open_to_write(name, create: false)
-    piece.add(bytes)
+    piece.add(if @is_gzipped { gzip.compress(bytes) } else { bytes })
     piece.close()
   }
 
@@ -42,6 +44,7 @@ pub fn write_pieces(
   folders: [Text],
   into: io.Folder,
   names: [Text],
+  is_gzipped: Bool,
   buffer_size: Size = 1 << 24,
 ) {
   require names.size == folders.size
@@ -73,7 +76,7 @@ pub fn write_pieces(
 
   var piece_of = Map<Text, Size>()
   for index, folder in folders { piece_of[folder] = index }
-  var pending = Pending { pieces: List.filled(folders.size, file.preamble) }
+  var pending = Pending { pieces: List.filled(folders.size, file.preamble), is_gzipped }
   while file.next() {
     pending.add(piece_of.get(file.folder()) else fail file.handle().error(:changed), file.row())
     if pending.size >= buffer_size { pending.flush(into, names) }

@@ -4,16 +4,20 @@ import ./layout { Layout }
 
 with Fs, Disk, FileInfo, FileControl = FakeDisk.new()
 
-fn split_by_k(folders: [Text], buffer_size: Size = 1000) -> List<Text> {
+fn split_by_k(folders: [Text], buffer_size: Size = 1000, is_gzipped: Bool = false) -> List<Text> {
   here = io.Folder.open_to_edit(".")
   settings = Settings { layout: Layout.read("k") else panic("not a layout") }
-  write_pieces(DataFile.open(here, "source", settings), folders, here, folders, buffer_size)
-  folders.map(name => here.read_text(name))
+  file = DataFile.open(here, "source", settings)
+  write_pieces(file, folders, here, folders, is_gzipped, buffer_size)
+  folders.map(name => {
+    bytes = here.read(name)
+    (if is_gzipped { gzip.decompress(bytes) } else { bytes }).utf8_lossy()
+  })
 }
 
 test "each piece has the header and its own rows, byte for byte" {
   io.save("source", "\u{feff}id,k\r\n1,x\r\n\"2\n\",\"y\"\n\n3,\"x\"")
-  expect split_by_k(["k=x", "k=y"], each(1, 8, 1000))
+  expect split_by_k(["k=x", "k=y"], each(1, 8, 1000), is_gzipped: each(false, true))
     == ["\u{feff}id,k\r\n1,x\r\n3,\"x\"", "\u{feff}id,k\r\n\"2\n\",\"y\"\n"]
 }
 

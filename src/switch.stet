@@ -64,7 +64,9 @@ pub fn run(site: Site, drops_acls: Bool) -> List<Problem> {
     is_exchanged() or site.leads_to_work(folder, link)
   }
 
-  claim before split.write_pieces(_, _, into, _, _) { is_exchanged() or site.is_in_work(into.name) }
+  claim before split.write_pieces(_, _, into, _, _, _) {
+    is_exchanged() or site.is_in_work(into.name)
+  }
 
   // From then on it moves, removes and replaces only its own files, and none of either tree.
   claim before io.Folder.save(folder, path, _, _, _) { site.is_bookkeeping(folder, path) }

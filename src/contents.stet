@@ -1,0 +1,31 @@
+// Reads a data file's text a chunk at a time, and unpacks it if the file is gzipped.
+import gzip
+import io
+import system
+import ./names
+
+pub type Contents {
+  pub readonly file: io.File,
+  unpacker: gzip.Decompressor?,
+  at: Size = 0,  // in the file
+  pub readonly has_ended: Bool = false,
+}
+
+pub fn Contents.open(tree: io.Folder, path: Str) -> Contents {
+  file = tree.open(path)
+  if not names.is_gzipped(path) { return Contents { file, unpacker: none } }
+  Contents { file, unpacker: gzip.Decompressor.new(:gzip, system.no_limit) }
+}
+
+// Returns none at the end. A checksum comes last, so until then a gzipped file's text may be wrong.
+pub fn Contents.next(edit self) -> List<u8>? {
+  if @has_ended { return none }
+  chunk = if edit @unpacker is some(unpacker) {
+    unpacker.next(() => @file.next_at(edit @at))
+  } else {
+    @file.next_at(edit @at)
+  }
+
+  @has_ended = chunk is none
+  chunk
+}
