@@ -29,3 +29,10 @@ pub fn Contents.next(edit self) -> List<u8>? {
   @has_ended = chunk is none
   chunk
 }
+
+// Fails if the file is gzipped and damaged. A plain one isn't read.
+pub fn require_sound(tree: io.Folder, path: Str) {
+  if not names.is_gzipped(path) { return }
+  var contents = Contents.open(tree, path)
+  while contents.next() is not none {}
+}

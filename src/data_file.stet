@@ -1,4 +1,5 @@
 // Reads a data file's rows, and adds up how many belong in each folder of the new layout.
+import gzip
 import io
 import system
 import xxh
@@ -128,7 +129,7 @@ pub data Survey {
   disagreeing_rows: Int,        // rows with a cell that contradicts the path
 }
 
-pub fn DataFile.survey(take self) -> Survey {
+fn DataFile.survey(take self) -> Survey {
   nothing = Tally { rows: 0, fingerprint: xxh.xxh64(@preamble) }
   var survey = Survey { by_folder: Map(), disagreeing_rows: 0 }
   var folder = @router.folder(_ => :missing)
@@ -140,6 +141,15 @@ pub fn DataFile.survey(take self) -> Survey {
 
   if survey.by_folder.is_empty() { survey.by_folder[folder] = nothing }
   survey
+}
+
+// Reads the whole file.
+pub fn Survey.of(tree: io.Folder, path: Str, settings: Settings) -> Survey {
+  DataFile.open(tree, path, settings).survey() catch e {
+    // Damage can garble the text long before the checksum shows it, and is then the real cause.
+    if e is not io.Error(_) | gzip.Error(_) { contents.require_sound(tree, path) }
+    fail e
+  }
 }
 
 pub fn Survey.fits_whole(self) -> Bool { @by_folder.size == 1 }

@@ -1,4 +1,3 @@
-import gzip
 import system { FakeDisk }
 
 with Fs, Disk, FileInfo, FileControl = FakeDisk.new()
@@ -9,7 +8,7 @@ fn by(text: Str) -> Settings {
 
 fn survey_of(path: Str, text: [u8], settings: Settings) -> Survey {
   Fs.write_file("tree/{path}", text)
-  DataFile.open(io.Folder.open_to_read("tree"), path, settings).survey()
+  Survey.of(io.Folder.open_to_read("tree"), path, settings)
 }
 
 fn counts(path: Str, text: [u8], settings: Settings = by("k")) -> Text {
@@ -127,4 +126,42 @@ test "only a name that ends in .gz is unpacked, and only once" {
   }
 
   expect counts("a.gz.gz", gzip.compress(packed)) fails rows.Malformed { flaw: :not_text, .. }
+}
+
+// The text is sound, has a flaw in its header or a row, or has a row that can't be placed.
+fn packed_sample() -> List<u8> {
+  gzip.compress(each("k\nx\ny\n", "\"k\"x\nx\n", "k\nx\n\u{0}\n", "k\nx,y\nz\n"))
+}
+
+test "a gzipped file that's cut short anywhere is damaged, whatever else is wrong" {
+  (whole, path) = (packed_sample(), each("a.gz", "k=z/a.gz", "unnamed/a.gz"))
+  size = each(0..2 * whole.size)
+  if size != whole.size {
+    expect counts(path, (whole + whole)[..size]) fails gzip.Error(_)
+  }
+}
+
+test "a wrong checksum or length is damage, in any member" {
+  var packed = packed_sample()
+  packed[packed.size - each(1..=8)] ^= 1
+  expect counts("k=z/a.gz", packed + each(List<u8>(), gzip.compress(""))) fails gzip.Error(_)
+}
+
+test "only zeros may follow the last member" {
+  padding = List.filled(each(0, 1, 2 * chunk_size), u8(0))
+  extra = if padding.is_empty() or each(false, true) {
+    copy "x".bytes
+  } else {
+    gzip.compress("x\n")
+  }
+
+  expect counts("k=z/a.gz", packed_sample() + padding + extra) fails gzip.Error(_)
+}
+
+test "no flipped bit changes a gzipped file's rows unnoticed" {
+  text = "id,k\n{"1,x\n2,y\n".repeat(5)}"
+  var packed = gzip.compress(text)
+  packed[each(0..packed.size)] ^= u8(1) << each(0..8)
+  survey = survey_of("a.gz", packed, by("k")) catch gzip.Error(_) { return }
+  expect survey == survey_of("a", text, by("k"))
 }

@@ -759,6 +759,104 @@ test "a late file is unpacked too" with scenarios {
   })
 }
 
+const linked_eu = """
+  link region=eu/a.csv
+    region=eu/a.csv (1 row)
+  1 row in 1 folder
+  1 file: 1 linked, 0 split into 0 pieces
+
+  """
+
+test "a .gz file that isn't gzip is reported, and the others go on" with scenarios {
+  scenarios.run(main, autostart: false, files: [("t/region=eu/a.csv", "id\n1\n")], () => {
+    write_file("t/region=us/b.csv.gz", "id\n2\n3\n")
+    expect run_command("plan t --by region") == CommandResult {
+      exit_code: 1,
+      stdout: linked_eu,
+      stderr: "reshape: region=us/b.csv.gz: the gzip data is corrupt\n",
+    }
+  })
+}
+
+test "a .gz file with no bytes is reported, unless it's hidden" with scenarios {
+  scenarios.run(main, autostart: false, files: [("t/region=eu/a.csv", "id\n1\n")], () => {
+    write_file("t/region=eu/_log.gz", "not data\n")
+    write_file("t/region=eu/b.csv.gz", "")
+    expect run_command("plan t --by region") == CommandResult {
+      exit_code: 1,
+      stdout: "{linked_eu}1 hidden file left out\n",
+      stderr: "reshape: region=eu/b.csv.gz: the gzip data is truncated\n",
+    }
+  })
+}
+
+// Returns a gzip that has all of the text, and lacks only the last byte of its length.
+fn cut_short(text: Str) -> List<u8> {
+  var packed = gzip.compress(text)
+  _ = packed.pop()
+  packed
+}
+
+test "damage isn't taken for a typing mistake, and doesn't hide one" with scenarios {
+  scenarios.run(main, autostart: false, () => {
+    command = each("plan", "build")
+    write_file("t/a.gz", cut_short("regiom\neu\n"))
+    expect run_command("{command} t --by region").stderr
+      == "reshape: a.gz: the gzip data is truncated\n"
+
+    write_file("u/day=1/a.gz", "")
+    write_gzipped("u/b.gz", "id\n1\n")
+    expect run_command("{command} u --by dya") == stopped(2, "no path or header has the key dya")
+    expect run_command("{command} u --by day").stderr
+      == "reshape: day=1/a.gz: the gzip data is truncated\n"
+  })
+}
+
+test "a damaged file gives no rows, holds up the switch, and is kept by retire" with scenarios {
+  with_gzipped_sales(() => {
+    (path, is_late) = ("day=2027-03-01/{each("", "region=eu/")}d.csv.gz", each(false, true))
+    if is_late { run_steps([:build, :switch]) }
+    (old_tree, new_tree) = if is_late { (standby, "sales") } else { ("sales", standby) }
+    write_file("{old_tree}/{path}", cut_short("id,region\n8,eu\n9,us\n"))
+    before = files_in(old_tree)
+    for step in if is_late { Step.all[1..] } else { Step.all[..2] } {
+      result = run_command(step.command)
+      expect result.exit_code == 1
+        and result.stderr == "reshape: {path}: the gzip data is truncated\n"
+      if not is_late { expect result.stdout.starts_with(sales_summary) }
+      expect files_in(old_tree) == before and files_in(new_tree) == gzipped_sales
+    }
+  })
+}
+
+test "a damaged piece is made again, or after the switch, keeps its source" with scenarios {
+  with_gzipped_sales(() => {
+    piece = "region=/month=2027-02/day=2027-02-01,c.csv.gz"
+    message =
+      "day=2027-02-01/c.csv.gz: its rows were put in {piece}, where the gzip data is truncated"
+    run_steps([:build])
+    write_file("{standby}/{piece}", cut_short(gzipped_sales[piece]))
+    result = run_command("switch sales")
+    expect result.exit_code == 0 and result.stderr == "reshape: {message}, so it's done again\n"
+    expect files_in("sales") == gzipped_sales
+
+    write_file("sales/{piece}", cut_short(gzipped_sales[piece]))
+    result_after = run_command("retire sales")
+    expect result_after.exit_code == 1 and result_after.stderr == "reshape: {message}\n"
+    expect files_in(standby).size == 3
+  })
+}
+
+test "a linked file that's damaged after the switch doesn't reconcile" with scenarios {
+  with_gzipped_sales(() => {
+    run_steps([:build, :switch])
+    on_disk(() => io.open_to_write("{standby}/day=2027-01-06/b.csv.gz").add("x"))
+    result = run_command("retire sales")
+    expect result.exit_code == 1 and named_in(result) == ["day=2027-01-06/b.csv.gz"]
+    expect result.stderr.contains("gzip") and files_in(standby).size == 3
+  })
+}
+
 // ACLs
 
 // The simulated disk stores only attributes that begin with `user.`, so this keeps ACLs as those.

@@ -26,7 +26,7 @@ fn stage(workspace: Workspace, old_tree: io.Folder, staging: io.Folder, job: Job
   listing.require_settled(old_tree, job.source, job.stamp)
   permissions.require_not_exposed(old_tree, job.source)
   settings = workspace.state.settings
-  survey = DataFile.open(old_tree, job.source, settings).survey()
+  survey = Survey.of(old_tree, job.source, settings)
   if survey.fits_whole() {
     link = "{workspace.site.staging()}/{staged_name(job.serial, 0)}"
     file_details.make_hard_link_in(workspace.site.home, "{workspace.old_path()}/{job.source}", link)

@@ -2,29 +2,41 @@
 import cores
 import io
 import ./acls
-import ./data_file { DataFile, Settings }
+import ./contents
+import ./data_file { DataFile, Settings, Survey }
 import ./listing { Listing }
 import ./names
 import ./permissions
 import ./placement { Placement }
 import ./report { Problem, Refusal }
 
+fn is_damaged(tree: io.Folder, path: Str) -> Bool {
+  contents.require_sound(tree, path) catch _ { return true }
+  false
+}
+
 // A key that no file has is surely a slip, and would put every row under "missing".
 pub fn refuse_unknown_keys(tree: io.Folder, listing: Listing, settings: Settings) {
-  var unknown = copy settings.layout.levels, has_read_any = false
+  var unknown = copy settings.layout.levels, opened = List<Str>()
   for path, _ in listing.files {
     // A file that can't be read is reported later, when its rows are needed.
-    file = DataFile.open(tree, path, settings) catch _ { continue }
     keyed_path = names.parse(path, settings.folder_keys) catch _ { continue }
+
+    // A damaged file's path still has its keys.
+    columns = DataFile.open(tree, path, settings).columns catch _ {
+      if is_damaged(tree, path) { List<Text>() } else { continue }
+    }
+
     unknown.retain(level => {
-      keyed_path.value_of(level.source) is none and not file.columns.has(level.source)
+      keyed_path.value_of(level.source) is none and not columns.has(level.source)
     })
 
     if unknown.is_empty() { return }
-    has_read_any = true
+    opened.push(path)
   }
 
-  if has_read_any and unknown.first() is some(level) {
+  // Damage can change a header, so it takes a sound file to show that a key is unknown.
+  if opened.any(path => not is_damaged(tree, path)) and unknown.first() is some(level) {
     hint = if level.source is "month" | "year" {
       " (for a date's, write {level.source}:KEY)"
     } else {
@@ -52,7 +64,7 @@ pub fn run(tree: io.Folder, settings: Settings) -> List<Problem> {
   surveys = cores.map(sources, source => {
     report.attempt(() => {
       permissions.require_not_exposed(tree, source)
-      DataFile.open(tree, source, settings).survey()
+      Survey.of(tree, source, settings)
     })
   })
 

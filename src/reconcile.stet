@@ -1,6 +1,7 @@
 // Checks the new tree against the old by reading both. It takes only the outputs' paths from the
 // state, and none of its counts.
 import cores
+import gzip
 import io
 import ./data_file { DataFile, Settings, Survey, Tally }
 import ./listing { Listing, Stamp }
@@ -31,12 +32,17 @@ fn is_balanced(expected: Map<Text, Tally>, found: [Found]) -> Bool {
   expected.all((folder, _) => seen.has(folder))
 }
 
-pub type Mismatch = gone(Text) | misplaced(Text) | unbalanced(old_rows: Int, new_rows: Int)
+pub type Mismatch =
+  | gone(Text)
+  | damaged(Text, gzip.Error)
+  | misplaced(Text)
+  | unbalanced(old_rows: Int, new_rows: Int)
 
 pub Mismatch is Shown {
   fn text(self) -> Text {
     match self {
       :gone(output) => "its rows were put in {output}, which is gone"
+      :damaged(output, cause) => "its rows were put in {output}, where {cause}"
       :misplaced(output) => "{output} holds rows that belong elsewhere"
       :unbalanced(old_rows, new_rows) => "it has {report.count(old_rows, "row")}, and the new tree has {new_rows} for it, which aren't the same"
     }
@@ -72,7 +78,11 @@ fn Trees.inspect(self, output: Str, stamp: Stamp, expected: Survey) -> Found {
 
   stat = @new_tree.stat(output) else fail Mismatch.gone(output)
   if stat.inode == stamp.inode { return found_in(output, expected) }
-  found_in(output, DataFile.open(@new_tree, output, @settings).survey())
+  survey = Survey.of(@new_tree, output, @settings) catch gzip.Error(cause) {
+    fail Mismatch.damaged(output, cause)
+  }
+
+  found_in(output, survey)
 }
 
 spec fn was_opened(tree: io.Folder, path: Str) -> Bool {
@@ -89,7 +99,7 @@ pub fn Trees.reconcile(self, source: Str, stamp: Stamp, record: Record) -> Recon
     }
   }
 
-  expected = DataFile.open(@old_tree, source, @settings).survey()
+  expected = Survey.of(@old_tree, source, @settings)
   var found = List<Found>()
   for output in record.placement.outputs { found.push(@inspect(output.path, stamp, expected)) }
 
