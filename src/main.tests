@@ -857,6 +857,47 @@ test "a linked file that's damaged after the switch doesn't reconcile" with scen
   })
 }
 
+// Writes a file that's gzipped if its name says so.
+fn write_data(path: Str, text: Str) {
+  if path.ends_with(".gz") { write_gzipped(path, text) } else { write_file(path, text) }
+}
+
+test "a name is taken with or without .gz" with scenarios {
+  (first, second, numbered) = each(
+    ("a.csv", "a.csv.gz", "a~2.csv.gz"),
+    ("a.csv.gz", "a.csv", "a~2.csv"),
+    ("a.csv.gz", "a.csv.gz", "a~2.csv.gz"),
+    ("a.gz.gz", "a.gz", "a~2.gz"),
+  )
+
+  scenarios.run(main, autostart: false, () => {
+    write_data("t/{first}", "id,k\n1,x\n")
+    write_data("t/k=x/{second}", "id\n2\n")
+    expect run_command("plan t --by k").stdout.contains("\n  k=x/{numbered} (1 row)\n")
+    expect run_command("build t --by k").exit_code == 0
+    expect files_in("t.reshape/standby").keys() == ["k=x/{first}", "k=x/{numbered}"]
+  })
+}
+
+test "a late file doesn't become the twin of someone else's live file" with scenarios {
+  with_switched_sales(() => {
+    (live, late) = each((".gz", ""), ("", ".gz"))
+    write_data("sales/region=eu/month=2027-03/day=2027-03-01,d.csv{live}", "id\n8\n")
+    write_data("{standby}/day=2027-03-01/region=eu/d.csv{late}", "id\n9\n")
+    run_steps([:retire])
+    expect files_in("sales")["region=eu/month=2027-03/day=2027-03-01,d~2.csv{late}"] == "id\n9\n"
+  })
+}
+
+test "a name with no room for .gz can still be linked" with scenarios {
+  with_sales(() => {
+    name = "n".repeat(each(252..=255))
+    write_file("t/{name}", "k\nx\n")
+    expect run_command("build t --by k").exit_code == 0
+    expect files_in("t.reshape/standby").keys() == ["k=x/{name}"]
+  })
+}
+
 // ACLs
 
 // The simulated disk stores only attributes that begin with `user.`, so this keeps ACLs as those.

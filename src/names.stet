@@ -31,6 +31,11 @@ pub fn is_missing_folder(name: [u8]) -> Bool { name == keys.missing_mark }
 
 pub fn is_gzipped(path: Str) -> Bool { path.ends_with(".gz") }
 
+// Returns the paths that differ from this one only by a final .gz.
+pub fn twins_of(path: Str) -> List<Text> {
+  if path.strip_suffix(".gz") is some(plain) { [plain, "{path}.gz"] } else { ["{path}.gz"] }
+}
+
 const separators = ascii_set("/=,:")
 
 pub fn is_key_name(name: Str) -> Bool {
@@ -174,12 +179,20 @@ fn numbered(base: Str, number: Int) -> Text {
   }
 }
 
+// A final .gz is passed over, so that part~2.csv.gz still shows its format.
+fn numbered_before_gz(base: Str, number: Int) -> Text {
+  claim if is_base(base) { is_base(result) }
+
+  plain = base.strip_suffix(".gz") else return numbered(base, number)
+  "{numbered(plain, number)}.gz"
+}
+
 // Returns a file's name with these keys in it. An attempt after the first adds its number, for when
 // the name is taken.
 pub fn KeyedPath.file_name(self, attempt: Int = 1) -> Text {
   claim if are_named_well(@keys) and is_base(@base) { is_name_with(result, @keys) }
 
-  var name = if attempt == 1 { copy @base } else { numbered(@base, attempt) }
+  var name = if attempt == 1 { copy @base } else { numbered_before_gz(@base, attempt) }
   for at, key in reverse @keys {
     // A name is read from the front, so it's built from the back, and is a whole name at each step.
     invariant if are_named_well(@keys) and is_base(@base) { is_name_with(name, @keys[at..]) }

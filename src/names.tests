@@ -32,6 +32,12 @@ test "a second attempt at a name keeps its extension" {
   expect parse("v=1.5/000000_0").file_name(3) == "v=1.5,000000_0~3"
 }
 
+test "the number goes where it would without .gz" {
+  name = each("part.csv", "part", "a,b.csv", "a=b,", "v=1.5,a.b.tsv")
+  expect parse("{name}.gz").file_name(2) == "{parse(name).file_name(2)}.gz"
+  expect parse("part.csv.gz").file_name(2) == "part~2.csv.gz"
+}
+
 test "a number doesn't turn part of a name into a key" {
   expect parse(parse(each("a=b,", "a=b,.csv", "a=b,_c.csv")).file_name(2)).keys.is_empty()
   expect parse("a=b,.csv").file_name(2) == "a=b~2,.csv"

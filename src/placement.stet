@@ -16,6 +16,10 @@ pub fn Placement.rows(self) -> Int { @outputs.sum(output => output.rows) }
 
 const max_name_bytes = 255  // Linux's limit
 
+fn is_too_long(path: Str) -> Bool {
+  path.split('/').any(name => system.raw_name_bytes(name).size > max_name_bytes)
+}
+
 pub data NameTooLong { path: Text }
 
 pub NameTooLong is Shown {
@@ -56,11 +60,11 @@ fn choose_paths(
     var attempt = 1
     loop {
       path = carried.path_in(folder, attempt)
-      if path.split('/').any(name => system.raw_name_bytes(name).size > max_name_bytes) {
-        fail NameTooLong { path }
-      }
+      if is_too_long(path) { fail NameTooLong { path } }
 
-      if not is_taken(path) {
+      // Twins would look like the same rows to a reader, and to the next reshape.
+      has_twin = names.twins_of(path).any(twin => not is_too_long(twin) and is_taken(twin))
+      if not (has_twin or is_taken(path)) {
         outputs.push(Output { path, rows: tally.rows })
         break
       }
