@@ -46,7 +46,7 @@ pub fn run(edit workspace: Workspace, drops_acls: Bool) -> Progress {
   workspace.keep_private()
   new_tree.publish(workspace)
   trees = workspace.trees()
-  var listing = trees.list_old(), reconciled = Map<Text, Reconciled>()
+  var listing = trees.list_old().without_twins(), reconciled = Map<Text, Reconciled>()
   var not_added = List<Problem>(), mismatched = List<Problem>(), stale = List<Text>()
   for _ in 0..max_rounds {
     for problem in mismatched {
@@ -63,7 +63,7 @@ pub fn run(edit workspace: Workspace, drops_acls: Bool) -> Progress {
     stale = files_with_new_permissions(workspace)
     new_tree.follow_top(edit workspace)
 
-    earlier = replace(edit listing, trees.list_old())
+    earlier = replace(edit listing, trees.list_old().without_twins())
     if listing.files == earlier.files and mismatched.is_empty() and stale.is_empty() { break }
   }
 

@@ -51,7 +51,8 @@ pub fn include(
     drops_acls or every path, _ in added { has_no_acl_above(path) }
   }
 
-  arrived = workspace.state.unrecorded(listing)
+  var arrived = workspace.state.unrecorded(listing)
+  var problems = hold_back_twins(edit arrived, workspace.state, listing)
   gone = workspace.state.records.keys().filter(path => not listing.files.has(path))
   if gone.first() is some(example) {
     report.warn(
@@ -59,16 +60,18 @@ pub fn include(
     )
 
     // A writer may have renamed those files, or merged them into the new ones.
-    return provisional_files(workspace.state, listing) + arrived.map((path, _) => Problem {
-      path,
-      reason: "it arrived late, and may repeat the rows of a file that has gone",
-    })
+    return problems
+      + provisional_files(workspace.state, listing)
+      + arrived.map((path, _) => Problem {
+        path,
+        reason: "it arrived late, and may repeat the rows of a file that has gone",
+      })
   }
 
   // A renamed file's old name can still be listed, if it's in use again or the listing saw both.
   by_inode =
     Map.of(workspace.state.records.entry_list(), entry => (entry.value.stamp.inode, entry.key))
-  var problems = List<Problem>(), new_files = Map<Text, Stamp>()
+  var new_files = Map<Text, Stamp>()
   for path, stamp in arrived {
     invariant if problems.is_empty() {
       every done, _ in arrived { _rest.has(done) or new_files.has(done) }
@@ -107,6 +110,27 @@ pub fn include(
     if workspace.state.records.has(path) { report.say("included {path}, which arrived late") }
   }
 
+  problems
+}
+
+// Takes out the files that have an included twin, or a plain one that's late too, and reports them.
+fn hold_back_twins(
+  edit arrived: Map<Text, Stamp>,
+  state: State,
+  listing: Listing,
+) -> List<Problem> {
+  var problems = List<Problem>(), twins = Set<Text>()
+  for path, _ in arrived {
+    included = names.twins_of(path).filter(twin => state.records.has(twin))
+    twin: Text = included.first() else listing.plain_twin_of(path) else continue
+    twins.add(path)
+    problems.push(Problem {
+      path,
+      reason: "it arrived late, and may be a gzipped or unpacked copy of {twin}",
+    })
+  }
+
+  arrived.retain((path, _) => not twins.has(path))
   problems
 }
 

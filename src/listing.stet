@@ -106,6 +106,28 @@ pub fn Listing.of(tree: io.Folder, folder_keys: [Text]) -> Listing {
   listing
 }
 
+// Returns the data file that this one may be a gzipped copy of.
+pub fn Listing.plain_twin_of(self, path: Str) -> Text? {
+  plain = try path.strip_suffix(".gz")
+  if @files.has(plain) { plain } else { none }
+}
+
+// Makes each gzipped file doubtful if it has a plain twin. That's only right before the switch,
+// since afterward the gzipped one may be the one that's included.
+pub fn Listing.without_twins(take self) -> Listing {
+  var twins = Map<Text, Text>()
+  for path, _ in @files {
+    if @plain_twin_of(path) is some(plain) { twins[path] = plain }
+  }
+
+  @files.retain((path, _) => not twins.has(path))
+  for path, plain in twins {
+    @doubtful[path] = "it may be a gzipped copy of {plain}, so remove one of them"
+  }
+
+  self
+}
+
 pub fn Listing.problems(self) -> List<Problem> {
   @doubtful.map((path, reason) => Problem { path, reason })
 }

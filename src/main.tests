@@ -898,6 +898,83 @@ test "a name with no room for .gz can still be linked" with scenarios {
   })
 }
 
+test "a gzipped twin is reported, whatever it holds" with scenarios {
+  scenarios.run(main, autostart: false, files: [("t/region=eu/a.csv", "id\n1\n")], () => {
+    write_file("t/region=eu/a.csv.gz", each(copy "id\n1\n".bytes, gzip.compress("id\n2\n")))
+    expect run_command("plan t --by region") == CommandResult {
+      exit_code: 1,
+      stdout: linked_eu,
+      stderr: "reshape: region=eu/a.csv.gz: it may be a gzipped copy of region=eu/a.csv, so remove one of them\n",
+    }
+  })
+}
+
+test "only data files in one folder are twins" with scenarios {
+  scenarios.run(main, autostart: false, () => {
+    for path in ["a", "k=x/a.gz", "k=x.gz", "_b", "_b.gz", "c", "c.gz", "c.gz.gz"] {
+      write_data("t/{path}", "k\nx\n")
+    }
+
+    expect named_in(run_command("build t --by k")) == ["c.gz", "c.gz.gz"]
+  })
+}
+
+test "twins hold up the switch until one has gone, whichever came first" with scenarios {
+  source = each(linked_source, split_source)
+  (first, second) = each(("", ".gz"), (".gz", ""))
+  (kept, removed) = each(("", ".gz"), (".gz", ""))
+  with_sales(() => {
+    text = files_in("sales")[source]
+    remove_file("sales/{source}")
+    write_data("sales/{source}{first}", text)
+    run_steps([:build])
+    write_data("sales/{source}{second}", text)
+    result = run_command("switch sales")
+    expect result.exit_code == 1 and named_in(result) == ["{source}.gz"]
+    expect result.stdout.ends_with("not switched\n") and files_in(standby) == reshaped_sales
+
+    remove_file("sales/{source}{removed}")
+    run_steps([:switch, :retire])
+    expect files_in("sales") == Map.of_pairs(reshaped_sales.map((path, rows) => {
+      (if path.ends_with(source.last_bytes(5)) { "{path}{kept}" } else { copy path }, copy rows)
+    }))
+  })
+}
+
+test "a late twin of an included file is reported and kept, even if that has gone" with scenarios {
+  (included, late) = each(("", ".gz"), (".gz", ""))
+  with_sales(() => {
+    path = "day=2027-03-01/d.csv"
+    write_data("sales/{path}{included}", "id,region\n8,eu\n9,us\n")
+    run_steps([:build, :switch])
+    live = files_in("sales")
+    write_data("{standby}/{path}{late}", "id,region\n8,eu\n9,us\n")
+    if each(false, true) { remove_file("{standby}/{path}{included}") }
+    before = files_in(standby)
+    result = run_command(each("switch sales", "retire sales"))
+    expect result.exit_code == 1 and files_in("sales") == live and files_in(standby) == before
+    expect result.stderr.ends_with(
+      "reshape: {path}{late}: it arrived late, and may be a gzipped or unpacked copy of {path}{included}\n"
+    )
+
+    remove_file("{standby}/{path}{late}")
+    run_steps([:retire])
+  })
+}
+
+test "of two late twins, only the plain one is included" with scenarios {
+  with_switched_sales(() => {
+    path = "day=2027-03-01/region=eu/d.csv"
+    for suffix in ["", ".gz"] { write_data("{standby}/{path}{suffix}", "id\n8\n") }
+    for step in Step.all[1..] {
+      result = run_command(step.command)
+      expect result.exit_code == 1 and named_in(result) == ["{path}.gz"]
+      expect files_in("sales").keys().filter(output => not reshaped_sales.has(output))
+        == ["region=eu/month=2027-03/day=2027-03-01,d.csv"]
+    }
+  })
+}
+
 // ACLs
 
 // The simulated disk stores only attributes that begin with `user.`, so this keeps ACLs as those.
@@ -1523,6 +1600,49 @@ test "a writer removes a file or a folder at any moment" with scenarios {
   check_at_every_moment(each(Act.remove_file, :remove_folder))
 }
 
+// Returns the ids of the rows in a tree.
+fn ids_in(tree: Str) -> List<Int> {
+  files_in(tree)
+    .values()
+    .flat_map(text => { text.lines().filter_map(line => line.cut(',').0.to_int()) })
+    .sorted()
+}
+
+test "a file that's gzipped at any moment is in the new tree once" with scenarios {
+  set_time_limit(10m)
+  (step, keeps_original) = (each(Step.all), each(false, true))
+  operation = each(1..=step.max_operations)
+  with_writer(:rotate, () => {
+    (text, old_inode) = (files_in("sales")[split_source], inode_of("sales"))
+    run_steps(Step.all[..Int(step)])
+    (_, wrote) = sim.pause_at_file_operation(
+      operation,
+      1m,
+      () => run_command(step.command),
+      _ => {
+        source = "{if inode_of("sales") == old_inode { "sales" } else { standby }}/{split_source}"
+        if inode_of(source) is none { return false }
+        write_gzipped("{source}.gz", text)
+        if not keeps_original { remove_file(source) }
+        true
+      },
+    )
+
+    if operation == step.max_operations { expect wrote is none }  // So none was left out.
+    if wrote != some(true) { return }
+    _ = run_command("switch sales")
+    is_switched = inode_of("sales") != old_inode
+    expect is_switched or keeps_original
+    expect ids_in(if is_switched { "sales" } else { standby }) == [3, 4, 5]
+    if not is_switched { return }
+    retired = run_command("retire sales")
+    expect ids_in("sales") == [3, 4, 5]
+    if not files_in("sales").any((path, _) => path.ends_with(".gz")) {
+      expect retired.exit_code == 1 and files_in(standby).has("{split_source}.gz")
+    }
+  })
+}
+
 test "a writer acts between a killed retire and the next" with scenarios {
   set_time_limit(10m)
   (act, operation) = (each(Act.all), each(1..=Step.retire.max_operations))
@@ -1565,11 +1685,7 @@ test "rows that move in two steps are reported, or are in the live tree once" wi
 
     for _ in 0..2 {
       result = run_command(retire_all)
-      rows = files_in("sales")
-        .values()
-        .flat_map(text => { text.lines().filter_map(line => line.cut(',').0.to_int()) })
-
-      expect result.exit_code == 1 or (result.exit_code == 0 and rows.sorted() == [3, 4, 5])
+      expect result.exit_code == 1 or (result.exit_code == 0 and ids_in("sales") == [3, 4, 5])
     }
   })
 }

@@ -57,8 +57,9 @@ fn show(source: Str, placement: Placement) {
 pub fn run(tree: io.Folder, settings: Settings) -> List<Problem> {
   claim never uses files except [files.read]
 
-  listing = Listing.of(tree, settings.folder_keys)
-  refuse_unknown_keys(tree, listing, settings)
+  whole = Listing.of(tree, settings.folder_keys)
+  refuse_unknown_keys(tree, whole, settings)
+  listing = whole.without_twins()
   sources = listing.files.keys()
   var problems = listing.problems(), placements = List<Placement>(), taken = Set<Text>()
   surveys = cores.map(sources, source => {
