@@ -8,7 +8,7 @@ import ./layout { KeyError, Layout, Router }
 import ./names
 import ./rows
 
-// What the user chose: the new layout, and how to read the old tree.
+// What the user chose: the new layout, how to read the old tree, and how to write pieces.
 pub data Settings {
   layout: Layout,
   folder_keys: List<Text> = [],  // for folders that hold only a value
@@ -16,6 +16,7 @@ pub data Settings {
   has_quotes: Bool = true,
   are_quotes_meant: Bool = false,  // even those that join the lines of a tab-delimited file
   columns: List<Text>? = none,     // for files with no header row
+  gzips_all_pieces: Bool = false,  // and not just those of gzipped files
 }
 
 fn Settings.dialect(self, path: Str) -> rows.Dialect {

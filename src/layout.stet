@@ -258,7 +258,7 @@ pub spec fn Layout.keys_of(self, path: KeyedPath, columns: [Text], row: [Value])
 }
 
 // A row's new folder reads back as its key for each level, and its whole new path as just those
-// keys and the old path's. That holds whatever number the file's name gets.
+// keys and the old path's. That holds whatever number or .gz the file's name gets.
 pub proof fn new_path_reads_back(
   layout: Layout,
   old_path: Str,
@@ -266,6 +266,7 @@ pub proof fn new_path_reads_back(
   columns: [Text],
   row: [Value],
   attempt: Int,
+  adds_gz: Bool,
   parsed: KeyedPath,
   router: Router,
   folder: Text,
@@ -280,7 +281,7 @@ pub proof fn new_path_reads_back(
   require Router(layout, parsed, columns) returns router
   require router.folder(column => row.get(column) else :missing) returns folder
   require layout.carried(parsed) == carried
-  require carried.path_in(folder, attempt) == new_path
+  require carried.path_in(folder, attempt, adds_gz) == new_path
 
   spec levels = layout.keys_of(parsed, columns, row)
   claim names.is_folder_with(folder, levels)

@@ -32,6 +32,7 @@ data Options {
   no_quotes: Bool,        // treat " as an ordinary character
   quotes: Bool,           // let a quoted cell have line breaks, even where the delimiter is a tab
   columns: Text?,         // the columns of files that have no header row
+  gzip: Bool,             // gzip the pieces of plain files too
 } where not (quotes and no_quotes), "--quotes and --no-quotes can't both be given"
 
 data SwitchOptions {
@@ -69,6 +70,7 @@ fn Options.settings(self) -> Settings {
     has_quotes: not @no_quotes,
     are_quotes_meant: @quotes,
     columns: @columns.map(text => comma_separated(text)),
+    gzips_all_pieces: @gzip,
   }
 }
 

@@ -975,6 +975,138 @@ test "of two late twins, only the plain one is included" with scenarios {
   })
 }
 
+test "--gzip adds .gz to pieces, and not to links" with scenarios {
+  scenarios.run(main, autostart: false, () => {
+    write_file("t/day=2027-01-05/a.csv", "id,region\n1,eu\n2,us\n3,eu\n")
+    write_file("t/day=2027-01-06/b.csv", "id,region\n4,eu\n")
+    expect run_command("plan t --by region,month:day --gzip") == CommandResult {
+      stdout: """
+        split day=2027-01-05/a.csv
+          region=eu/month=2027-01/day=2027-01-05,a.csv.gz (2 rows)
+          region=us/month=2027-01/day=2027-01-05,a.csv.gz (1 row)
+        link day=2027-01-06/b.csv
+          region=eu/month=2027-01/day=2027-01-06,b.csv (1 row)
+        4 rows in 2 folders
+        2 files: 1 linked, 1 split into 2 pieces
+
+        """,
+    }
+  })
+}
+
+test "--gzip adds .gz to any name" with scenarios {
+  scenarios.run(main, autostart: false, () => {
+    write_file("t/a.tsv", "id\tregion\n1\teu\n2\tus\n")
+    write_file("t/part", "id,region\n1,eu\n2,us\n3,eu\n")
+    expect run_command("plan t --by region --gzip") == CommandResult {
+      stdout: """
+        split a.tsv
+          region=eu/a.tsv.gz (1 row)
+          region=us/a.tsv.gz (1 row)
+        split part
+          region=eu/part.gz (2 rows)
+          region=us/part.gz (1 row)
+        5 rows in 2 folders
+        2 files: 0 linked, 2 split into 4 pieces
+
+        """,
+    }
+  })
+}
+
+test "--gzip numbers a taken name before its .gz" with scenarios {
+  scenarios.run(main, autostart: false, () => {
+    write_file("t/kind=web/part.csv", "id,region\n1,eu\n2,us\n3,eu\n")
+    write_file("t/part.csv", "region,kind\neu,web\neu,app\n")
+    expect run_command("plan t --by region,kind --gzip") == CommandResult {
+      stdout: """
+        split kind=web/part.csv
+          region=eu/kind=web/part.csv.gz (2 rows)
+          region=us/kind=web/part.csv.gz (1 row)
+        split part.csv
+          region=eu/kind=web/part~2.csv.gz (1 row)
+          region=eu/kind=app/part.csv.gz (1 row)
+        5 rows in 3 folders
+        2 files: 0 linked, 2 split into 4 pieces
+
+        """,
+    }
+  })
+}
+
+test "--gzip never makes twins of a piece and a link" with scenarios {
+  scenarios.run(main, autostart: false, () => {
+    write_file("t/a.csv", "id,region\n1,eu\n2,us\n3,eu\n")
+    write_file("t/region=eu/a.csv", "id\n4\n")
+    write_file("t/region=us/z.csv", "id\n5\n")
+    write_file("t/z.csv", "id,region\n1,eu\n2,us\n3,eu\n")
+    expect run_command("plan t --by region --gzip") == CommandResult {
+      stdout: """
+        split a.csv
+          region=eu/a.csv.gz (2 rows)
+          region=us/a.csv.gz (1 row)
+        link region=eu/a.csv
+          region=eu/a~2.csv (1 row)
+        link region=us/z.csv
+          region=us/z.csv (1 row)
+        split z.csv
+          region=eu/z.csv.gz (2 rows)
+          region=us/z~2.csv.gz (1 row)
+        8 rows in 2 folders
+        4 files: 2 linked, 2 split into 4 pieces
+
+        """,
+    }
+  })
+}
+
+test "the .gz that --gzip adds counts toward the limit on a name" with scenarios {
+  (fitting, too_long) = ("{"m".repeat(248)}.csv", "{"n".repeat(249)}.csv")
+  scenarios.run(main, autostart: false, () => {
+    for name in [fitting, too_long] { write_file("t/{name}", "id,region\n1,eu\n2,us\n3,eu\n") }
+    problem = "its new path would have a name that's too long: region=eu/{too_long}.gz"
+    expect run_command("plan t --by region --gzip") == CommandResult {
+      exit_code: 1,
+      stdout: """
+        split {fitting}
+          region=eu/{fitting}.gz (2 rows)
+          region=us/{fitting}.gz (1 row)
+        3 rows in 2 folders
+        1 file: 0 linked, 1 split into 2 pieces
+
+        """,
+      stderr: "reshape: {too_long}: {problem}\n",
+    }
+
+    expect named_in(run_command("build t --by region --gzip")) == [too_long]
+    expect files_in("t.reshape/standby").keys()
+      == ["region=eu/{fitting}.gz", "region=us/{fitting}.gz"]
+  })
+}
+
+test "a build remembers --gzip, for late files too" with scenarios {
+  with_sales(() => {
+    expect run_command("{build_sales} --gzip").exit_code == 0
+    expect run_command(build_sales).exit_code == 2
+    run_steps([:switch])
+    for name in ["d.csv", "e.csv.gz"] {
+      write_data("{standby}/day=2027-03-01/{name}", "id,region\n8,eu\n9,us\n")
+    }
+
+    run_steps([:retire])
+    var expected = Map.of_pairs(reshaped_sales.map((path, text) => {
+      (if path.ends_with("c.csv") { "{path}.gz" } else { copy path }, copy text)
+    }))
+
+    for name in ["d.csv.gz", "e.csv.gz"] {
+      expected["region=eu/month=2027-03/day=2027-03-01,{name}"] = "id,region\n8,eu\n"
+      expected["region=us/month=2027-03/day=2027-03-01,{name}"] = "id,region\n9,us\n"
+    }
+
+    expect files_in("sales") == expected
+  })
+}
+
 // ACLs
 
 // The simulated disk stores only attributes that begin with `user.`, so this keeps ACLs as those.

@@ -179,20 +179,27 @@ fn numbered(base: Str, number: Int) -> Text {
   }
 }
 
+fn with_gz(base: Str) -> Text {
+  claim if is_base(base) { is_base(result) }
+
+  "{base}.gz"
+}
+
 // A final .gz is passed over, so that part~2.csv.gz still shows its format.
 fn numbered_before_gz(base: Str, number: Int) -> Text {
   claim if is_base(base) { is_base(result) }
 
   plain = base.strip_suffix(".gz") else return numbered(base, number)
-  "{numbered(plain, number)}.gz"
+  with_gz(numbered(plain, number))
 }
 
 // Returns a file's name with these keys in it. An attempt after the first adds its number, for when
 // the name is taken.
-pub fn KeyedPath.file_name(self, attempt: Int = 1) -> Text {
+pub fn KeyedPath.file_name(self, attempt: Int = 1, adds_gz: Bool = false) -> Text {
   claim if are_named_well(@keys) and is_base(@base) { is_name_with(result, @keys) }
 
   var name = if attempt == 1 { copy @base } else { numbered_before_gz(@base, attempt) }
+  if adds_gz { name = with_gz(name) }
   for at, key in reverse @keys {
     // A name is read from the front, so it's built from the back, and is a whole name at each step.
     invariant if are_named_well(@keys) and is_base(@base) { is_name_with(name, @keys[at..]) }
@@ -203,14 +210,14 @@ pub fn KeyedPath.file_name(self, attempt: Int = 1) -> Text {
   name
 }
 
-pub fn KeyedPath.path_in(self, folder: Str, attempt: Int) -> Text {
+pub fn KeyedPath.path_in(self, folder: Str, attempt: Int, adds_gz: Bool) -> Text {
   claim every levels: List<Key> {
     if is_folder_with(folder, levels) and are_named_well(@keys) and is_base(@base) {
       is_path_with(result, levels + @keys)
     }
   }
 
-  "{folder}/{@file_name(attempt)}"
+  "{folder}/{@file_name(attempt, adds_gz)}"
 }
 
 // Returns "" for a path with no folder.

@@ -34,7 +34,8 @@ fn stage(workspace: Workspace, old_tree: io.Folder, staging: io.Folder, job: Job
     folders = survey.by_folder.keys()
     pieces = List.filled_by(folders.size, output => staged_name(job.serial, output))
     file = DataFile.open(old_tree, job.source, settings)
-    split.write_pieces(file, folders, staging, pieces, names.is_gzipped(job.source))
+    is_gzipped = settings.gzips_all_pieces or names.is_gzipped(job.source)
+    split.write_pieces(file, folders, staging, pieces, is_gzipped)
   }
 
   listing.require_settled(old_tree, job.source, job.stamp)

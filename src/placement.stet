@@ -49,17 +49,21 @@ fn choose_paths(
   claim if succeeds {
     name = settings.layout.carried(names.parse(source, settings.folder_keys))
     folders = survey.by_folder.entry_list()
+    adds_gz = settings.gzips_all_pieces and folders.size != 1 and not source.ends_with(".gz")
     result.outputs.size == folders.size and every at, output in result.outputs {
-      any attempt: Int { name.path_in(folders[at].key, attempt) == output.path }
+      any attempt: Int {
+        name.path_in(folders[at].key, attempt, adds_gz) == output.path
+      }
     }
   }
 
   carried = settings.layout.carried(names.parse(source, settings.folder_keys))
+  gains_gz = settings.gzips_all_pieces and not (survey.fits_whole() or names.is_gzipped(source))
   var outputs = List<Output>()
   for folder, tally in survey.by_folder {
     var attempt = 1
     loop {
-      path = carried.path_in(folder, attempt)
+      path = carried.path_in(folder, attempt, gains_gz)
       if is_too_long(path) { fail NameTooLong { path } }
 
       // Twins would look like the same rows to a reader, and to the next reshape.
