@@ -119,8 +119,15 @@ fn hold_back_twins(
   state: State,
   listing: Listing,
 ) -> List<Problem> {
+  claim every path, stamp in arrived { (old arrived).get(path) == some(stamp) }
+  claim if result.is_empty() {
+    every path, _ in old arrived { arrived.has(path) }
+  }
+
   var problems = List<Problem>(), twins = Set<Text>()
   for path, _ in arrived {
+    invariant if problems.is_empty() { twins.is_empty() }
+
     included = names.twins_of(path).filter(twin => state.records.has(twin))
     twin: Text = included.first() else listing.plain_twin_of(path) else continue
     twins.add(path)
