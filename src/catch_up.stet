@@ -41,6 +41,7 @@ pub fn run(edit workspace: Workspace, drops_acls: Bool) -> Progress {
     acls.were_none_in(result.listing)
   }
 
+  claim before new_tree.add(into, added) { into.state.gains_no_twin(added) }
   claim before new_tree.publish(_) { Workspace.keep_private returned _ }
 
   workspace.keep_private()
@@ -49,6 +50,8 @@ pub fn run(edit workspace: Workspace, drops_acls: Bool) -> Progress {
   var listing = trees.list_old().without_twins(), reconciled = Map<Text, Reconciled>()
   var not_added = List<Problem>(), mismatched = List<Problem>(), stale = List<Text>()
   for _ in 0..max_rounds {
+    invariant listing.has_no_twins()
+
     for problem in mismatched {
       report.warn("{problem.path}: {problem.reason}, so it's done again")
     }

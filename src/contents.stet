@@ -10,8 +10,15 @@ pub type Contents {
   at: Size = 0,  // in the file
   pub readonly has_ended: Bool = false,
 }
+  claim if @has_ended and @unpacker is some(unpacker) { unpacker.is_complete() }
+
+pub spec fn Contents.is_unpacked(self) -> Bool { @unpacker is not none }
 
 pub fn Contents.open(tree: io.Folder, path: Str) -> Contents {
+  claim if succeeds {
+    result.is_unpacked() == path.ends_with(".gz") and not result.has_ended
+  }
+
   file = tree.open(path)
   if not names.is_gzipped(path) { return Contents { file, unpacker: none } }
   Contents { file, unpacker: gzip.Decompressor.new(:gzip, system.no_limit) }
@@ -19,6 +26,10 @@ pub fn Contents.open(tree: io.Folder, path: Str) -> Contents {
 
 // Returns none at the end. A checksum comes last, so until then a gzipped file's text may be wrong.
 pub fn Contents.next(edit self) -> List<u8>? {
+  claim @is_unpacked() == (old self).is_unpacked()
+  claim if succeeds { @has_ended == (result is none) }
+  claim if @has_ended and not old @has_ended { io.File.next_at returned none }
+
   if @has_ended { return none }
   chunk = if edit @unpacker is some(unpacker) {
     unpacker.next(() => @file.next_at(edit @at))

@@ -31,6 +31,7 @@ fn Settings.dialect(self, path: Str) -> rows.Dialect {
 const byte_order_mark: [u8] = "\u{feff}".bytes
 
 type Source { contents: Contents, parser: rows.Parser }
+  claim if @parser.is_finished { @contents.has_ended }
 
 fn Source.next(edit self, skips_blank_lines: Bool) -> Bool {
   loop {
@@ -68,6 +69,10 @@ pub type DataFile {
 pub fn DataFile.open(tree: io.Folder, path: Str, settings: Settings) -> DataFile {
   claim if succeeds {
     result.router.is_for(settings.layout, names.parse(path, settings.folder_keys), result.columns)
+  }
+
+  claim if succeeds {
+    result.source.contents.is_unpacked() == path.ends_with(".gz")
   }
 
   keyed_path = names.parse(path, settings.folder_keys)
@@ -130,7 +135,10 @@ pub data Survey {
   disagreeing_rows: Int,        // rows with a cell that contradicts the path
 }
 
-fn DataFile.survey(take self) -> Survey {
+fn DataFile.survey(edit self) -> Survey {
+  claim if succeeds { @source.contents.has_ended }
+  claim @source.contents.is_unpacked() == (old self).source.contents.is_unpacked()
+
   nothing = Tally { rows: 0, fingerprint: xxh.xxh64(@preamble) }
   var survey = Survey { by_folder: Map(), disagreeing_rows: 0 }
   var folder = @router.folder(_ => :missing)
@@ -146,7 +154,16 @@ fn DataFile.survey(take self) -> Survey {
 
 // Reads the whole file.
 pub fn Survey.of(tree: io.Folder, path: Str, settings: Settings) -> Survey {
-  DataFile.open(tree, path, settings).survey() catch e {
+  claim if succeeds {
+    any DataFile.survey(file) returned _ {
+      file.source.contents.has_ended and file.source.contents.is_unpacked() == path.ends_with(".gz")
+    }
+  }
+
+  {
+    var file = DataFile.open(tree, path, settings)
+    file.survey()
+  } catch e {
     // Damage can garble the text long before the checksum shows it, and is then the real cause.
     if e is not io.Error(_) | gzip.Error(_) { contents.require_sound(tree, path) }
     fail e

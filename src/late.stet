@@ -46,6 +46,9 @@ pub fn include(
     }
   }
 
+  // Nor is the twin of such a file, or of another that's being added.
+  claim before new_tree.add(into, added) { into.state.gains_no_twin(added) }
+
   // Nor is a file beneath a folder with an ACL, except on request.
   claim before new_tree.add(_, added) {
     drops_acls or every path, _ in added { has_no_acl_above(path) }
@@ -53,6 +56,8 @@ pub fn include(
 
   var arrived = workspace.state.unrecorded(listing)
   var problems = hold_back_twins(edit arrived, workspace.state, listing)
+  prove every path, _ in arrived { listing.files.has(path) }
+  prove workspace.state.gains_no_twin(arrived)
   gone = workspace.state.records.keys().filter(path => not listing.files.has(path))
   if gone.first() is some(example) {
     report.warn(
@@ -73,6 +78,7 @@ pub fn include(
     Map.of(workspace.state.records.entry_list(), entry => (entry.value.stamp.inode, entry.key))
   var new_files = Map<Text, Stamp>()
   for path, stamp in arrived {
+    invariant every kept, _ in new_files { arrived.has(kept) }
     invariant if problems.is_empty() {
       every done, _ in arrived { _rest.has(done) or new_files.has(done) }
     }
@@ -94,6 +100,7 @@ pub fn include(
   }
 
   if new_files.is_empty() { return problems }
+  prove workspace.state.gains_no_twin(new_files)
 
   // A writer may have moved an earlier file's rows into the new ones, and kept its name.
   _ = workspace.trees().reconcile_rest(workspace.state, listing, edit reconciled)
@@ -122,6 +129,11 @@ fn hold_back_twins(
   claim every path, stamp in arrived { (old arrived).get(path) == some(stamp) }
   claim if result.is_empty() {
     every path, _ in old arrived { arrived.has(path) }
+  }
+
+  claim every path, _ in arrived {
+    listing.plain_twin_of(path) is none
+      and every other, _ in state.records { not names.are_twins(path, other) }
   }
 
   var problems = List<Problem>(), twins = Set<Text>()

@@ -108,15 +108,43 @@ pub fn Listing.of(tree: io.Folder, folder_keys: [Text]) -> Listing {
 
 // Returns the data file that this one may be a gzipped copy of.
 pub fn Listing.plain_twin_of(self, path: Str) -> Text? {
+  claim every other: Text {
+    (result == some(other)) == (@files.has(other) and other + ".gz" == path)
+  }
+
   plain = try path.strip_suffix(".gz")
   if @files.has(plain) { plain } else { none }
+}
+
+pub spec fn Listing.has_no_twins(self) -> Bool {
+  every path, _ in @files {
+    every other, _ in @files { not names.are_twins(path, other) }
+  }
 }
 
 // Makes each gzipped file doubtful if it has a plain twin. That's only right before the switch,
 // since afterward the gzipped one may be the one that's included.
 pub fn Listing.without_twins(take self) -> Listing {
+  claim result.has_no_twins()
+
+  // No file goes unreported, and no other is set aside.
+  claim every path, _ in (old self).doubtful { result.doubtful.has(path) }
+  claim every path, stamp in result.files { (old self).files.get(path) == some(stamp) }
+  claim every path, _ in (old self).files {
+    if (old self).plain_twin_of(path) is none {
+      result.files.has(path)
+    } else {
+      result.doubtful.has(path)
+    }
+  }
+
   var twins = Map<Text, Text>()
   for path, _ in @files {
+    invariant every seen: Text {
+      twins.has(seen)
+        == (@files.has(seen) and not _rest.has(seen) and @plain_twin_of(seen) is not none)
+    }
+
     if @plain_twin_of(path) is some(plain) { twins[path] = plain }
   }
 

@@ -33,6 +33,8 @@ pub fn is_gzipped(path: Str) -> Bool { path.ends_with(".gz") }
 
 // Returns the paths that differ from this one only by a final .gz.
 pub fn twins_of(path: Str) -> List<Text> {
+  claim every other: Text { result.has(other) == are_twins(path, other) }
+
   if path.strip_suffix(".gz") is some(plain) { [plain, "{path}.gz"] } else { ["{path}.gz"] }
 }
 
@@ -229,6 +231,10 @@ pub fn folder_of(path: Str) -> Str {
 
 // Unlike a List, this has no limit on its size.
 pub spec data AnyKeys { keys: List<Key> }
+
+pub spec fn are_twins(one: [u8], other: [u8]) -> Bool {
+  one + ".gz" == other or other + ".gz" == one
+}
 
 pub spec fn looks_hidden(name: [u8]) -> Bool {
   name.size > 0 and (name[0] == '.' or (name[0] == '_' and not name.has('=')))

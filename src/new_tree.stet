@@ -200,6 +200,11 @@ pub fn follow_top(edit workspace: Workspace) {
 // isn't saved, since a record that outlives its rows only fails to reconcile and is done again.
 pub fn forget(edit workspace: Workspace, sources: [Text]) {
   require not workspace.is_switched
+  claim if succeeds {
+    every path, _ in workspace.state.records {
+      (old workspace).state.records.has(path) and not sources.has(path)
+    }
+  }
 
   if sources.is_empty() { return }
   new_tree = workspace.new_tree()

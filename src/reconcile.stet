@@ -3,7 +3,7 @@
 import cores
 import gzip
 import io
-import ./data_file { DataFile, Settings, Survey, Tally }
+import ./data_file { Settings, Survey, Tally }
 import ./listing { Listing, Stamp }
 import ./names
 import ./report { Outcome, Problem }
@@ -71,7 +71,7 @@ pub fn Trees.list_old(self) -> Listing { Listing.of(@old_tree, @settings.folder_
 fn Trees.inspect(self, output: Str, stamp: Stamp, expected: Survey) -> Found {
   // It's read from the new tree, unless it's a link to the source.
   claim if succeeds {
-    was_opened(@new_tree, output) or any io.Folder.stat(tree, path) returned some(stat) {
+    was_read(@new_tree, output) or any io.Folder.stat(tree, path) returned some(stat) {
       tree.name == @new_tree.name and path == output and stat.inode == stamp.inode
     }
   }
@@ -85,8 +85,8 @@ fn Trees.inspect(self, output: Str, stamp: Stamp, expected: Survey) -> Found {
   found_in(output, survey)
 }
 
-spec fn was_opened(tree: io.Folder, path: Str) -> Bool {
-  any DataFile.open(folder, name, _) returned _ { folder.name == tree.name and name == path }
+spec fn was_read(tree: io.Folder, path: Str) -> Bool {
+  any Survey.of(folder, name, _) returned _ { folder.name == tree.name and name == path }
 }
 
 // Fails unless the record's outputs hold just the rows of `source`, each in its right folder.
@@ -94,7 +94,7 @@ pub fn Trees.reconcile(self, source: Str, stamp: Stamp, record: Record) -> Recon
   claim if succeeds { result.stamp == stamp and is_balanced returned true }
   claim if succeeds { listing.require_settled(_, source, stamp) returned _ }
   claim if succeeds {
-    was_opened(@old_tree, source) and every output in record.placement.outputs {
+    was_read(@old_tree, source) and every output in record.placement.outputs {
       Trees.inspect(_, output.path, stamp) returned _
     }
   }

@@ -2,6 +2,7 @@
 import json { Json }
 import ./data_file { Settings }
 import ./listing { Listing, Stamp }
+import ./names
 import ./permissions { Rights }
 import ./placement { Placement }
 
@@ -48,6 +49,14 @@ pub fn State.output_paths(self) -> Set<Text> {
   paths
 }
 
+// Whether none of these files has a twin among the others, or among those in the new tree.
+pub spec fn State.gains_no_twin(self, added: Map<Text, Stamp>) -> Bool {
+  every path, _ in added {
+    (every other, _ in added { not names.are_twins(path, other) })
+      and (every other, _ in @records { not names.are_twins(path, other) })
+  }
+}
+
 // Returns the listing's data files that aren't in the new tree.
 pub fn State.unrecorded(self, listing: Listing) -> Map<Text, Stamp> {
   claim every path: Text {
@@ -61,6 +70,8 @@ pub fn State.unrecorded(self, listing: Listing) -> Map<Text, Stamp> {
 
 // Returns the recorded files that have changed or gone.
 pub fn State.outdated(self, listing: Listing) -> List<Text> {
+  claim every path, _ in @records { listing.files.has(path) or result.has(path) }
+
   @records.filter_map((path, record) => {
     if listing.files.get(path) == some(record.stamp) { none } else { copy path }
   })
