@@ -1441,6 +1441,24 @@ test "whatever fails, a late file is included once" with scenarios {
   })
 }
 
+test "whatever fails while twins trade places, a file's rows are there once" with scenarios {
+  with_writer(:rotate, () => {
+    text = files_in("sales")[split_source]
+    run_steps([:build])
+    on_disk(() => {
+      io.save("sales/day=2027-02-01/c.csv.gz", gzip.compress(text))
+      io.remove("sales/day=2027-02-01/c.csv")
+    })
+
+    _ = simulate(() => run_command(build_sales))
+    outputs = files_in(standby).keys()
+    expect not (outputs.any(path => path.ends_with("c.csv"))
+      and outputs.any(path => path.ends_with(".gz")))
+    run_steps([:switch, :retire])
+    expect ids_in("sales") == [3, 4, 5]
+  })
+}
+
 test "whatever fails, a build can be abandoned" with scenarios {
   with_sales(() => {
     before = files_in("sales")
@@ -1907,7 +1925,19 @@ test "there and back, each row is once under its keys" (tree: ModelTree) with sc
 fn check_against_model(tree: DrawnTree, nestings: [Nesting]) {
   scenarios.run(main, autostart: false, () => {
     var files = tree.written()
-    for file in files { write_file("sales/{file.path}", file.text) }
+    for file in files { write_data("sales/{file.path}", file.text) }
+
+    // A spare link keeps a retired file's inode from being given to a piece of the next reshape.
+    on_disk(
+      () => for at, file in files {
+        file_details.make_hard_link_in(
+          io.Folder.open_to_edit("."),
+          "sales/{file.path}",
+          "spare-{at}",
+        )
+      }
+    )
+
     drawn_paths = Map.of(files, file => (inode_of("sales/{file.path}"), file.path))
     for nesting in nestings {
       before = files_in("sales")
@@ -1931,7 +1961,7 @@ fn check_against_model(tree: DrawnTree, nestings: [Nesting]) {
       expect files_in("sales") == before
       run_steps([:switch, :retire])
 
-      files = files.flat_map(file => file.reshaped(nesting))
+      files = files.flat_map(file => file.reshaped(nesting, tree.uses_gzip))
       expected =
         files.map(file => (model.unnumbered(file.path), file.text, file.link_to else "a piece"))
       found = files_in("sales").map((path, text) => {
@@ -1939,6 +1969,8 @@ fn check_against_model(tree: DrawnTree, nestings: [Nesting]) {
       })
 
       expect found.sorted() == expected.sorted()
+      paths = files_in("sales").keys()
+      expect not paths.any(path => paths.has("{path}.gz"))
     }
   })
 }
@@ -1961,17 +1993,17 @@ test "an awkward tree gives the model's files, under each option" with scenarios
     DrawnRow { date: :far, region: :empty, shop: :accented, lacks: 2 },
     DrawnRow { region: :quoted_eu },
   ]
-  files: List<DrawnFile> = [
+  var files: List<DrawnFile> = [
     DrawnFile {
       header: :key_first,
       has_mark: true,
       header_has_crlf: true,
-      has_twin: true,
+      has_namesake: true,
       lacks_last_ending: true,
       rows,
     },
-    DrawnFile { name: :numbered, has_twin: true, rows: rows[..1] },
-    DrawnFile { name: :like_key, has_twin: true, rows: rows[..1] },
+    DrawnFile { name: :numbered, has_namesake: true, rows: rows[..1] },
+    DrawnFile { name: :like_key, has_namesake: true, rows: rows[..1] },
     DrawnFile {
       date: (:next, :bare_folder),
       region: (:accented, :bare_folder),
@@ -1981,9 +2013,11 @@ test "an awkward tree gives the model's files, under each option" with scenarios
     DrawnFile { date: (none, :bare_folder), region: (none, :folder), shop: (none, :in_name), rows },
     DrawnFile { date: (:timed, :in_name), shop: (:odd, :folder), name: :tabbed, rows },
   ]
+  files += files.map(file => DrawnFile { ..file, is_gzipped: true, shop: (:eu, :in_name) })
   tree = DrawnTree {
     files,
     uses_from: each(false, true),
+    uses_gzip: each(false, true),
     columns: each(none, some(model.Header.key_first)),
   }
 

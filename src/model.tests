@@ -64,7 +64,8 @@ pub data DrawnFile {
   region: (Word?, Style)? = none,
   shop: (Word?, Style)? = none,
   name: Name = :plain,
-  has_twin: Bool = false,  // another file with the same keys and name, under a different path
+  has_namesake: Bool = false,  // another file with the same keys and name, under a different path
+  is_gzipped: Bool = false,
   has_mark: Bool = false,
   header: Header = :id_first,
   header_has_crlf: Bool = false,
@@ -75,6 +76,7 @@ pub data DrawnFile {
 pub data DrawnTree {
   files: List<DrawnFile>,
   uses_from: Bool = false,
+  uses_gzip: Bool = false,
   columns: Header? = none,  // for --columns, and then no file has a header row
 }
 
@@ -85,7 +87,7 @@ data Row { text: Text, keys: Map<Text, Text> }
 
 pub type File {
   pub readonly path: Text,
-  pub readonly text: Text,
+  pub readonly text: Text,             // unpacked
   pub readonly link_to: Text? = none,  // the drawn file that this one is a link to
   keys: Map<Text, Text>,               // in the path's order
   name: Name,
@@ -108,7 +110,7 @@ fn DrawnRow.cell(self, column: Str, id: Int) -> (Text, Text) {
 }
 
 // Returns the path, and its keys.
-fn DrawnFile.path(self, uses_from: Bool, is_twin: Bool) -> (Text, Map<Text, Text>) {
+fn DrawnFile.path(self, uses_from: Bool, is_namesake: Bool) -> (Text, Map<Text, Text>) {
   var drawn = List<(Text, Text, Bool, Style)>()
   if @date is some((date, style)) {
     drawn.push(("date", date?.spelling else missing, date?.is_plain else true, style))
@@ -137,8 +139,8 @@ fn DrawnFile.path(self, uses_from: Bool, is_twin: Bool) -> (Text, Map<Text, Text
   }
 
   // These are two spellings of one value, for a key that's never a level.
-  if @has_twin {
-    folders.push(if is_twin { "batch=%31/" } else { "batch=1/" })
+  if @has_namesake {
+    folders.push(if is_namesake { "batch=%31/" } else { "batch=1/" })
     keys["batch"] = "1"
   }
 
@@ -148,12 +150,12 @@ fn DrawnFile.path(self, uses_from: Bool, is_twin: Bool) -> (Text, Map<Text, Text
     keys[key] = spelling
   }
 
-  ("{folders.join("")}{prefix}{@name.text}", keys)
+  ("{folders.join("")}{prefix}{@name.text}{if @is_gzipped { ".gz" } else { "" }}", keys)
 }
 
 const from_keys: Str = "date,region,shop"
 
-fn DrawnTree.file(self, drawn: DrawnFile, is_twin: Bool, edit last_id: Int) -> File {
+fn DrawnTree.file(self, drawn: DrawnFile, is_namesake: Bool, edit last_id: Int) -> File {
   delimiter = if drawn.name is :tabbed { "\t" } else { "," }
   columns = (@columns else drawn.header).columns.split(',').list()
   var preamble: Text = if drawn.has_mark { "\u{feff}" } else { "" }
@@ -180,7 +182,7 @@ fn DrawnTree.file(self, drawn: DrawnFile, is_twin: Bool, edit last_id: Int) -> F
     }
   }
 
-  (path, keys) = drawn.path(@uses_from, is_twin)
+  (path, keys) = drawn.path(@uses_from, is_namesake)
   File { path, text, link_to: path, keys, name: drawn.name, preamble, rows }
 }
 
@@ -195,9 +197,12 @@ pub fn DrawnTree.written(self) -> List<File> {
 
   var files = List<File>(), last_id = 0
   for drawn in [first] + @files {
-    for is_twin in [false, true] {
-      file = @file(drawn, is_twin, edit last_id)
-      if files.all(earlier => earlier.path != file.path) { files.push(file) }
+    for is_namesake in [false, true] {
+      file = @file(drawn, is_namesake, edit last_id)
+
+      // A file and its .gz twin would hold up the switch.
+      plain = file.path.trim_suffix(".gz")
+      if files.all(earlier => earlier.path.trim_suffix(".gz") != plain) { files.push(file) }
     }
   }
 
@@ -206,7 +211,8 @@ pub fn DrawnTree.written(self) -> List<File> {
 
 pub fn DrawnTree.options(self) -> Text {
   from = if @uses_from { " --from {from_keys}" } else { "" }
-  if @columns is some(header) { "{from} --columns {header.columns}" } else { from }
+  columns = if @columns is some(header) { " --columns {header.columns}" } else { "" }
+  "{from}{columns}{if @uses_gzip { " --gzip" } else { "" }}"
 }
 
 // Whether it's reported unless --quotes is given. Only a quoted cell puts a line break in a row.
@@ -227,7 +233,7 @@ fn File.folder(self, in_row: Map<Text, Text>, nesting: Nesting) -> Text {
 }
 
 // Returns what the file becomes, apart from the numbers that taken names get.
-pub fn File.reshaped(self, nesting: Nesting) -> List<File> {
+pub fn File.reshaped(self, nesting: Nesting, uses_gzip: Bool) -> List<File> {
   var by_folder = @rows.group_by(row => @folder(row.keys, nesting))
   if @rows.is_empty() { by_folder[@folder(Map(), nesting)] = [] }
   by_folder.map((folder, rows) => {
@@ -244,6 +250,7 @@ pub fn File.reshaped(self, nesting: Nesting) -> List<File> {
     }
 
     path.add(@name.text)
+    if @path.ends_with(".gz") or (uses_gzip and by_folder.size > 1) { path.add(".gz") }
     if by_folder.size == 1 { return File { ..self, path, keys } }
     text = @preamble + rows.map(row => row.text).join("")
     File { ..self, path, keys, rows, text, link_to: none }
