@@ -54,10 +54,11 @@ from the file system.
 |-|-|
 | `--by KEYS` | The new levels from the top down, each as `KEY`, `year:KEY`, `month:KEY` or `day:KEY`. A key is taken from the file's path, or else from its column of that name. |
 | `--from KEYS` | The keys of folders that hold only a value: `--from day,region` for 2027-01-05/eu/. |
-| `--delimiter CHAR` | One character, or `tab`. The default is a tab in .tsv files, and a comma in others. |
+| `--delimiter CHAR` | One character, or `tab`. The default is a tab in .tsv and .tsv.gz files, and a comma in others. |
 | `--no-quotes` | Treats `"` as an ordinary character. |
 | `--quotes` | Says that quotes are meant, so a quoted cell may have line breaks even where the delimiter is a tab. It can't go with `--no-quotes`. |
 | `--columns NAMES` | Names the columns of files that have no header row. |
+| `--gzip` | Gzips the pieces of plain files too, and adds `.gz` to their names. A plain file that fits whole is still linked, and gets no `.gz`. |
 
 Where the delimiter is a tab, a file with a line break inside a quoted cell is reported, since two
 stray quotes would look the same. Choose `--no-quotes` or `--quotes`. The choice is for the whole
@@ -72,6 +73,29 @@ At a depth that `--from` names, a folder such as `_other` or `.NET` could be a v
 hidden only by such folders is reported and holds up the switch, and `retire` keeps it, even with
 `--discard-hidden`. Rename the folder, as in `region=_other`, or move it out of the tree. A folder
 that's called exactly `_temporary` is never taken for a value, so it still hides all that's in it.
+
+## Gzipped files
+
+A data file whose name ends in `.gz`, in lower case, is gzip, and every rule applies to its unpacked
+text. Several members, as `cat` makes, are one text. It's unpacked a little at a time, and never to
+disk. Other formats, and gzip under another name, are reported for their zero bytes.
+
+- **Damage.** A `.gz` file is reported if it has no bytes, isn't gzip, is cut short, has a wrong
+  checksum or length, or has anything but zeros after its last member. None of its rows is placed or
+  counted, it holds up the switch, and `retire` keeps it. A sound gzip of no text has no rows.
+- **Pieces.** A gzipped file that fits whole is linked. Otherwise its pieces are gzipped and keep the
+  `.gz`, and `gzip -d` turns each into just the plain piece. A damaged piece is made again before the
+  switch, and is reported after it.
+- **Names.** A new name is taken if its folder has it with or without `.gz`, and then gets a number,
+  as in part~2.csv.gz. The `.gz` that `--gzip` adds counts toward the limit of 255 bytes.
+- **Twins.** If a.csv and a.csv.gz are in one old folder, the gzipped one is reported, whatever it
+  holds, and holds up the switch until one has gone. After the switch, a late file that's the twin of
+  an included one is reported and kept, whichever is gzipped. Check that the live tree has its rows,
+  delete it, and retire again.
+
+A piece gets a new member for each 16 MiB of its source's text. That costs little unless one large
+file has very many pieces: with a million repetitive rows, 8 pieces took 0.9 times what `gzip` makes
+of them, 500 took 1.2 times, and 5,000 took 1.8 times.
 
 ## ACLs
 
@@ -130,7 +154,7 @@ else, a writer is noticed only when it changes the file's size or time.
 - If a path is accepted, every key that it holds is found, and no other.
 - If a row is given a new path, its folders read back as the row's key for each level: the old
   path's value or else the cell's, cut to the year, month or day. The whole path reads back as just
-  those keys and the old path's, whatever number the name gets.
+  those keys and the old path's, whatever number or `.gz` the name gets.
 - A file that's placed gets one such path for each folder that its rows were counted under.
 
 These start from a row's cells. Cutting a file into rows and cells, counting them by folder, writing
@@ -145,7 +169,11 @@ rows are refused.
   that have just been created, so never through a link to an old file.
 - The comparison that reconciles a file passes exactly when each folder has one output, with the
   expected row count and fingerprint, and there's no other output. A file passes only if it has been
-  opened in the old tree, and each output has been opened in the new one or has the file's inode.
+  read to its end in the old tree, and each output has been read to its end in the new one or has the
+  file's inode. Each `.gz` file that's read for this has been found complete by Stet's gzip library.
+  Which kinds of damage that catches is only tested.
+- No file is added to the new tree along with its `.gz` twin, or while the saved state has its twin
+  there. Before the switch, just the files that have a plain twin are set aside for that.
 - The trees are exchanged only after every data file in the last listing has been reconciled, with
   the inode, size and time that the listing shows, and that listing has no other file, unless it's
   hidden. After the exchange, `switch` moves and removes no file of either tree.
@@ -174,7 +202,11 @@ a 64-bit fingerprint of its header and rows. `retire` does so once more.
 
 - The whole job, against a model that gives each new file's path and bytes, and says which are links.
   It draws names that collide, dates and several keys in the rows, `--from`, `--columns`, tabs, CRLF,
-  byte-order marks, blank lines and a last row with no line ending. awk checks two million rows.
+  byte-order marks, blank lines, a last row with no line ending, gzipped files and `--gzip`. awk
+  checks two million rows.
+- That gzipped pieces unpack to the right bytes. The real `gzip` checks a year of files, and that
+  their pieces are within a quarter of its own size.
+- Reporting damaged gzip and twins, and a job that gzips a file before any file operation.
 - Recovery from kills, power cuts and disk errors, freeing a full disk, and two commands at once.
 - A writer that acts once, before any file operation of `build`, `switch` or `retire`. It saves a
   file, renames a hidden one into place, moves one, rotates one by renaming or copying, removes a file
@@ -187,4 +219,6 @@ a 64-bit fingerprint of its header and rows. `retire` does so once more.
   TREE.reshape private. These check the modes and ACLs, and never try to read as another user.
 
 On four cores, splitting 2.3 GB (40 million rows) took 19 s and 96 MB of memory, and `switch` and
-`retire` took 7 s each. Memory grows with the number of files and with the longest row.
+`retire` took 7 s each. Memory grows with the number of files and with the longest row. A gzipped
+file of 4.8 GB unpacked (75 million rows) was split in two in 99 s and 27 MB, on one core, and
+`switch` and `retire` took about 42 s each.
