@@ -221,4 +221,5 @@ a 64-bit fingerprint of its header and rows. `retire` does so once more.
 On four cores, splitting 2.3 GB (40 million rows) took 19 s and 96 MB of memory, and `switch` and
 `retire` took 7 s each. Memory grows with the number of files and with the longest row. A gzipped
 file of 4.8 GB unpacked (75 million rows) was split in two in 99 s and 27 MB, on one core, and
-`switch` and `retire` took about 42 s each.
+`switch` and `retire` took about 42 s each. A quote that's never closed makes the rest of its file one
+row, which is held in memory until it's reported.
