@@ -1,7 +1,10 @@
 # Notes
 
 ## Open questions about the spec
-None.
+- Should `retire` be able to delete excluded files? Nothing says what becomes of them, and by rule 5
+  a file isn't removed with the old tree unless its rows are in the new one. So `retire` names each
+  one and removes nothing until they've been moved or deleted, even with `--discard-hidden`. With a
+  manifest in each folder, an option to discard them would save a step.
 
 ## Rules that must always hold
 1. Every row is in the new tree exactly once, byte for byte, under the keys that describe it.
@@ -20,6 +23,9 @@ None.
 10. Every row of a gzipped file is in the new tree exactly once, byte for byte when unpacked.
 11. No gzip file in either tree counts as reconciled unless it was read to its end and found sound.
 12. A file and its `.gz` twin never both give rows to the new tree.
+13. An excluded file gives no rows to the new tree, and never holds up the switch.
+14. Every other file is placed just as if the excluded ones weren't there.
+15. `retire` never removes an excluded file, since a pattern may match data by mistake.
 
 ## Other rules
 - If a path and a row disagree about a key, the path wins. Such rows are counted in a warning.
@@ -32,8 +38,8 @@ None.
   `__HIVE_DEFAULT_PARTITION__` is written with `%5F` for its first byte.
 - A file's name can begin with keys, each as `KEY=VALUE,`. A path with two values for one key is
   reported.
-- A name such as `_source=web` is a key, and isn't hidden. Every file that isn't hidden is data,
-  whatever its extension.
+- A name such as `_source=web` is a key, and isn't hidden. Every file that isn't hidden or excluded
+  is data, whatever its extension.
 - A folder that's called just `__HIVE_DEFAULT_PARTITION__` isn't hidden either. It says that the key
   which `--from` gives its depth is missing.
 - A date is `YYYY-MM-DD`, and may be followed by `T` or a space and anything else. Time zones aren't
@@ -63,6 +69,14 @@ None.
   evidence that a key is one.
 - If a plain twin arrives before the switch, the gzipped file's rows leave the new tree. If two twins
   both arrive after it, the plain one is included and the gzipped one is reported.
+- A pattern is matched against the whole name, with any keys at its front. Spaces aren't trimmed, and
+  no pattern can hold a comma, so use `*` for one.
+- A pipe that matches is excluded, and so is a file beneath a folder that could be a `--from` value.
+  A folder that has only excluded files beneath it doesn't hold up the switch with its ACL.
+- A data file is placed even if its new name matches a pattern, as with `--gzip --exclude '*.gz'`.
+- Someone else's file in the new tree is passed over if it matches, so a README can be put there
+  before or after the switch. It's never replaced, so a file that wants its very name gets a number.
+- A later `build` has to give the same patterns in the same order.
 - A piece has its source's header, permissions and modification time. New folders have the top
   folder's permissions, so a file that only a stricter folder's mode protects is reported. Until
   the switch, the new tree follows changes of mode, owner and group, and of the access ACLs of files
