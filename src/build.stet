@@ -14,7 +14,8 @@ import ./workspace { Site, Workspace }
 fn open_or_begin(site: Site, settings: Settings) -> Workspace {
   workspace = Workspace.open(site) else {
     tree = site.home.subfolder(site.tree)
-    plan.refuse_unknown_keys(tree, Listing.of(tree, settings.folder_keys), settings)
+    listing = Listing.of(tree, settings.folder_keys, settings.exclusions)
+    plan.refuse_unknown_keys(tree, listing, settings)
     return Workspace.begin(site, settings)
   }
 

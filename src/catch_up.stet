@@ -27,7 +27,7 @@ pub spec fn is_all_reconciled(listing: Listing, reconciled: Map<Text, Reconciled
 }
 
 pub fn Progress.summarize(self, state: State) {
-  placement.summarize(state.placements(), @listing.hidden.size)
+  placement.summarize(state.placements(), @listing)
   report.say(reconcile.summary(@reconciled, @listing))
 }
 

@@ -17,6 +17,7 @@ pub data Settings {
   are_quotes_meant: Bool = false,  // even those that join the lines of a tab-delimited file
   columns: List<Text>? = none,     // for files with no header row
   gzips_all_pieces: Bool = false,  // and not just those of gzipped files
+  exclusions: List<Text> = [],     // patterns for the names of files that aren't data
 }
 
 fn Settings.dialect(self, path: Str) -> rows.Dialect {

@@ -2,6 +2,7 @@
 import io
 import system
 import ./names
+import ./patterns
 import ./report { Problem }
 
 // A file's stamp changes when it's written or replaced, but not when it gains a link. It leaves out
@@ -16,6 +17,7 @@ pub fn Stamp.of(stat: io.Stat) -> Stamp {
 pub data Listing {
   files: Map<Text, Stamp> = Map(),    // the data files
   hidden: List<Text> = [],            // what readers pass over, such as _SUCCESS
+  excluded: List<Text> = [],          // what the user says isn't data
   doubtful: Map<Text, Text> = Map(),  // what may or may not be data, and why
   folders: List<Text> = [],
 }
@@ -64,12 +66,13 @@ spec fn Listing.has_all(self, entries: [io.Entry]) -> Bool {
     entry.stat.kind is :folder
       or @files.has(entry.name)
       or @hidden.has(entry.name)
+      or @excluded.has(entry.name)
       or @doubtful.has(entry.name)
   }
 }
 
 // `folder_keys` names the keys of folders that hold only a value, from the top down.
-pub fn Listing.of(tree: io.Folder, folder_keys: [Text]) -> Listing {
+pub fn Listing.of(tree: io.Folder, folder_keys: [Text], exclusions: [Text] = []) -> Listing {
   claim if succeeds {
     any io.Folder.walk(walked, _, _, _) returned found {
       walked.name == tree.name and result.has_all(found)
@@ -93,6 +96,8 @@ pub fn Listing.of(tree: io.Folder, folder_keys: [Text]) -> Listing {
       listing.folders.push(entry.name)
     } else if is_hidden(entry.name, folder_keys.size) {
       listing.hidden.push(entry.name)
+    } else if patterns.excludes(exclusions, entry.name) {
+      listing.excluded.push(entry.name)
     } else if doubt_about(entry.name, folder_keys) is some(reason) {
       listing.doubtful[entry.name] = reason
     } else if entry.stat.kind is :file {

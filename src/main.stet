@@ -33,6 +33,7 @@ data Options {
   quotes: Bool,           // let a quoted cell have line breaks, even where the delimiter is a tab
   columns: Text?,         // the columns of files that have no header row
   gzip: Bool,             // gzip the pieces of plain files too
+  exclude: Patterns?,     // leave out the files with these names, such as 'README.md,*.json'
 } where not (quotes and no_quotes), "--quotes and --no-quotes can't both be given"
 
 data SwitchOptions {
@@ -47,6 +48,10 @@ data RetireOptions {
 type KeyNames = Text
   where it.split(',').all(name => names.is_key_name(name)), "must be keys with commas between them"
 
+type Patterns = Text
+  where it.split(',').all(pattern => not (pattern.is_empty() or pattern.has('/'))),
+    "must be patterns with commas between them, and none may be empty or have a /"
+
 type Delimiter = Text
   where it == "tab" or (it.size == 1 and it is not "\"" | "\n" | "\r"),
     "must be one ASCII character, or tab"
@@ -58,6 +63,7 @@ Options is cli.Cli {
   from as "--from KEYS"
   delimiter as "--delimiter CHAR"
   columns as "--columns NAMES"
+  exclude as "--exclude PATTERNS"
 }
 
 fn comma_separated(text: Str) -> List<Text> { text.split(',').map(name => copy name) }
@@ -71,6 +77,7 @@ fn Options.settings(self) -> Settings {
     are_quotes_meant: @quotes,
     columns: @columns.map(text => comma_separated(text)),
     gzips_all_pieces: @gzip,
+    exclusions: if @exclude is some(patterns) { comma_separated(patterns) } else { [] },
   }
 }
 

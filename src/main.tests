@@ -1107,6 +1107,162 @@ test "a build remembers --gzip, for late files too" with scenarios {
   })
 }
 
+// Excluded files
+
+test "plan lists the excluded files, and a pattern that misses leaves its file as data"
+    with scenarios {
+  scenarios.run(main, autostart: false, () => {
+    write_file("t/README.md", "# Sales\n\nOne folder a day.\n")
+    write_file("t/day=2027-01-05/_SUCCESS", "")
+    write_file("t/day=2027-01-05/manifest.json", "\{\n\"rows\": 2\n}\n")
+    write_file("t/day=2027-01-05/part.csv", "id,region\n1,eu\n2,us\n")
+    entries = """
+      split day=2027-01-05/part.csv
+        region=eu/month=2027-01/day=2027-01-05,part.csv (1 row)
+        region=us/month=2027-01/day=2027-01-05,part.csv (1 row)
+      exclude README.md
+      """
+    summary = "2 rows in 2 folders\n1 file: 0 linked, 1 split into 2 pieces\n1 hidden file left out"
+    expect run_command("plan t --by region,month:day --exclude 'README.md,*.json'")
+      == CommandResult {
+        stdout: """
+          {entries}
+          exclude day=2027-01-05/manifest.json
+          {summary}
+          2 excluded files left out
+
+          """,
+      }
+
+    missed = run_command("plan t --by region,month:day --exclude '*.md,*.JSON,manifest,*.txt'")
+    expect missed.exit_code == 1 and named_in(missed) == ["day=2027-01-05/manifest.json"]
+    expect missed.stdout == "{entries}\n{summary}\n1 excluded file left out\n"
+  })
+}
+
+test "only a star is special in a pattern" with scenarios {
+  scenarios.run(main, autostart: false, () => {
+    for at, name in ["a.txt", "aba", "log.md"] {
+      write_file("t/region=eu/{name}", "id\n{at + 1}\n")
+    }
+
+    for name in ["abba", "abbaba", "log.1.md"] { write_file("t/region=eu/{name}", "notes\n") }
+    expect run_command("plan t --by region --exclude 'ab*ba,?.txt,log*.*.md'") == CommandResult {
+      stdout: """
+        link region=eu/a.txt
+          region=eu/a.txt (1 row)
+        link region=eu/aba
+          region=eu/aba (1 row)
+        link region=eu/log.md
+          region=eu/log.md (1 row)
+        exclude region=eu/abba
+        exclude region=eu/abbaba
+        exclude region=eu/log.1.md
+        3 rows in 1 folder
+        3 files: 3 linked, 0 split into 0 pieces
+        3 excluded files left out
+
+        """,
+    }
+  })
+}
+
+test "no folder is excluded, and a hidden file stays just hidden" with scenarios {
+  scenarios.run(main, autostart: false, () => {
+    write_file("t/docs/schema.json", "\{\n\"id\": \"int\"\n}\n")
+    write_file("t/format=x.json/_meta.json", "\{}\n")
+    write_file("t/format=x.json/a.csv", "id\n1\n")
+    expect run_command("plan t --by format --exclude '*.json'") == CommandResult {
+      stdout: """
+        link format=x.json/a.csv
+          format=x.json/a.csv (1 row)
+        exclude docs/schema.json
+        1 row in 1 folder
+        1 file: 1 linked, 0 split into 0 pieces
+        1 hidden file left out
+        1 excluded file left out
+
+        """,
+    }
+  })
+}
+
+test "an excluded file is no other file's twin" with scenarios {
+  scenarios.run(main, autostart: false, () => {
+    write_file("t/region=eu/a.csv", "id\n1\n2\n")
+    write_file("t/region=eu/a.csv.gz", "not gzip\n")
+    expect run_command("plan t --by region --exclude '*.gz'") == CommandResult {
+      stdout: """
+        link region=eu/a.csv
+          region=eu/a.csv (2 rows)
+        exclude region=eu/a.csv.gz
+        2 rows in 1 folder
+        1 file: 1 linked, 0 split into 0 pieces
+        1 excluded file left out
+
+        """,
+    }
+
+    write_gzipped("t/region=eu/a.csv.gz", "id\n3\n")
+    expect run_command("build t --by region --exclude '*.csv'").exit_code == 0
+    expect files_in("t.reshape/standby") == Map.of_pairs([("region=eu/a.csv.gz", "id\n3\n")])
+  })
+}
+
+test "an excluded file doesn't show that a key exists" with scenarios {
+  scenarios.run(main, autostart: false, files: [("t/a.csv", "id\n1\n")], () => {
+    write_file("t/{each("", "region=eu/")}columns.txt", "region\nWhere it was sold\n")
+    expect run_command("{each("plan", "build")} t --by region --exclude columns.txt")
+      == stopped(2, "no path or header has the key region")
+  })
+}
+
+test "an empty pattern, or one with a slash, is refused" with scenarios {
+  scenarios.run(main, autostart: false, files: [("t/a.csv", "id\n1\n")], () => {
+    refused = each("*.md,", "docs/*.md", "", ",a", "a,,b", "a,b/")
+    result = run_command("{each("plan", "build")} t --by id --exclude '{refused}'")
+    expect result.exit_code == 2 and result.stdout == "" and result.stderr.contains("--exclude")
+    expect inode_of("t.reshape") is none
+  })
+}
+
+const build_without_notes = "{build_sales} --exclude 'README.md,*.json'"
+
+test "a build remembers --exclude, and nothing that matches holds up the switch" with scenarios {
+  with_acls(() => {
+    write_file("sales/README.md", "# Sales\n")
+    summary = "{sales_summary}1 excluded file left out\n{sales_reconciled}"
+    expect run_command("{build_without_notes} --from day")
+      == CommandResult { stdout: "{summary}the new tree is in /here/{standby}\n" }
+    expect run_command("{build_sales} --from day{each("", " --exclude README.md")}").exit_code == 2
+
+    // Each of these would be reported if it weren't excluded.
+    write_file("sales/day=2027-01-06/quote.json", "\"")
+    write_file("sales/_other/doubtful.json", "")
+    write_file("sales/day=2027-03-01/guarded.json", "")
+    set_acl("sales/day=2027-03-01")
+    set_rights("sales/day=2027-03-01", 0o700, 0)
+    on_disk(() => file_details.make_symlink("day=2027-01-06/b.csv", "sales/link.json"))
+
+    before = files_in("sales")
+    expect run_command("status sales").stdout == "building by region,month:day\n"
+    expect run_command("switch sales") == CommandResult {
+      stdout: "{sales_summary}5 excluded files left out\n{sales_reconciled}{switched}",
+    }
+
+    expect files_in("sales") == reshaped_sales and files_in(standby) == before
+  })
+}
+
+test "a file that's renamed to an excluded name leaves the new tree" with scenarios {
+  with_writer(:rotate, () => {
+    expect run_command(build_without_notes).exit_code == 0
+    on_disk(() => io.rename("sales/day=2027-02-01/c.csv", "sales/day=2027-02-01/c.json"))
+    run_steps([:switch])
+    expect ids_in("sales") == [3]
+  })
+}
+
 // ACLs
 
 // The simulated disk stores only attributes that begin with `user.`, so this keeps ACLs as those.

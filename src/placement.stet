@@ -2,6 +2,7 @@
 import io
 import system
 import ./data_file { Settings, Survey }
+import ./listing { Listing }
 import ./names
 import ./report { Outcome }
 
@@ -81,7 +82,7 @@ fn choose_paths(
 }
 
 // Prints the totals, and anything about the keys that could be a surprise.
-pub fn summarize(placements: [Placement], hidden_files: Size) {
+pub fn summarize(placements: [Placement], listing: Listing) {
   var rows = 0, linked = 0, pieces = 0, folders = Set<Text>(), without_value = Map<Text, Int>()
   for placement in placements {
     rows += placement.rows()
@@ -100,8 +101,8 @@ pub fn summarize(placements: [Placement], hidden_files: Size) {
     if count > 0 { report.say("{label} in {report.count(count, "row")}") }
   }
 
-  if hidden_files > 0 {
-    report.say("{report.count(hidden_files, "hidden file")} left out")
+  for (kind, count) in [("hidden", listing.hidden.size), ("excluded", listing.excluded.size)] {
+    if count > 0 { report.say("{report.count(count, "{kind} file")} left out") }
   }
 
   disagreeing = placements.sum(placement => placement.disagreeing_rows)

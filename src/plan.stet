@@ -57,7 +57,7 @@ fn show(source: Str, placement: Placement) {
 pub fn run(tree: io.Folder, settings: Settings) -> List<Problem> {
   claim never uses files except [files.read]
 
-  whole = Listing.of(tree, settings.folder_keys)
+  whole = Listing.of(tree, settings.folder_keys, settings.exclusions)
   refuse_unknown_keys(tree, whole, settings)
   listing = whole.without_twins()
   sources = listing.files.keys()
@@ -80,6 +80,7 @@ pub fn run(tree: io.Folder, settings: Settings) -> List<Problem> {
     }
   }
 
-  placement.summarize(placements, listing.hidden.size)
+  for path in listing.excluded { report.say("exclude {path}") }
+  placement.summarize(placements, listing)
   problems + acls.at_risk(tree, tree.name, listing)
 }

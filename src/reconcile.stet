@@ -65,7 +65,9 @@ pub spec fn is_current(reconciled: Map<Text, Reconciled>, listing: Listing) -> B
 
 pub data Trees { old_tree: io.Folder, new_tree: io.Folder, settings: Settings }
 
-pub fn Trees.list_old(self) -> Listing { Listing.of(@old_tree, @settings.folder_keys) }
+pub fn Trees.list_old(self) -> Listing {
+  Listing.of(@old_tree, @settings.folder_keys, @settings.exclusions)
+}
 
 // Returns what an output holds, given its source's stamp and survey.
 fn Trees.inspect(self, output: Str, stamp: Stamp, expected: Survey) -> Found {

@@ -12,7 +12,8 @@ pub fn run(site: Site) {
     :switched =>
       report.say("switched to {state.settings.layout}, and the old tree isn't retired yet")
     :building => {
-      listing = Listing.of(site.home.subfolder(site.tree), state.settings.folder_keys)
+      tree = site.home.subfolder(site.tree)
+      listing = Listing.of(tree, state.settings.folder_keys, state.settings.exclusions)
       report.say("building by {state.settings.layout}")
       for path, _ in state.unrecorded(listing) { report.say("to add: {path}") }
       for path in state.outdated(listing) {
