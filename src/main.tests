@@ -1263,6 +1263,64 @@ test "a file that's renamed to an excluded name leaves the new tree" with scenar
   })
 }
 
+test "retire removes nothing until the excluded files have been moved or deleted" with scenarios {
+  with_sales(() => {
+    write_file("sales/README.md", "# Sales\n")
+    expect run_command(build_without_notes).exit_code == 0
+    run_steps([:switch])
+    write_file("{standby}/day=2027-01-06/late.json", "id,region\n8,eu\n")
+    expect run_command("switch sales") == CommandResult { stdout: switched }
+
+    before = files_in(standby)
+    expect run_command(each("retire sales", retire_all)) == CommandResult {
+      exit_code: 1,
+      stdout: "not retired, and what's left of the old tree is in /here/{standby}\n",
+      stderr: """
+        reshape: README.md: it's excluded, so the new tree lacks it: move it or delete it
+        reshape: day=2027-01-06/late.json: it's excluded, so the new tree lacks it: move it or delete it
+
+        """,
+    }
+
+    expect files_in(standby) == before and files_in("sales") == reshaped_sales
+    on_disk(() => io.rename("{standby}/README.md", "README.md"))
+    remove_file("{standby}/day=2027-01-06/late.json")
+    write_file("{standby}/_hidden.json", "")
+    expect run_command(retire_all).exit_code == 0 and inode_of("sales.reshape") is none
+  })
+}
+
+test "an excluded file that arrives at any moment holds up only retire, which keeps it"
+    with scenarios {
+  set_time_limit(10m)
+  step = each(Step.all)
+  operation = each(1..=step.max_operations)
+  with_writer(:rotate, () => {
+    (path, old_inode) = ("day=2027-02-01/d.json", inode_of("sales"))
+    commands: List<Text> = [build_without_notes, "switch sales", retire_all]
+    for command in commands[..Int(step)] { expect run_command(command).exit_code == 0 }
+    (raced, wrote) = sim.pause_at_file_operation(
+      operation,
+      1m,
+      () => run_command(commands[Int(step)]),
+      _ => {
+        old_tree = if inode_of("sales") == old_inode { "sales" } else { standby }
+        if inode_of("{old_tree}/day=2027-02-01") is none { return false }
+        write_file("{old_tree}/{path}", draft_text)
+        true
+      },
+    )
+
+    if operation == step.max_operations { expect wrote is none }  // So none was left out.
+    if wrote != some(true) { return }
+    expect raced.exit_code == if step is :retire { 1 } else { 0 }
+    if step is :build { run_steps([:switch]) }
+    retired = run_command(retire_all)
+    expect retired.exit_code == 1 and named_in(retired).has(path)
+    expect files_in(standby).get(path) == some(draft_text) and ids_in("sales") == [3, 4, 5]
+  })
+}
+
 // ACLs
 
 // The simulated disk stores only attributes that begin with `user.`, so this keeps ACLs as those.

@@ -141,6 +141,13 @@ fn account_and_remove(
 
   prove if problems.is_empty() { catch_up.is_all_reconciled(listing, reconciled) }
   problems += listing.problems()
+
+  // A pattern may have matched data by mistake, and the old tree has the only copy.
+  problems += listing.excluded.map(path => Problem {
+    path,
+    reason: "it's excluded, so the new tree lacks it: move it or delete it",
+  })
+
   for at, path in listing.hidden {
     invariant if problems.is_empty() {
       (discards_hidden or at == 0)
