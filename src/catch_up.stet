@@ -126,7 +126,7 @@ fn unreconciled(listing: Listing, reconciled: Map<Text, Reconciled>) -> List<Tex
 
 // Someone else's file in the new tree would add rows that the old tree doesn't have.
 fn strangers(workspace: Workspace) -> List<Problem> {
-  listing = Listing.of(workspace.new_tree(), [])
+  listing = Listing.of(workspace.new_tree(), [], workspace.state.settings.exclusions)
   outputs = workspace.state.output_paths()
   (listing.files.keys() + listing.doubtful.keys())
     .filter(path => not outputs.has(path))

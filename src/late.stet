@@ -176,7 +176,7 @@ pub fn confirm(edit workspace: Workspace) {
 // A writer that still uses the old nesting now puts its files in the live tree. They're safe there,
 // but readers won't find them under their keys.
 pub fn warn_of_misplaced(workspace: Workspace) {
-  for path, _ in Listing.of(workspace.new_tree(), []).files {
+  for path, _ in Listing.of(workspace.new_tree(), [], workspace.state.settings.exclusions).files {
     if not workspace.state.settings.layout.fits(names.folder_of(path)) {
       report.warn(
         "{path}: it's in the live tree but not in its layout, which another reshape will mend"

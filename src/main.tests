@@ -1321,6 +1321,47 @@ test "an excluded file that arrives at any moment holds up only retire, which ke
   })
 }
 
+test "an excluded file can be put in the new tree, before the switch or after" with scenarios {
+  with_sales(() => {
+    for name in ["README.md", "a.json"] { write_file("sales/{name}", "notes\n") }
+    expect run_command(build_without_notes).exit_code == 0
+    on_disk(() => io.rename("sales/README.md", "{standby}/README.md"))
+    expect run_command("switch sales") is CommandResult { exit_code: 0, stderr: "", .. }
+    on_disk(() => io.rename("{standby}/a.json", "sales/a.json"))
+    expect run_command("retire sales") is CommandResult { exit_code: 0, stderr: "", .. }
+    expect files_in("sales").keys().filter(path => not reshaped_sales.has(path))
+      == ["README.md", "a.json"]
+  })
+}
+
+test "an excluded file in the new tree isn't replaced, and is no twin there either" with scenarios {
+  scenarios.run(main, autostart: false, files: [("t/z", "k\nz\n")], () => {
+    expect run_command("build t --by k --gzip --exclude '*.gz'").exit_code == 0
+    for name in ["a.gz", "b.gz"] { write_gzipped("t.reshape/standby/k=x/{name}", "notes\n") }
+    write_file("t/a", "k\nx\n")
+    write_file("t/b", "k\nx\ny\n")
+    expect run_command("switch t").exit_code == 0
+    expect files_in("t") == Map.of_pairs([
+      ("k=x/a", "k\nx\n"),
+      ("k=x/a.gz", "notes\n"),
+      ("k=x/b.gz", "notes\n"),
+      ("k=x/b~2.gz", "k\nx\n"),
+      ("k=y/b.gz", "k\ny\n"),
+      ("k=z/z", "k\nz\n"),
+    ])
+  })
+}
+
+test "a piece whose new name matches a pattern is still data" with scenarios {
+  scenarios.run(main, autostart: false, files: [("t/a", "k\nx\ny\n")], () => {
+    expect run_command("build t --by k --gzip --exclude '*.gz'").exit_code == 0
+    write_file("t/k=x/a", "id\n1\n")
+    for command in ["switch t", "retire t"] { expect run_command(command).exit_code == 0 }
+    expect files_in("t")
+      == Map.of_pairs([("k=x/a.gz", "k\nx\n"), ("k=x/a~2", "id\n1\n"), ("k=y/a.gz", "k\ny\n")])
+  })
+}
+
 // ACLs
 
 // The simulated disk stores only attributes that begin with `user.`, so this keeps ACLs as those.

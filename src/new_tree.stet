@@ -76,8 +76,8 @@ pub fn add(edit workspace: Workspace, sources: Map<Text, Stamp>) -> List<Problem
       every done in jobs[..index] { workspace.state.records.has(done.source) }
     }
 
-    outcome = placement.place(job.source, surveys[index], workspace.state.settings, path => {
-      taken.has(path) or new_tree.exists(path)
+    outcome = placement.place(job.source, surveys[index], workspace.state.settings, taken, path => {
+      new_tree.exists(path)
     })
 
     match outcome {

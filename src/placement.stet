@@ -4,6 +4,7 @@ import system
 import ./data_file { Settings, Survey }
 import ./listing { Listing }
 import ./names
+import ./patterns
 import ./report { Outcome }
 
 pub data Output { path: Text, rows: Int }
@@ -28,16 +29,18 @@ pub NameTooLong is Shown {
 }
 
 // Gives the rows of each folder in the survey a path that's free. The outputs are in the survey's
-// order.
+// order. `taken` has the other files' outputs, and `exists` looks for anyone's file in the new
+// tree.
 pub fn place(
   source: Str,
   surveyed: Outcome<Survey>,
   settings: Settings,
-  is_taken: fn(Str) -> Bool fails io.Error,
+  taken: Set<Text>,
+  exists: fn(Str) -> Bool fails io.Error,
 ) -> Outcome<Placement> {
   match surveyed {
     :failed(reason) => :failed(reason)
-    :done(survey) => report.attempt(() => choose_paths(source, survey, settings, is_taken))
+    :done(survey) => report.attempt(() => choose_paths(source, survey, settings, taken, exists))
   }
 }
 
@@ -45,7 +48,8 @@ fn choose_paths(
   source: Str,
   survey: Survey,
   settings: Settings,
-  is_taken: fn(Str) -> Bool fails io.Error,
+  taken: Set<Text>,
+  exists: fn(Str) -> Bool fails io.Error,
 ) -> Placement {
   claim if succeeds {
     name = settings.layout.carried(names.parse(source, settings.folder_keys))
@@ -68,8 +72,12 @@ fn choose_paths(
       if is_too_long(path) { fail NameTooLong { path } }
 
       // Twins would look like the same rows to a reader, and to the next reshape.
-      has_twin = names.twins_of(path).any(twin => not is_too_long(twin) and is_taken(twin))
-      if not (has_twin or is_taken(path)) {
+      has_twin = names.twins_of(path).any(twin => {
+        if is_too_long(twin) { return false }
+        taken.has(twin) or (exists(twin) and not patterns.excludes(settings.exclusions, twin))
+      })
+
+      if not (has_twin or taken.has(path) or exists(path)) {
         outputs.push(Output { path, rows: tally.rows })
         break
       }

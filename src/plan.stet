@@ -70,7 +70,7 @@ pub fn run(tree: io.Folder, settings: Settings) -> List<Problem> {
   })
 
   for index, source in sources {
-    match placement.place(source, surveys[index], settings, path => taken.has(path)) {
+    match placement.place(source, surveys[index], settings, taken, _ => false) {
       :failed(reason) => problems.push(Problem { path: source, reason })
       :done(placed) => {
         show(source, placed)
