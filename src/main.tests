@@ -2176,8 +2176,8 @@ test "there and back, each row is once under its keys" (tree: ModelTree) with sc
 }
 
 // Reshapes the tree by each nesting in turn. Each time, it has to have just the model's files, byte
-// for byte, and those that fit whole have to be links.
-fn check_against_model(tree: DrawnTree, nestings: [Nesting]) {
+// for byte, and those that fit whole have to be links. Excluded files have to stay in the old one.
+fn check_against_model(tree: DrawnTree, nestings: [Nesting], exclusion: model.Exclusion? = none) {
   scenarios.run(main, autostart: false, () => {
     var files = tree.written()
     for file in files { write_data("sales/{file.path}", file.text) }
@@ -2197,6 +2197,13 @@ fn check_against_model(tree: DrawnTree, nestings: [Nesting]) {
     for nesting in nestings {
       before = files_in("sales")
       var options = "--by {nesting.by}{tree.options()}"
+      var excluded = List<Text>()
+      if exclusion is some(chosen) {
+        options.add(" --exclude '{chosen.patterns}'")
+        excluded = before.keys().filter(path => chosen.covers(path))
+        files.retain(file => not chosen.covers(file.path))
+      }
+
       joined = files.filter(file => file.needs_quotes())
       if not joined.is_empty() {
         reported = run_command("plan sales {options}").stderr.lines().filter_map(line => {
@@ -2214,7 +2221,13 @@ fn check_against_model(tree: DrawnTree, nestings: [Nesting]) {
 
       expect run_command("build sales {options}").exit_code == 0
       expect files_in("sales") == before
-      run_steps([:switch, :retire])
+      run_steps([:switch])
+      if not excluded.is_empty() {
+        expect named_in(run_command("retire sales")) == excluded and files_in(standby) == before
+        for path in excluded { remove_file("{standby}/{path}") }
+      }
+
+      run_steps([:retire])
 
       files = files.flat_map(file => file.reshaped(nesting, tree.uses_gzip))
       expected =
@@ -2236,6 +2249,15 @@ test "two reshapes in a row give the model's files" (
   second: Nesting,
 ) with scenarios {
   check_against_model(tree, [first, second])
+}
+
+test "with --exclude, they give the model's files for the rest of the tree" (
+  tree: model.SmallTree,
+  first: Nesting,
+  second: Nesting,
+  exclusion: model.Exclusion,
+) with scenarios {
+  check_against_model(tree, [first, second], exclusion)
 }
 
 // A drawn tree seldom has all of these at once.

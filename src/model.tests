@@ -44,6 +44,17 @@ pub table Name | text: Str {
   like_key     | "shop=x,.csv"
 }
 
+// A value of --exclude, and the endings of the names that it leaves out.
+pub table Exclusion | patterns: Str                    | endings: Str {
+  tabbed            | "*.tsv"                          | ".tsv"
+  gzipped           | "*.gz"                           | ".gz"
+  several           | "*.CSV,*a*.tsv*,?.csv,region=eu" | ".tsv .tsv.gz"
+}
+
+pub fn Exclusion.covers(self, path: Str) -> Bool {
+  @endings.words().any(ending => path.ends_with(ending))
+}
+
 // How a path holds a key. A bare folder needs --from, and is only written at its key's depth.
 pub type Style = folder | bare_folder | in_name
 

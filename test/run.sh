@@ -69,5 +69,21 @@ expect_stat %i "$linked" "$inode"
 expect_stat %a "$piece" 440
 expect_stat %a sales/region=us/month=2027-01 750
 
+# An excluded file may be a pipe, lead nowhere, be open for writing or have a name that isn't UTF-8.
+mkdir -p notes/k=x
+printf 'id\n1\n' > notes/k=x/a.csv
+printf '"' > "notes/$not_utf8"
+mkfifo notes/k=x/pipe.log
+ln -s nowhere notes/link.log
+exec 3> notes/k=x/open.log
+expect_exit 0 build notes --by k --exclude "*.log,$(printf '*\351')"
+expect_exit 0 switch notes
+expect_text out '4 excluded files left out'
+exec 3>&-
+[ "$(find notes ! -type d)" = notes/k=x/a.csv ]
+expect_exit 1 retire notes --discard-hidden
+[ "$(grep -ac "it's excluded" err)" = 4 ]
+[ "$(find notes.reshape/standby ! -type d | wc -l)" = 5 ]
+
 expect_exit 0 --help
 expect_text out usage
