@@ -42,6 +42,7 @@ pub fn run(edit workspace: Workspace, drops_acls: Bool) -> Progress {
   }
 
   claim before new_tree.add(into, added) { into.state.gains_no_twin(added) }
+  claim before new_tree.add(into, added) { into.state.excludes_none_of(added) }
   claim before new_tree.publish(_) { Workspace.keep_private returned _ }
 
   workspace.keep_private()

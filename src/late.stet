@@ -24,6 +24,7 @@ pub fn include(
   drops_acls: Bool,
 ) -> List<Problem> {
   require workspace.is_switched
+  proved require listing.leaves_out(workspace.state.settings.exclusions)
   claim if reconcile.is_current(old reconciled, listing) {
     reconcile.is_current(reconciled, listing)
   }
@@ -48,6 +49,9 @@ pub fn include(
 
   // Nor is the twin of such a file, or of another that's being added.
   claim before new_tree.add(into, added) { into.state.gains_no_twin(added) }
+
+  // Nor is an excluded file.
+  claim before new_tree.add(into, added) { into.state.excludes_none_of(added) }
 
   // Nor is a file beneath a folder with an ACL, except on request.
   claim before new_tree.add(_, added) {

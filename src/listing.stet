@@ -71,6 +71,11 @@ spec fn Listing.has_all(self, entries: [io.Entry]) -> Bool {
   }
 }
 
+pub spec fn Listing.leaves_out(self, exclusions: [Text]) -> Bool {
+  (every path, _ in @files { not patterns.is_excluded(path, exclusions) })
+    and (every path, _ in @doubtful { not patterns.is_excluded(path, exclusions) })
+}
+
 // `folder_keys` names the keys of folders that hold only a value, from the top down.
 pub fn Listing.of(tree: io.Folder, folder_keys: [Text], exclusions: [Text] = []) -> Listing {
   claim if succeeds {
@@ -86,6 +91,15 @@ pub fn Listing.of(tree: io.Folder, folder_keys: [Text], exclusions: [Text] = [])
   claim if succeeds {
     every path, _ in result.files { not is_hidden_path(path, 0) }
   }
+
+  // Just the files that match are excluded, unless they're hidden. None is data or is reported.
+  claim if succeeds {
+    every path in result.excluded {
+      patterns.is_excluded(path, exclusions) and not is_hidden_path(path, folder_keys.size)
+    }
+  }
+
+  claim if succeeds { result.leaves_out(exclusions) }
 
   var listing = Listing {}
   entries = tree.walk(enter: _ => true)

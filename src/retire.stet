@@ -13,11 +13,12 @@ import ./split
 import ./workspace { Site, Workspace }
 
 // Whether the old tree has been listed, and each file in that listing has been reconciled as it was
-// listed, or else is hidden and may be discarded.
+// listed, or else is hidden and may be discarded. So none is excluded.
 spec fn is_all_accounted_for(site: Site, discards_hidden: Bool) -> Bool {
-  any Listing.of(tree, _) returned listed {
+  any Listing.of(tree, _, _) returned listed {
     site.is_folder(tree, "standby")
       and listed.doubtful.is_empty()
+      and listed.excluded.is_empty()
       and (discards_hidden or listed.hidden.is_empty())
       and any Trees.reconcile_rest(_, _, _, reconciled) returned _ {
         catch_up.is_all_reconciled(listed, reconciled)
@@ -152,6 +153,7 @@ fn account_and_remove(
     invariant if problems.is_empty() {
       (discards_hidden or at == 0)
         and listing.doubtful.is_empty()
+        and listing.excluded.is_empty()
         and catch_up.is_all_reconciled(listing, reconciled)
     }
 

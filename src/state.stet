@@ -3,6 +3,7 @@ import json { Json }
 import ./data_file { Settings }
 import ./listing { Listing, Stamp }
 import ./names
+import ./patterns
 import ./permissions { Rights }
 import ./placement { Placement }
 
@@ -55,6 +56,10 @@ pub spec fn State.gains_no_twin(self, added: Map<Text, Stamp>) -> Bool {
     (every other, _ in added { not names.are_twins(path, other) })
       and (every other, _ in @records { not names.are_twins(path, other) })
   }
+}
+
+pub spec fn State.excludes_none_of(self, added: Map<Text, Stamp>) -> Bool {
+  every path, _ in added { not patterns.is_excluded(path, @settings.exclusions) }
 }
 
 // Returns the listing's data files that aren't in the new tree.

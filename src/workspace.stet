@@ -273,6 +273,7 @@ pub fn Workspace.removing(self) -> io.Folder {
 pub fn Workspace.trees(self) -> Trees {
   claim if succeeds and @is_switched { @site.is_folder(result.old_tree, "standby") }
   claim if succeeds { result.settings.folder_keys == @state.settings.folder_keys }
+  claim if succeeds { result.settings.exclusions == @state.settings.exclusions }
 
   Trees { old_tree: @old_tree(), new_tree: @new_tree(), settings: @state.settings }
 }
