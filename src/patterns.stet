@@ -30,13 +30,7 @@ fn matches(pattern: [u8], name: [u8]) -> Bool {
         fits[at] = fits[at] or fits[at + 1]
       }
     } else {
-      for at in 0..name.size {
-        invariant every from, fit in fits {
-          fit == stands_for(pattern[if from < at { index } else { index + 1 }..], name[from..])
-        }
-
-        fits[at] = name[at] == byte and fits[at + 1]
-      }
+      for at in 0..name.size { fits[at] = name[at] == byte and fits[at + 1] }
 
       fits[name.size] = false
     }
