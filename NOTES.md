@@ -76,7 +76,8 @@
 - A data file is placed even if its new name matches a pattern, as with `--gzip --exclude '*.gz'`.
 - Someone else's file in the new tree is passed over if it matches, so a README can be put there
   before or after the switch. It's never replaced, so a file that wants its very name gets a number.
-- A later `build` has to give the same patterns in the same order.
+- A second `--exclude` adds to the first. A later `build` has to give the same patterns in the same
+  order.
 - A piece has its source's header, permissions and modification time. New folders have the top
   folder's permissions, so a file that only a stricter folder's mode protects is reported. Until
   the switch, the new tree follows changes of mode, owner and group, and of the access ACLs of files

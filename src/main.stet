@@ -26,14 +26,14 @@ type Command =
   | status(tree: cli.File)                 // say how far the reshape has got
 
 data Options {
-  by: Layout,             // the new nesting, such as region,month:day
-  from: KeyNames?,        // the keys of folders that hold only a value, from the top down
-  delimiter: Delimiter?,  // one character, or "tab" (by default a comma, or a tab in .tsv files)
-  no_quotes: Bool,        // treat " as an ordinary character
-  quotes: Bool,           // let a quoted cell have line breaks, even where the delimiter is a tab
-  columns: Text?,         // the columns of files that have no header row
-  gzip: Bool,             // gzip the pieces of plain files too
-  exclude: Patterns?,     // leave out the files with these names, such as 'README.md,*.json'
+  by: Layout,               // the new nesting, such as region,month:day
+  from: KeyNames?,          // the keys of folders that hold only a value, from the top down
+  delimiter: Delimiter?,    // one character, or "tab" (by default a comma, or a tab in .tsv files)
+  no_quotes: Bool,          // treat " as an ordinary character
+  quotes: Bool,             // let a quoted cell have line breaks, even where the delimiter is a tab
+  columns: Text?,           // the columns of files that have no header row
+  gzip: Bool,               // gzip the pieces of plain files too
+  exclude: List<Patterns>,  // leave out the files with these names, such as 'README.md,*.json'
 } where not (quotes and no_quotes), "--quotes and --no-quotes can't both be given"
 
 data SwitchOptions {
@@ -77,7 +77,7 @@ fn Options.settings(self) -> Settings {
     are_quotes_meant: @quotes,
     columns: @columns.map(text => comma_separated(text)),
     gzips_all_pieces: @gzip,
-    exclusions: if @exclude is some(patterns) { comma_separated(patterns) } else { [] },
+    exclusions: @exclude.flat_map(patterns => comma_separated(patterns)),
   }
 }
 

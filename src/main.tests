@@ -1254,6 +1254,14 @@ test "a build remembers --exclude, and nothing that matches holds up the switch"
   })
 }
 
+test "a second --exclude adds to the first" with scenarios {
+  with_sales(() => {
+    for name in ["README.md", "a.json"] { write_file("sales/{name}", "notes\n") }
+    expect run_command("{build_sales} --exclude README.md --exclude '*.json'").exit_code == 0
+    expect files_in(standby) == reshaped_sales and run_command(build_without_notes).exit_code == 0
+  })
+}
+
 test "a file that's renamed to an excluded name leaves the new tree" with scenarios {
   with_writer(:rotate, () => {
     expect run_command(build_without_notes).exit_code == 0
