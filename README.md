@@ -59,6 +59,7 @@ from the file system.
 | `--quotes` | Says that quotes are meant, so a quoted cell may have line breaks even where the delimiter is a tab. It can't go with `--no-quotes`. |
 | `--columns NAMES` | Names the columns of files that have no header row. |
 | `--gzip` | Gzips the pieces of plain files too, and adds `.gz` to their names. A plain file that fits whole is still linked, and gets no `.gz`. |
+| `--exclude PATTERNS` | Leaves out files that aren't data, by name: `--exclude 'README.md,*.json'`. |
 
 Where the delimiter is a tab, a file with a line break inside a quoted cell is reported, since two
 stray quotes would look the same. Choose `--no-quotes` or `--quotes`. The choice is for the whole
@@ -73,6 +74,21 @@ At a depth that `--from` names, a folder such as `_other` or `.NET` could be a v
 hidden only by such folders is reported and holds up the switch, and `retire` keeps it, even with
 `--discard-hidden`. Rename the folder, as in `region=_other`, or move it out of the tree. A folder
 that's called exactly `_temporary` is never taken for a value, so it still hides all that's in it.
+
+## Excluded files
+
+Commas separate the patterns of `--exclude`, and a build remembers them. A file is excluded if any of
+them matches its whole name, without its folders and with any `.gz`. `*` stands for any run of bytes,
+or none, and every other byte for itself, so case matters. A folder's name is never matched, and a
+hidden file stays just hidden. A pattern that's empty or has a `/` is refused.
+
+An excluded file isn't read, placed or counted in the rows, and doesn't hold up the switch, even if
+it's a symbolic link. It's no other file's twin, and doesn't show that a key exists. To check your
+patterns, run `plan`, which prints `exclude PATH` for each one. The summaries count them.
+
+Excluded files stay in the old tree, and `retire` never deletes one, even with `--discard-hidden`. It
+names them, and removes nothing until you've moved or deleted them. You can move one into the new
+tree, before the switch or after.
 
 ## Gzipped files
 
@@ -174,16 +190,19 @@ rows are refused.
   Which kinds of damage that catches is only tested.
 - No file is added to the new tree along with its `.gz` twin, or while the saved state has its twin
   there. Before the switch, just the files that have a plain twin are set aside for that.
+- A listing of a tree excludes just the files that aren't hidden and whose names match a pattern. None
+  of them is also listed as data.
+- No file is added to the new tree if its old name matches one of the build's `--exclude` patterns.
 - The trees are exchanged only after every data file in the last listing has been reconciled, with
   the inode, size and time that the listing shows, and that listing has no other file, unless it's
-  hidden. After the exchange, `switch` moves and removes no file of either tree.
+  hidden or excluded. After the exchange, `switch` moves and removes no file of either tree.
 - Without `--drop-folder-acls`, the trees are exchanged, or a late file is added, only after a look
   for its folders' ACLs has found none. That the look finds each one is only tested.
 - After the switch, no file is added until every included one has been listed in the old tree and
   reconciled, nor if it has the inode that an included one had.
 - `retire` moves no file out of the old tree, and removes none, until it has listed that tree and
   reconciled every data file in the listing. Any other file there has to be hidden, and
-  `--discard-hidden` given.
+  `--discard-hidden` given, so that listing has no excluded file.
 - A file that it then removes is either hidden, by more than a folder that could be a `--from` value,
   or has been moved aside and found to have the inode, size and time of a reconciled one. Otherwise
   it removes only its own state and staged files, empty folders, and a spare name that a power cut
@@ -202,8 +221,10 @@ a 64-bit fingerprint of its header and rows. `retire` does so once more.
 
 - The whole job, against a model that gives each new file's path and bytes, and says which are links.
   It draws names that collide, dates and several keys in the rows, `--from`, `--columns`, tabs, CRLF,
-  byte-order marks, blank lines, a last row with no line ending, gzipped files and `--gzip`. awk
-  checks two million rows.
+  byte-order marks, blank lines, a last row with no line ending, gzipped files, `--gzip` and
+  `--exclude`. awk checks two million rows.
+- That an excluded file never holds up the switch, or changes where another file is placed. So is
+  reading the patterns from the command line, and what's printed about them.
 - That gzipped pieces unpack to the right bytes. The real `gzip` checks a year of files, and that
   their pieces are within a quarter of its own size.
 - Reporting damaged gzip and twins, and a job that gzips a file before any file operation.
@@ -222,4 +243,5 @@ On four cores, splitting 2.3 GB (40 million rows) took 19 s and 96 MB of memory,
 `retire` took 7 s each. Memory grows with the number of files and with the longest row. A gzipped
 file of 4.8 GB unpacked (75 million rows) was split in two in 99 s and 27 MB, on one core, and
 `switch` and `retire` took about 42 s each. A quote that's never closed makes the rest of its file one
-row, which is held in memory until it's reported.
+row, which is held in memory until it's reported. Each `--exclude` pattern adds about 0.03 s to a
+listing of 100,000 files.
