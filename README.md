@@ -177,45 +177,52 @@ These start from a row's cells. Cutting a file into rows and cells, counting the
 them to the right piece and choosing a name that's free are only tested. So is which dates, paths and
 rows are refused.
 
-**Proved of the commands:**
+**Proved of the commands.** Each works from a listing of a tree, which sorts its files into data,
+hidden, excluded and ones to report.
 
 - `plan` and `status` change no file.
 - `build` and `abandon` change nothing outside TREE.reshape, even if they fail, except that old files
   gain and lose links. Nor does `switch`, until it exchanges the trees. Rows are written only to files
   that have just been created, so never through a link to an old file.
-- The comparison that reconciles a file passes exactly when each folder has one output, with the
-  expected row count and fingerprint, and there's no other output. A file passes only if it has been
-  read to its end in the old tree, and each output has been read to its end in the new one or has the
-  file's inode. Each `.gz` file that's read for this has been found complete by Stet's gzip library.
-  Which kinds of damage that catches is only tested.
-- No file is added to the new tree along with its `.gz` twin, or while the saved state has its twin
-  there. Before the switch, just the files that have a plain twin are set aside for that.
-- A listing of a tree excludes just the files that aren't hidden and whose names match a pattern. None
-  of them is also listed as data.
-- No file is added to the new tree if its old name matches one of the build's `--exclude` patterns.
-- The trees are exchanged only after every data file in the last listing has been reconciled, with
-  the inode, size and time that the listing shows, and that listing has no other file, unless it's
-  hidden or excluded. After the exchange, `switch` moves and removes no file of either tree.
+- A file passes reconciling only after it has been read to its end, and so has each of its new files
+  that isn't a link to it. The comparison passes exactly when each folder that should have its rows
+  has one of those new files, with the expected row count and fingerprint, and there's none elsewhere.
+- A `.gz` file counts as read only if Stet's gzip library has found it complete. Which kinds of damage
+  that catches is only tested.
+- A file and its `.gz` twin aren't added to the new tree together, and neither is added while the
+  other is recorded as being there. Before the switch, it's the gzipped one that's held back.
+- A listing excludes just the files that match a pattern and aren't hidden. No file is added to the
+  new tree if its old name matches.
+- `switch` exchanges the trees only if its listing has nothing to report, and every data file in it
+  has been reconciled, with the inode, size and time that are listed. After that it moves and removes
+  no file of either tree.
 - Without `--drop-folder-acls`, the trees are exchanged, or a late file is added, only after a look
-  for its folders' ACLs has found none. That the look finds each one is only tested.
-- After the switch, no file is added until every included one has been listed in the old tree and
-  reconciled, nor if it has the inode that an included one had.
-- `retire` moves no file out of the old tree, and removes none, until it has listed that tree and
-  reconciled every data file in the listing. Any other file there has to be hidden, and
-  `--discard-hidden` given, so that listing has no excluded file.
-- A file that it then removes is either hidden, by more than a folder that could be a `--from` value,
-  or has been moved aside and found to have the inode, size and time of a reconciled one. Otherwise
-  it removes only its own state and staged files, empty folders, and a spare name that a power cut
-  left for a file. It moves or removes no file of the live tree.
+  for folders' ACLs has found none. That the look finds each one is only tested.
+- A late file is added only if every file that's already included is still listed and has been
+  reconciled, and none of them had its inode.
+- `retire` moves or removes no file of the old tree until it has listed that tree and reconciled every
+  data file in it. The listing must have no excluded file and none to report, and no hidden one
+  without `--discard-hidden`.
+- `retire` removes a data file only after moving it aside, and finding that it has the inode, size and
+  time of a reconciled one. It doesn't discard a file that's hidden only by a folder that could be a
+  `--from` value.
+- Besides data files and hidden ones, `retire` removes only its own working files, empty folders, and
+  a file's second name that a power cut left. It moves or removes no file of the live tree.
 
 These are about the calls that one run makes, and know a folder by the path that it was opened at.
 They don't cover someone who moves the trees meanwhile, or a write that keeps a file's size and time.
-Nor do they say that a command ever succeeds. That's only tested, and so is telling whether an
-earlier run has exchanged the trees. So is that the comparison is given what was read, that a file
-counts as reconciled only if it passed, and that the new tree has no other files at the switch.
+They also rest on these things, which are only tested:
 
-**Checked on every run:** reconciling reads both trees again, and compares each file's row counts and
-a 64-bit fingerprint of its header and rows. `retire` does so once more.
+- The listing that `switch` goes by is a fresh and whole one of the old tree.
+- The comparison is given what was read, and a file counts as reconciled only if it passed.
+- The new tree has no one else's data files at the switch.
+- The options, such as the `--exclude` patterns, are read and remembered as they were given.
+- A command can tell whether an earlier one has exchanged the trees.
+- A command succeeds when nothing is wrong.
+
+**Checked on every run:** `build`, `switch` and `retire` each reconcile. They read the files of both
+trees again, and compare each one's row counts and a 64-bit fingerprint of its header and rows. They
+find rows and keys with the same code that placed them, so a mistake in that code isn't caught.
 
 **Only tested:**
 
@@ -223,8 +230,8 @@ a 64-bit fingerprint of its header and rows. `retire` does so once more.
   It draws names that collide, dates and several keys in the rows, `--from`, `--columns`, tabs, CRLF,
   byte-order marks, blank lines, a last row with no line ending, gzipped files, `--gzip` and
   `--exclude`. awk checks two million rows.
-- That an excluded file never holds up the switch, or changes where another file is placed. So is
-  reading the patterns from the command line, and what's printed about them.
+- That an excluded file never holds up the switch, or changes where another file is placed, and
+  what's printed about excluded files.
 - That gzipped pieces unpack to the right bytes. The real `gzip` checks a year of files, and that
   their pieces are within a quarter of its own size.
 - Reporting damaged gzip and twins, and a job that gzips a file before any file operation.
