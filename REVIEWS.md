@@ -77,3 +77,101 @@ Each of these was seen, and exits with 0. README.md or NOTES.md gives all but th
 
 Everything ran as root, so a file or folder that can't be read or written wasn't tried. Nor was a
 full disk, or a mount inside the tree.
+
+## 2027-01-07, a second review, at e410934
+
+Four more bugs. None loses or repeats a row. The code is as it was for the review above, so its two
+bugs are still open. Bugs 1 to 3 were seen in the modes and owners, and not by acting as those users.
+Each example is run as root with `umask 022`, and all but the first begin with:
+
+    mkdir -p s/region=eu
+    printf 'id,region\n1,eu\n' > s/region=eu/a.csv
+
+### Bugs
+
+**1. When a member of the tree's group reshapes it, the tree's owner can be locked out, with no
+warning.** Here `setpriv` takes away root's powers, which leaves an ordinary member of group 0.
+
+    mkdir -p s/day=1
+    printf 'id,region\n1,eu\n2,us\n' > s/day=1/a.csv
+    chown -R 1001:0 s; chmod 770 s s/day=1; chmod 640 s/day=1/a.csv
+    member='setpriv --bounding-set=-all --inh-caps=-all'
+    $member reshape build s --by region; $member reshape switch s; $member reshape retire s
+
+User 1001 could be the job that writes the data, and needn't be in the analysts' group. NOTES.md says
+that pieces and new folders keep their permissions, and follow the owner and group. So if the owner
+can't be kept, that should be reported and the trees shouldn't be switched. Instead all three exit
+with 0 and no warning. The top, its folders (0770) and both pieces (0640) now belong to the member,
+so 1001 can't even enter the tree.
+
+**2. A folder that kept others from deleting or replacing its files stops doing so, with no warning.**
+
+    chgrp -R 1001 s; chmod 775 s; chmod 555 s/region=eu
+    reshape build s --by region; reshape switch s
+
+Group 1001 may add folders, but only the mode of region=eu stops it from deleting or replacing a.csv.
+NOTES.md says that a file that only a stricter folder's mode protects is reported. Instead both exit
+with 0, and the live region=eu is 0775. The same happens to a folder of 0755.
+
+**3. A late file in a private folder is made public, if the old tree has been closed off.**
+
+    reshape build s --by region; reshape switch s
+    mkdir -m 700 s.reshape/standby/region=hr
+    printf 'id,pay\n1,100\n' > s.reshape/standby/region=hr/pay.csv
+    chmod 700 s.reshape/standby
+    reshape retire s
+
+Only root could ever read pay.csv, so it should be reported and kept, as it is without the `chmod`.
+Instead `retire` includes it and exits with 0. It's 0644, in a live region=hr of 0755, so anyone can
+read it. It's the same if the top was 0700 at the switch, and the live one was opened up afterward.
+
+**4. A late file's rows are overruled by its path, with no warning.**
+
+    reshape build s --by region; reshape switch s
+    printf 'id,region\n2,us\n' > s.reshape/standby/region=eu/late.csv
+    reshape retire s
+
+NOTES.md says that such rows are counted in a warning, as they are if the file comes before the
+switch. Instead the row for us goes under region=eu, and `retire` exits with 0 and nothing on standard
+error. So does a `switch` that includes the file. Neither says if a late file's rows go under
+"missing", either.
+
+### For the owner to decide
+
+- **A private file's values become public names.** With a top of 0755, a file of 0600 in a folder of
+  0700, and `--by diagnosis`, anyone can list diagnosis=hiv/ and see which files have such rows. Keys
+  from inside a private folder show too, as in `ward=3,patient=ann,a.csv`. Until `retire`, state.json
+  is 0644 and has the row counts. Every command exits with 0. Should such a file be reported?
+- **An old tree that's emptied by mistake empties the new one.** After a build and `rm -r s/*`,
+  `switch` deletes the only remaining copy of every row, and exits with 0. It prints "0 rows", and no
+  warning. NOTES.md gives the rule. Should it say how many files it has dropped?
+- **Files that were joined by `cat` have their later headers placed as rows,** under region=region,
+  with exit code 0. If the later file's columns are in another order, its rows are misplaced too.
+- **A disagreement is only counted for the keys in `--by`.** With `--by region`, a row whose day is 2
+  in day=1/a.csv gets no warning. NOTES.md doesn't make that exception.
+- **A read-only old folder stops `retire` partway,** with exit code 3. Earlier files are left in
+  TREE.reshape/removing under numbers, so the old tree isn't whole. After a `chmod`, it finishes.
+- **A hidden folder that can't be read stops `plan` and `build`,** with exit code 3, as another user's
+  `_temporary` does.
+- **`plan` can pass a layout that `build` can't finish,** if one level replaces another's date. With
+  `--by month:day,day:ts`, it's enough that a split file has a ts and no day, while another has a day.
+
+One more case of the first review's bug 2: if only a file that can't be read has the key, the key is
+refused as a typing mistake, and that file isn't named.
+
+### Tried, and found right
+
+- 15,240 runs of `build`, `switch` and `retire` under `strace`, each set to make one file call fail
+  (disk full, I/O error, denied, too many open files), or to send SIGINT or SIGTERM at it.
+  Running the commands again always left each row once, under its key.
+- Without root's powers: unreadable data, hidden and excluded files, others' files that can't be
+  linked, and a late file bound for a read-only live folder.
+- 8,000 random layouts of dates in paths and rows. The 3,591 that were switched matched a separate
+  script. The rest were refused or reported.
+- Immutable files, a file with too many links, one file under two names, a limit on file size, a path
+  of 5,000 bytes, and bytes that aren't UTF-8 in TREE, `--by` and `--exclude`.
+- A reshape inside another's tree, in either order. Links and files in a late file's way, a live file
+  replaced by a link to the old one, undoing a switch by hand, and output sent into the tree.
+- 3,650 files split into 547,500 pieces (35 s and 244 MB to build), and those linked again (96 s).
+
+A mount inside the tree still hasn't been tried, and the full disk was only injected errors.
