@@ -1635,6 +1635,63 @@ test "a work folder that was left open is closed by the next command" with scena
   })
 }
 
+// Owners
+
+const tree_owner = 1001
+const member = 1002
+const team = 50
+
+// Runs a command as a member of the team. Only root may give a file away.
+fn run_as(user: Int, command: Str) -> CommandResult {
+  main_host().edit_disk(disk => (disk.user, disk.group) = (user, team))
+  result = run_command(command)
+  main_host().edit_disk(disk => (disk.user, disk.group) = (0, 0))
+  result
+}
+
+fn owner_of(path: Str) -> Int { rights_of(path).1 }
+
+fn with_team_tree(scene: fn()) {
+  files: [(Str, [u8])] = [("s/day=1/a.csv", "id,region\n1,eu\n2,us\n")]
+  scenarios.run(main, autostart: false, files: files, () => {
+    for folder in ["s", "s/day=1"] { set_rights(folder, 0o770, team, tree_owner) }
+    set_rights("s/day=1/a.csv", 0o640, team, tree_owner)
+    scene()
+  })
+}
+
+const owner_lost =
+  "its owner can't be kept, since only root may give what's new to user 1001, so run this as root"
+
+test "a member of the group can't take the tree from its owner, and root can finish the job"
+    with scenarios {
+  with_team_tree(() => {
+    for command in ["build s --by region", "switch s"] {
+      result = run_as(member, command)
+      expect result.exit_code == 1
+      expect result.stderr == "reshape: day=1/a.csv: {owner_lost}\nreshape: /here/s: {owner_lost}\n"
+    }
+
+    expect files_in("s").keys() == ["day=1/a.csv"]
+    for command in ["switch s", "retire s"] { expect run_command(command).exit_code == 0 }
+    for folder in ["s", "s/region=eu"] { expect rights_of(folder) == (0o770, tree_owner, team) }
+    expect rights_of("s/region=eu/day=1,a.csv") == (0o640, tree_owner, team)
+  })
+}
+
+test "the top's owner can link someone else's file, but can't split it" with scenarios {
+  with_team_tree(() => {
+    for folder in ["s", "s/day=1"] { set_rights(folder, 0o770, team, member) }
+    result = run_as(member, "build s --by region")
+    expect result.exit_code == 1 and result.stderr == "reshape: day=1/a.csv: {owner_lost}\n"
+    for command in ["abandon s", "build s --by day", "switch s", "retire s"] {
+      expect run_as(member, command).exit_code == 0
+    }
+
+    expect owner_of("s/day=1/a.csv") == tree_owner
+  })
+}
+
 // Failures and races
 
 // `max_operations` is more than the file operations that the step takes in `with_writer`.
