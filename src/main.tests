@@ -1692,6 +1692,104 @@ test "the top's owner can link someone else's file, but can't split it" with sce
   })
 }
 
+// Returns the owners of a tree's top and of everything below it, by path.
+fn owners_in(tree: Str) -> Map<Text, Int> {
+  entries = on_disk(() => io.Folder.open_to_read(".").subfolder(tree).walk(enter: _ => true))
+  paths: List<Text> = [copy tree] + entries.map(entry => "{tree}/{entry.name}")
+  Map.of(paths, path => (copy path, owner_of(path)))
+}
+
+test "whoever runs each step, the owners are kept, and only a step that would lose one is held up"
+    with scenarios {
+  set_time_limit(10m)
+  (top_owner, file_owner) = (each(tree_owner, member), each(tree_owner, member))
+  (rows, is_split, needs_folder) =
+    each(("x", false, false), ("z", false, true), ("x\ny", true, false), ("x\nz", true, true))
+  (arrival, runners) = (each(Step.all), Step.all.map(_ => each(0, member)))
+  file_needs_root = (is_split and file_owner != member) or (needs_folder and top_owner != member)
+  scenarios.run(main, autostart: false, () => {
+    for key in ["x", "y"] { write_file("sales/k={key}/a", "id\n1\n") }
+    for folder in ["", "/k=x", "/k=y"] { set_rights("sales{folder}", 0o775, team, top_owner) }
+    _ = run_as(member, "build sales --by k")  // This lets both users into the work folder.
+
+    var waits_for_root = top_owner != member
+    for at, command in ["build sales --by k", "switch sales", "retire sales"] {
+      old_tree = if Step.all[at] is :retire { standby } else { "sales" }
+      if Step.all[at] == arrival {
+        write_file("{old_tree}/b", "k\n{rows}\n")
+        set_rights("{old_tree}/b", 0o664, team, file_owner)
+        if file_needs_root { waits_for_root = true }
+      }
+
+      before = files_in(old_tree)
+      if runners[at] == 0 { waits_for_root = false }
+      expect run_as(runners[at], command).exit_code == if waits_for_root { 1 } else { 0 }
+      if waits_for_root and Step.all[at] is not :build {
+        expect files_in(old_tree) == before and run_command(command).exit_code == 0
+        waits_for_root = false
+      }
+    }
+
+    expect files_in("sales").size == if is_split { 4 } else { 3 }
+    for path, owner in owners_in("sales") {
+      expect owner == match path.last_bytes(2) {
+        "/a" => 0
+        "/b" => file_owner
+        else => top_owner
+      }
+    }
+  })
+}
+
+// A build by an earlier release can have left it like this.
+test "a new tree with the wrong owners isn't switched until they've been mended" with scenarios {
+  are_pieces = each(true, false)  // or else the folders
+  with_team_tree(() => {
+    _ = run_as(member, "build s --by region")
+    expect run_command("build s --by region").exit_code == 0
+    for path, _ in owners_in("s.reshape/standby") {
+      if path.ends_with(".csv") == are_pieces { set_rights(path, rights_of(path).0, team, member) }
+    }
+
+    if each(false, true) {
+      expect run_as(member, "switch s").exit_code == 1 and files_in("s").has("day=1/a.csv")
+    }
+
+    expect run_command("switch s").exit_code == 0
+    expect owners_in("s").all((_, owner) => owner == tree_owner)
+  })
+}
+
+test "an owner that changes at any moment before the exchange is kept or named" with scenarios {
+  set_time_limit(10m)
+  (changed, carrier) =
+    each(("", ""), ("/{split_source}", "/region=eu/month=2027-02/day=2027-02-01,c.csv"))
+  operation = each(1..=Step.switch.max_operations)
+  with_writer(:rotate, () => {
+    run_steps([:build])
+    (raced, was_changed) = sim.pause_at_file_operation(
+      operation,
+      1m,
+      () => run_command("switch sales"),
+      _ => {
+        if inode_of("sales/{split_source}") is none { return false }
+        set_rights("sales{changed}", rights_of("sales{changed}").0, 0, tree_owner)
+        true
+      },
+    )
+
+    // So none was left out.
+    if operation == Step.switch.max_operations { expect was_changed is none }
+    if was_changed != some(true) { return }
+    if raced.exit_code == 0 {
+      expect owner_of("sales{carrier}") == tree_owner
+    } else {
+      expect raced.exit_code == 1
+        and named_in(raced) == [if changed == "" { "/here/sales" } else { split_source }]
+    }
+  })
+}
+
 // Failures and races
 
 // `max_operations` is more than the file operations that the step takes in `with_writer`.
