@@ -1,10 +1,10 @@
 # Notes
 
 ## Open questions about the spec
-- Should `retire` be able to delete excluded files? Nothing says what becomes of them, and by rule 5
-  a file isn't removed with the old tree unless its rows are in the new one. So `retire` names each
-  one and removes nothing until they've been moved or deleted, even with `--discard-hidden`. With a
-  manifest in each folder, an option to discard them would save a step.
+- Should a linked file wait for root if it needs a new folder that can't be given the top's owner? A
+  link keeps its own owner, and so holds nothing up. But that folder could lock the top's owner out,
+  so the file is reported and kept. It takes a user who's neither root nor that owner, and who
+  carries on after root has built or switched.
 
 ## Rules that must always hold
 1. Every row is in the new tree exactly once, byte for byte, under the keys that describe it.
@@ -26,6 +26,7 @@
 13. An excluded file gives no rows to the new tree, and never holds up the switch.
 14. Every other file is placed just as if the excluded ones weren't there.
 15. `retire` never removes an excluded file, since a pattern may match data by mistake.
+16. The top and every data file keep their owners, or the trees aren't switched.
 
 ## Other rules
 - If a path and a row disagree about a key, the path wins. Such rows are counted in a warning.
@@ -82,6 +83,8 @@
   folder's permissions, so a file that only a stricter folder's mode protects is reported. Until
   the switch, the new tree follows changes of mode, owner and group, and of the access ACLs of files
   and of the top folder, which are carried over.
+- If the top's owner can't be kept, the files are still built, and root's `build` or `switch` mends
+  the owners. A piece that has another owner than its source is made again before the switch.
 - Before the switch, a file that's removed from the old tree leaves the new one too. After it, that
   only gets a warning, and late files are then reported and no more are included, since they may be
   the same rows under another name. Nor is a late file included if it has an included one's inode, or

@@ -113,6 +113,18 @@ A piece gets a new member for each 16 MiB of its source's text. That costs littl
 file has very many pieces: with a million repetitive rows, 8 pieces took 0.9 times what `gzip` makes
 of them, 500 took 1.2 times, and 5,000 took 1.8 times.
 
+## Who can reshape a tree
+
+Root can reshape any tree. Anyone else has to own the top and every file that's split, since only
+root can give a new file or folder to another user. A linked file keeps its owner, whoever that is,
+though Linux usually lets you link someone else's file only if you may read and write it.
+
+If the owner of the top or of a split file can't be kept, `build` and `switch` name it and exit with
+1, and the trees aren't switched. `plan` doesn't look for that. Have root carry on, or abandon the
+build so that the owner can begin one. A late file is reported and kept if its pieces would lose
+their owner, or if it needs a new folder that can't be given to the top's. An owner that changes in
+the moment between the last look and the exchange is named afterward, with exit code 1.
+
 ## ACLs
 
 The new tree doesn't get the ACLs of lower folders, or the top folder's default ACL. So `plan`,

@@ -1,13 +1,14 @@
 // Brings the new tree up to date before the switch, while others may be changing the old one.
 import cores
+import io
 import ./acls
 import ./listing { Listing }
 import ./new_tree
-import ./permissions { Rights }
+import ./permissions { OwnerLost, Rights }
 import ./placement
 import ./reconcile { Reconciled }
 import ./report { Problem }
-import ./state { State }
+import ./state { Record, State }
 import ./workspace { Workspace }
 
 // Each round handles only what changed during the last, so it's usually much shorter. A tree that's
@@ -72,8 +73,12 @@ pub fn run(edit workspace: Workspace, drops_acls: Bool) -> Progress {
   }
 
   var problems = not_added + mismatched + listing.problems() + strangers(workspace)
-  if not drops_acls {
-    problems += acls.at_risk(trees.old_tree, workspace.site.shown(workspace.site.tree), listing)
+  top = workspace.site.shown(workspace.site.tree)
+  if not drops_acls { problems += acls.at_risk(trees.old_tree, top, listing) }
+
+  user = workspace.site.top_rights().user
+  if workspace.state.top_rights?.user != some(user) {
+    problems.push(Problem { path: top, reason: "{OwnerLost { user }}" })
   }
 
   for path, proven in reconciled {
@@ -95,17 +100,26 @@ pub fn run(edit workspace: Workspace, drops_acls: Bool) -> Progress {
   Progress { listing, reconciled, problems }
 }
 
-// Returns the recorded files whose own permissions have changed, or that only a folder now
-// protects. A stamp shows neither.
+// Returns the recorded files whose own permissions have changed, whose pieces have another owner,
+// or that only a folder now protects. A stamp shows none of that.
 fn files_with_new_permissions(workspace: Workspace) -> List<Text> {
   old_tree = workspace.old_tree()
+  new_tree = workspace.new_tree()
   cores
     .map(workspace.state.records.keys(), path => {
-      is_same = Rights.of(old_tree, path) == workspace.state.records[path].rights
+      record = workspace.state.records[path]
+      is_same = Rights.of(old_tree, path) == record.rights
+        and report.attempt(() => has_kept_owner(new_tree, record)) is :done(true)
         and report.attempt(() => permissions.require_not_exposed(old_tree, path)) is :done(_)
       if is_same { none } else { some(copy path) }
     })
     .filter_map(path => path)
+}
+
+fn has_kept_owner(new_tree: io.Folder, record: Record) -> Bool {
+  record.placement.is_linked() or record.placement.outputs.all(output => {
+    permissions.owner_of(new_tree, output.path) == record.rights?.user
+  })
 }
 
 // Returns the files that haven't been reconciled as they are now, and the ones that have gone

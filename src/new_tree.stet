@@ -7,8 +7,8 @@ import io
 import ./data_file { DataFile, Survey }
 import ./listing { Listing, Stamp }
 import ./names
-import ./permissions { Rights }
-import ./placement
+import ./permissions { OwnerLost, Rights }
+import ./placement { Placement }
 import ./report { Problem }
 import ./split
 import ./state { Record }
@@ -69,6 +69,7 @@ pub fn add(edit workspace: Workspace, sources: Map<Text, Stamp>) -> List<Problem
 
   // After the switch, others may have added files to the new tree.
   new_tree = workspace.new_tree()
+  can_add_folders = report.attempt(() => stage_folder(new_tree, staging)) is :done(_)
   var taken = workspace.state.output_paths(), problems = List<Problem>()
   for index, job in jobs {
     invariant every path, _ in (old workspace).state.records { workspace.state.records.has(path) }
@@ -82,6 +83,12 @@ pub fn add(edit workspace: Workspace, sources: Map<Text, Stamp>) -> List<Problem
 
     match outcome {
       :failed(reason) => problems.push(Problem { path: job.source, reason })
+      :done(placed) if not can_add_folders and needs_folder(new_tree, placed) => problems.push(
+        Problem {
+          path: job.source,
+          reason: "it needs a new folder, which can't be given the top's owner and group, so run this as root",
+        }
+      )
       :done(placed) => {
         for output in placed.outputs { taken.add(output.path) }
         workspace.state.records[job.source] = Record {
@@ -99,6 +106,10 @@ pub fn add(edit workspace: Workspace, sources: Map<Text, Stamp>) -> List<Problem
   workspace.save()
   publish(workspace)
   problems
+}
+
+fn needs_folder(new_tree: io.Folder, placed: Placement) -> Bool {
+  placed.outputs.any(output => not new_tree.exists(names.folder_of(output.path)))
 }
 
 // Moves the staged files that the state records into the new tree, and drops the others. Their
@@ -161,6 +172,13 @@ spec fn was_seen(folder: io.Folder, path: Str, inode: Int?) -> Bool {
 const staged_folder = "folder"
 
 // A folder is staged too, so that it never appears with the wrong permissions.
+fn stage_folder(new_tree: io.Folder, staging: io.Folder) {
+  staging.make_folders(staged_folder, mode: 0o700, durable: false)
+  permissions.copy_to_folder(new_tree, staging.subfolder(staged_folder)) catch OwnerLost(_) {
+    fail new_tree.error("", :denied)
+  }
+}
+
 fn make_folder(new_tree: io.Folder, path: Str, staging: io.Folder) {
   claim before io.Folder.make_folders(folder, _, _, _) { folder.name == staging.name }
   claim before permissions.copy_to_folder(_, to) {
@@ -173,22 +191,32 @@ fn make_folder(new_tree: io.Folder, path: Str, staging: io.Folder) {
 
   if path.is_empty() or new_tree.exists(path) { return }
   make_folder(new_tree, names.folder_of(path), staging)
-  staging.make_folders(staged_folder, mode: 0o700, durable: false)
-  permissions.copy_to_folder(new_tree, staging.subfolder(staged_folder))
+  stage_folder(new_tree, staging)
   staging.rename_new(staged_folder, path, durable: false, into: new_tree)
 }
 
-// Gives the new folders the old top's permissions again, if those have changed.
+// Gives the new folders the old top's permissions again, if those have changed or the owner is
+// wrong. If the owner can't be kept, the state is left with no `top_rights`.
 pub fn follow_top(edit workspace: Workspace) {
   require not workspace.is_switched
 
   rights = workspace.site.top_rights()
-  if workspace.state.top_rights == some(rights) { return }
+  new_owner = permissions.owner_of(workspace.site.home, workspace.new_path())
+  if workspace.state.top_rights == some(rights) and new_owner == some(rights.user) { return }
+
+  // If this is cut short, the new top may look right while the folders below it aren't.
+  workspace.state.top_rights = none
+  workspace.save()
+
   top = workspace.old_tree()
   new_tree = workspace.new_tree()
-  permissions.copy_to_folder(top, new_tree)
-  for folder in Listing.of(new_tree, []).folders {
-    permissions.copy_to_folder(top, new_tree.subfolder(folder))
+  {
+    permissions.copy_to_folder(top, new_tree)
+    for folder in Listing.of(new_tree, []).folders {
+      permissions.copy_to_folder(top, new_tree.subfolder(folder))
+    }
+  } catch OwnerLost(_) {
+    return
   }
 
   new_tree.sync_tree()

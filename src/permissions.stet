@@ -15,6 +15,11 @@ pub fn Rights.of(folder: io.Folder, path: Str) -> Rights? {
   Rights { mode: metadata.mode, user: metadata.user, group: metadata.group, acl }
 }
 
+// Returns none if nothing has that path.
+pub fn owner_of(folder: io.Folder, path: Str) -> Int? {
+  file_details.metadata_in(folder, path)?.user
+}
+
 fn acl_of(folder: io.Folder, path: Str, metadata: Metadata) -> List<u8>? {
   handle = if metadata.kind is :folder {
     folder.subfolder(path).into_handle()
@@ -29,6 +34,19 @@ fn acl_of(folder: io.Folder, path: Str, metadata: Metadata) -> List<u8>? {
   }
 }
 
+pub data OwnerLost { user: Int }
+
+pub OwnerLost is Shown {
+  fn text(self) -> Text {
+    "its owner can't be kept, since only root may give what's new to user {@user}, so run this as root"
+  }
+}
+
+// The library's copy passes over an owner that this user may not set, and doesn't say so.
+fn require_same_owner(from: Metadata, to: Metadata) {
+  if to.user != from.user { fail OwnerLost { user: from.user } }
+}
+
 // `from` is in the old tree, so this changes only `to`.
 pub fn copy_to_file(from: io.File, to: io.File) {
   claim before file_details.copy_permissions<io.File, io.File>(_, changed, _) {
@@ -37,10 +55,12 @@ pub fn copy_to_file(from: io.File, to: io.File) {
 
   claim never uses files except [files.read, file_details.copy_permissions]
 
-  if not file_details.copy_permissions(from, to) { fail from.error(:denied) }
+  is_copied = file_details.copy_permissions(from, to)
+  require_same_owner(file_details.metadata_of(from), file_details.metadata_of(to))
+  if not is_copied { fail from.error(:denied) }
 }
 
-// The same, for a folder.
+// The same, for a folder. If just the owner is lost, the rest has been copied.
 pub fn copy_to_folder(from: io.Folder, to: io.Folder) {
   claim before file_details.copy_permissions<io.Folder, io.Folder>(_, changed, _) {
     changed.name == to.name
@@ -56,10 +76,16 @@ pub fn copy_to_folder(from: io.Folder, to: io.Folder) {
     file_details.set_metadata,
   ]
 
-  if not file_details.copy_permissions(from, to) { fail from.error("", :denied) }
+  is_copied = file_details.copy_permissions(from, to) catch io.Error { reason: :denied, .. } {
+    false
+  }
+
+  wanted = file_details.metadata_of(from)
 
   // That left out the set-group-ID and sticky bits.
-  file_details.set_metadata(to, mode: file_details.metadata_of(from).mode)
+  if is_copied { file_details.set_metadata(to, mode: wanted.mode) }
+  require_same_owner(wanted, file_details.metadata_of(to))
+  if not is_copied { fail from.error("", :denied) }
 }
 
 // Shuts everyone but `user` out of the folder. With this mode, an ACL grants nothing either.

@@ -6,7 +6,7 @@ import ./catch_up
 import ./late
 import ./listing { Listing }
 import ./new_tree
-import ./permissions { Rights }
+import ./permissions { OwnerLost, Rights }
 import ./reconcile { Reconciled }
 import ./report { Problem }
 import ./split
@@ -109,9 +109,10 @@ pub fn run(site: Site, drops_acls: Bool) -> List<Problem> {
     workspace.swap_trees()
     reconciled = progress.reconciled
     problems += acls_set_meanwhile(workspace, progress.listing, drops_acls)
+    problems += owners_set_meanwhile(workspace)
 
     // The work folder now holds the old tree, which has its ACLs, and which writers may still need.
-    permissions.copy_to_folder(workspace.old_tree(), workspace.work())
+    permissions.copy_to_folder(workspace.old_tree(), workspace.work()) catch OwnerLost(_) {}
   }
 
   report.say("switched, and the old tree is in {site.shown(site.standby())}")
@@ -142,5 +143,25 @@ fn acls_set_meanwhile(workspace: Workspace, listing: Listing, drops_acls: Bool) 
   folders.map(path => Problem {
     path,
     reason: "its ACL changed just as the trees were switched, so the live tree lacks that",
+  })
+}
+
+// So can a new owner, for the top or a split file.
+fn owners_set_meanwhile(workspace: Workspace) -> List<Problem> {
+  old_tree = workspace.old_tree()
+  var paths = List<Text>()
+  if some(file_details.metadata_of(old_tree).user) != workspace.state.top_rights?.user {
+    paths.push(workspace.site.shown(workspace.site.tree))
+  }
+
+  for path, record in workspace.state.records {
+    if record.placement.is_linked() { continue }
+    :done(some(owner)) = report.attempt(() => permissions.owner_of(old_tree, path)) else continue
+    if some(owner) != record.rights?.user { paths.push(path) }
+  }
+
+  paths.map(path => Problem {
+    path,
+    reason: "its owner changed just as the trees were switched, so the live tree lacks that",
   })
 }

@@ -9,7 +9,7 @@ import file_trees
 import io
 import json
 import ./data_file { Settings }
-import ./permissions { Rights }
+import ./permissions { OwnerLost, Rights }
 import ./reconcile { Trees }
 import ./report { Refusal }
 import ./state { Phase, State }
@@ -183,7 +183,9 @@ pub fn Workspace.begin(site: Site, settings: Settings) -> Workspace {
     site.home.make_folders(folder, mode: 0o700)
   }
 
-  permissions.copy_to_folder(site.home.subfolder(site.tree), site.home.subfolder(site.standby()))
+  // The build can go on without the top's owner, and will report that.
+  top = site.home.subfolder(site.tree)
+  permissions.copy_to_folder(top, site.home.subfolder(site.standby())) catch OwnerLost(_) {}
   site.home.sync(site.standby())
 
   state = State {
