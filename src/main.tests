@@ -1790,6 +1790,46 @@ test "an owner that changes at any moment before the exchange is kept or named" 
   })
 }
 
+// Readers
+
+fn with_payroll(scene: fn()) {
+  files: [(Str, [u8])] = [("s/region=eu/a.csv", "id\n1\n"), ("s/region=hr/pay.csv", "id\n2\n")]
+  scenarios.run(main, autostart: false, files: files, () => {
+    set_rights("s/region=hr", 0o700, 0)
+    scene()
+  })
+}
+
+// Each command has to report pay.csv for this reason, until it's root's alone.
+fn check_payroll_is_held(reason: Str) {
+  for command in ["plan s --by region", "build s --by region", "switch s"] {
+    result = run_command(command)
+    expect result.exit_code == 1
+    expect result.stderr == "reshape: region=hr/pay.csv: only the mode of region=hr {reason}\n"
+  }
+
+  set_rights("s/region=hr/pay.csv", 0o600, 0)
+  expect run_command("switch s").exit_code == 0
+}
+
+test "the top's owner doesn't gain a file that root's folder kept from them" with scenarios {
+  with_payroll(() => {
+    set_rights("s", 0o700, 0, 1001)
+    set_rights("s/region=hr/pay.csv", 0o644, 0)
+    check_payroll_is_held("keeps user 1001 from reading it, so restrict the file itself")
+  })
+}
+
+test "a file's owner doesn't gain it if root's folder kept it from them" with scenarios {
+  with_payroll(() => {
+    set_rights("s", 0o755, 0)
+    set_rights("s/region=hr/pay.csv", each(0o600, 0o644), 0, 1002)
+    check_payroll_is_held(
+      "keeps its owner, user 1002, from reading it, so restrict the file and give it to root, or open up the folder"
+    )
+  })
+}
+
 // Failures and races
 
 // `max_operations` is more than the file operations that the step takes in `with_writer`.
