@@ -1830,6 +1830,50 @@ test "a file's owner doesn't gain it if root's folder kept it from them" with sc
   })
 }
 
+// Returns the readers who may enter each of these folders and read this file. A reader is one of
+// the users 1 to 3, with a bit for each of the groups 0 and 1 that they're in.
+fn readers_of(folders: [Str], file: Str) -> Set<(Int, Int)> {
+  steps = folders.map(folder => (rights_of(folder), 1)) + [(rights_of(file), 4)]
+  var readers = Set<(Int, Int)>()
+  for user in 1..=3 {
+    for groups in 0..4 {
+      passes = steps.all((((mode, owner, group), right)) => {
+        shift = if user == owner { 6 } else if ((groups >> group) & 1) == 1 { 3 } else { 0 }
+        ((mode >> shift) & right) != 0
+      })
+
+      if passes { readers.add((user, groups)) }
+    }
+  }
+
+  readers
+}
+
+test "whoever owns what, a switch is held up just when someone would gain a file, and the advice works"
+    with scenarios {
+  set_time_limit(10m)
+  (top_mode, top_owner) = (each(0o755, 0o750, 0o700), each(0..2))
+  (folder_mode, folder_owner) = (each(0o755, 0o750, 0o700, 0o075), each(0..3))
+  (file_mode, file_owner, file_group) = (each(0o644, 0o640, 0o600, 0o044), each(0..3), each(0..2))
+  scenarios.run(main, autostart: false, files: [("s/k=x/a", "id\n1\n")], () => {
+    main_host().edit_disk(disk => disk.ignores_modes = true)
+    set_rights("s", top_mode, 0, top_owner)
+    set_rights("s/k=x", folder_mode, 0, folder_owner)
+    set_rights("s/k=x/a", file_mode, file_group, file_owner)
+    before = readers_of(["s", "s/k=x"], "s/k=x/a")
+    built = run_command("build s --by k")
+    expect built.exit_code == if before.has_all(readers_of(["s"], "s/k=x/a")) { 0 } else { 1 }
+    if built.exit_code == 1 {
+      expect run_command("switch s").stdout.ends_with("not switched\n")
+      owner = if built.stderr.contains("give it to root") { 0 } else { file_owner }
+      set_rights("s/k=x/a", file_mode & 0o700, file_group, owner)
+    }
+
+    expect run_command("switch s").exit_code == 0
+    expect before.has_all(readers_of(["s", "s/k=x"], "s/k=x/a"))
+  })
+}
+
 // Failures and races
 
 // `max_operations` is more than the file operations that the step takes in `with_writer`.
