@@ -27,6 +27,7 @@
 14. Every other file is placed just as if the excluded ones weren't there.
 15. `retire` never removes an excluded file, since a pattern may match data by mistake.
 16. The top and every data file keep their owners, or the trees aren't switched.
+17. Going by modes, no one, owners included, gains a data file that a lower folder kept from them.
 
 ## Other rules
 - If a path and a row disagree about a key, the path wins. Such rows are counted in a warning.
@@ -83,6 +84,8 @@
   folder's permissions, so a file that only a stricter folder's mode protects is reported. Until
   the switch, the new tree follows changes of mode, owner and group, and of the access ACLs of files
   and of the top folder, which are carried over.
+- In judging who would gain a file, any user but root counts, and may be in any groups or none. An
+  owner has the rights of the owner's bits, though they could change those.
 - If the top's owner can't be kept, the files are still built, and root's `build` or `switch` mends
   the owners. A piece that has another owner than its source is made again before the switch.
 - Before the switch, a file that's removed from the old tree leaves the new one too. After it, that

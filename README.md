@@ -125,6 +125,18 @@ build so that the owner can begin one. A late file is reported and kept if its p
 their owner, or if it needs a new folder that can't be given to the top's. An owner that changes in
 the moment between the last look and the exchange is named afterward, with exit code 1.
 
+## Private files
+
+Every new folder gets the top's permissions. So if only a lower folder's mode keeps someone from
+reading a file, `plan`, `build` and `switch` report that file, and it holds up the switch. That
+someone may be the top's owner or the file's own, but is never root. Restrict the file itself, as
+with `chmod 600`. If it's the file's owner who is kept out, give it to root as well. Or open up the
+folder, if it has nothing to hide.
+
+**Only reading is compared, so a folder's protection against writing is lost.** A folder of 0555
+under a top of 0775 becomes 0775 with no warning, and the group can then delete or replace its files.
+A lower folder's owner, group and sticky bit aren't kept either. Set them again after the switch.
+
 ## ACLs
 
 The new tree doesn't get the ACLs of lower folders, or the top folder's default ACL. So `plan`,

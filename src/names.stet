@@ -227,6 +227,17 @@ pub fn folder_of(path: Str) -> Str {
   if path.cut_last('/') is (folder, some(_)) { folder } else { "" }
 }
 
+// Returns the folders on the way to a path, from the nearest up. The top isn't one.
+pub fn folders_of(path: Str) -> List<Str> {
+  var folders = List<Str>(), folder = folder_of(path)
+  while not folder.is_empty() {
+    folders.push(folder)
+    folder = folder_of(folder)
+  }
+
+  folders
+}
+
 // How a path is read, for the claims
 
 // Unlike a List, this has no limit on its size.

@@ -99,43 +99,91 @@ pub fn make_private(folder: io.Folder, user: Int) {
   file_details.set_metadata(folder, mode: 0o700, user: user)
 }
 
+const root = 0
 const may_read = 4
 const may_enter = 1
 
-// Whether the mode gives this right to someone who isn't the owner, and is in just these groups.
-fn allows(metadata: Metadata, groups: [Int], right: Int) -> Bool {
-  bits = if groups.has(metadata.group) { metadata.mode >> 3 } else { metadata.mode }
-  (bits & right) != 0
+// Whom a mode lets into a folder, or lets read a file.
+data Gate { user: Int, group: Int, admits_owner: Bool, admits_group: Bool, admits_others: Bool }
+
+fn Gate.of(metadata: Metadata) -> Gate {
+  right = if metadata.kind is :folder { may_enter } else { may_read }
+  Gate {
+    user: metadata.user,
+    group: metadata.group,
+    admits_owner: ((metadata.mode >> 6) & right) != 0,
+    admits_group: ((metadata.mode >> 3) & right) != 0,
+    admits_others: (metadata.mode & right) != 0,
+  }
 }
 
-// Returns each choice of these groups that a reader could be in.
-fn memberships(groups: [Int]) -> List<List<Int>> {
-  var choices: List<List<Int>> = [[]]
-  for group in groups { choices += choices.map(chosen => chosen + [group]) }
-  choices
+fn Gate.at(tree: io.Folder, path: Str) -> Gate {
+  Gate.of(file_details.metadata_in(tree, path) else fail tree.error(path, :missing))
 }
 
-pub data Exposed { folder: Text }
+// A `user` of none is someone who owns nothing.
+fn Gate.admits(self, user: Int?, is_member: Bool) -> Bool {
+  if user == some(@user) {
+    @admits_owner
+  } else if is_member {
+    @admits_group
+  } else {
+    @admits_others
+  }
+}
+
+// Whether this user could pass all of `gates` and be stopped by `guard`. Anyone may be in any
+// group, and each group matters only to its own gates.
+fn could_be_stopped(user: Int?, gates: [Gate], guard: Gate) -> Bool {
+  (gates.map(gate => gate.group) + [guard.group]).all(group => {
+    [false, true].any(is_member => {
+      gates.all(gate => gate.group != group or gate.admits(user, is_member))
+        and (guard.group != group or not guard.admits(user, is_member))
+    })
+  })
+}
+
+pub data Exposed { folder: Text, user: Int?, is_own_file: Bool }
 
 pub Exposed is Shown {
   fn text(self) -> Text {
-    "only the mode of {@folder} keeps others from reading it, so restrict the file itself"
+    (whom, advice) = match @user {
+      none => (copy "others", "restrict the file itself")
+      some(user) if not @is_own_file => ("user {user}", "restrict the file itself")
+      some(user) =>
+        ("its owner, user {user},", "restrict the file and give it to root, or open up the folder")
+    }
+
+    "only the mode of {@folder} keeps {whom} from reading it, so {advice}"
   }
+}
+
+// Looks for someone who could read the file by way of `new_folders`, and whom one of `old_folders`
+// keeps out.
+fn exposure(file: Gate, new_folders: [Gate], old_folders: [(Text, Gate)]) -> Exposed? {
+  gates = [file] + new_folders
+
+  // The file's owner comes first, since restricting the file doesn't stop them.
+  users = [some(file.user), none]
+    + new_folders.map(gate => some(gate.user))
+    + old_folders.map(((_, guard)) => some(guard.user))
+  for user in users {
+    if user == some(root) { continue }
+    for (folder, guard) in old_folders {
+      if could_be_stopped(user, gates, guard) {
+        return Exposed { folder, user, is_own_file: user == some(file.user) }
+      }
+    }
+  }
+
+  none
 }
 
 // The new folders all get the top's permissions, since each mixes files from several old ones. So
 // this fails for a file that only a stricter folder protects.
 pub fn require_not_exposed(tree: io.Folder, path: Str) {
-  top = file_details.metadata_of(tree)
-  file = file_details.metadata_in(tree, path) else fail tree.error(path, :missing)
-  var folder = names.folder_of(path)
-  while not folder.is_empty() {
-    between = file_details.metadata_in(tree, folder) else fail tree.error(folder, :missing)
-    for groups in memberships([top.group, between.group, file.group]) {
-      could_read = allows(top, groups, may_enter) and allows(file, groups, may_read)
-      if could_read and not allows(between, groups, may_enter) { fail Exposed { folder } }
-    }
-
-    folder = names.folder_of(folder)
-  }
+  top = Gate.of(file_details.metadata_of(tree))
+  file = Gate.at(tree, path)
+  old_folders = names.folders_of(path).map(folder => (copy folder, Gate.at(tree, folder)))
+  if exposure(file, [top], old_folders) is some(exposed) { fail exposed }
 }
