@@ -1874,6 +1874,36 @@ test "whoever owns what, a switch is held up just when someone would gain a file
   })
 }
 
+const late_payroll = "s.reshape/standby/region=hr/pay.csv"
+
+fn with_late_payroll(top_mode: Int, scene: fn()) {
+  scenarios.run(main, autostart: false, files: [("s/region=eu/a.csv", "id\n1\n")], () => {
+    set_rights("s", top_mode, 0)
+    for command in ["build s --by region", "switch s"] {
+      expect run_command(command).exit_code == 0
+    }
+
+    write_file(late_payroll, "id\n2\n")
+    set_rights(late_payroll, 0o644, 0)
+    set_rights(names.folder_of(late_payroll), 0o700, 0)
+    scene()
+  })
+}
+
+test "a private late file isn't made public when the old tree is closed and the live one is open"
+    with scenarios {
+  with_late_payroll(each(0o755, 0o700), () => {
+    set_rights("s.reshape/standby", 0o700, 0)
+    set_rights("s", 0o755, 0)
+    write_file("s.reshape/standby/region=eu/b.csv", "id\n3\n")
+    result = run_command(each("switch s", "retire s"))
+    expect result.exit_code == 1 and inode_of(late_payroll) is not none
+    expect result.stderr
+      == "reshape: region=hr/pay.csv: only the mode of region=hr keeps others from reading it, so restrict the file itself\n"
+    expect files_in("s").keys() == ["region=eu/a.csv", "region=eu/b.csv"]
+  })
+}
+
 // Failures and races
 
 // `max_operations` is more than the file operations that the step takes in `with_writer`.
