@@ -1904,6 +1904,89 @@ test "a private late file isn't made public when the old tree is closed and the 
   })
 }
 
+test "a late file is held back just when someone would gain it in the live tree as that is now"
+    with scenarios {
+  set_time_limit(10m)
+  (old_mode, live_mode, live_owner) = (each(0o755, 0o700), each(0o755, 0o750, 0o700), each(0..2))
+  (folder_mode, file_mode, file_owner) = (each(0o755, 0o750, 0o700), each(0o644, 0o600), each(0, 2))
+  target = each(none, some((0o755, 0)), some((0o750, 0)), some((0o700, 0)), some((0o700, 1)))
+  keys = each(["y"][..], ["z", "y"][..])
+  scenarios.run(main, autostart: false, files: [("s/k=z/j=1/a", "id\n1\n")], () => {
+    for command in ["build s --by k,j", "switch s"] { expect run_command(command).exit_code == 0 }
+    (folder, late) = ("s.reshape/standby/j=1", "s.reshape/standby/j=1/b")
+    write_file(late, "k\n{keys.join("\n")}\n")
+    set_rights(late, file_mode, 0, file_owner)
+    set_rights(folder, folder_mode, 0)
+    set_rights("s.reshape/standby", old_mode, 0)
+    set_rights("s", live_mode, 0, live_owner)
+
+    // Nobody can read the piece for z, so only the way to the one for y matters.
+    set_rights("s/k=z/j=1", 0o700, 0)
+    var way_in: List<Str> = ["s"]
+    if target is some((mode, owner)) {
+      on_disk(() => io.make_folders("s/k=y"))
+      set_rights("s/k=y", mode, 0, owner)
+      way_in.push("s/k=y")
+    }
+
+    before = readers_of([folder], late)
+    is_safe = before.has_all(readers_of(way_in, late))
+    result = run_command("retire s")
+    if is_safe {
+      expect result.exit_code == 0
+      expect before.has_all(readers_of(["s", "s/k=y", "s/k=y/j=1"], "s/k=y/j=1/b"))
+    } else {
+      expect result.exit_code == 1 and named_in(result) == ["j=1/b"]
+      expect files_in("s").size == 1 and inode_of(late) is not none
+    }
+  })
+}
+
+test "a late file isn't made public by a live tree that's opened up after a killed retire"
+    with scenarios {
+  set_time_limit(10m)
+  operation = each(1..=Step.retire.max_operations)
+  with_late_payroll(0o700, () => {
+    (first, _) = sim.pause_at_file_operation(
+      operation,
+      1m,
+      () => run_command("retire s"),
+      caller => sim.kill(caller),
+    )
+
+    if operation == Step.retire.max_operations { expect first.exit_code == 0 }
+    if inode_of("s/region=hr/pay.csv") is not none { return }
+    for path, _ in owners_in("s") { set_rights(path, 0o755, 0) }
+    result = run_command(each("switch s", "retire s"))
+    expect result.exit_code == 1 and named_in(result) == ["region=hr/pay.csv"]
+    expect files_in("s").size == 1 and inode_of(late_payroll) is not none
+  })
+}
+
+test "a top that's opened up at any moment of a switch gives nobody a private file" with scenarios {
+  set_time_limit(10m)
+  operation = each(1..=Step.switch.max_operations)
+  with_payroll(() => {
+    set_rights("s", 0o700, 0)
+    expect run_command("build s --by region").exit_code == 0
+    old_inode = inode_of("s")
+    (_, was_opened) = sim.pause_at_file_operation(
+      operation,
+      1m,
+      () => run_command("switch s"),
+      _ => {
+        if inode_of("s") != old_inode { return false }
+        set_rights("s", 0o755, 0)
+        true
+      },
+    )
+
+    // So none was left out.
+    if operation == Step.switch.max_operations { expect was_opened is none }
+    expect readers_of(["s", "s/region=hr"], "s/region=hr/pay.csv").is_empty()
+  })
+}
+
 // Failures and races
 
 // `max_operations` is more than the file operations that the step takes in `with_writer`.
