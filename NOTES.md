@@ -28,6 +28,7 @@
 15. `retire` never removes an excluded file, since a pattern may match data by mistake.
 16. The top and every data file keep their owners, or the trees aren't switched.
 17. Going by modes, no one, owners included, gains a data file that a lower folder kept from them.
+    That goes for a late file too.
 
 ## Other rules
 - If a path and a row disagree about a key, the path wins. Such rows are counted in a warning.
@@ -86,6 +87,8 @@
   and of the top folder, which are carried over.
 - In judging who would gain a file, any user but root counts, and may be in any groups or none. An
   owner has the rights of the owner's bits, though they could change those.
+- A late file that a killed command left staged is judged again for new readers, unless one of its
+  pieces is live already.
 - If the top's owner can't be kept, the files are still built, and root's `build` or `switch` mends
   the owners. A piece that has another owner than its source is made again before the switch.
 - Before the switch, a file that's removed from the old tree leaves the new one too. After it, that

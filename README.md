@@ -133,6 +133,11 @@ someone may be the top's owner or the file's own, but is never root. Restrict th
 with `chmod 600`. If it's the file's owner who is kept out, give it to root as well. Or open up the
 folder, if it has nothing to hide.
 
+A late file is judged by the live tree as it is then: its top, and those of the file's new folders
+that exist. If someone could read it there whom a lower folder of the old tree keeps out, it's
+reported and kept. The old top's mode doesn't count, so you can close off the old tree, and late
+files in ordinary folders are still included.
+
 **Only reading is compared, so a folder's protection against writing is lost.** A folder of 0555
 under a top of 0775 becomes 0775 with no warning, and the group can then delete or replace its files.
 A lower folder's owner, group and sticky bit aren't kept either. Set them again after the switch.

@@ -65,8 +65,10 @@ pub fn run(edit workspace: Workspace, drops_acls: Bool) -> Progress {
 
     not_added = new_tree.add(edit workspace, workspace.state.unrecorded(listing))
     mismatched = trees.reconcile_rest(workspace.state, listing, edit reconciled)
-    stale = files_with_new_permissions(workspace)
+
+    // In this order, the new folders can't be opened up after the files have been looked at.
     new_tree.follow_top(edit workspace)
+    stale = files_with_new_permissions(workspace)
 
     earlier = replace(edit listing, trees.list_old().without_twins())
     if listing.files == earlier.files and mismatched.is_empty() and stale.is_empty() { break }

@@ -7,7 +7,7 @@ import io
 import ./data_file { DataFile, Survey }
 import ./listing { Listing, Stamp }
 import ./names
-import ./permissions { OwnerLost, Rights }
+import ./permissions { Exposed, OwnerLost, Rights }
 import ./placement { Placement }
 import ./report { Problem }
 import ./split
@@ -24,7 +24,7 @@ fn stage(workspace: Workspace, old_tree: io.Folder, staging: io.Folder, job: Job
   }
 
   listing.require_settled(old_tree, job.source, job.stamp)
-  permissions.require_not_exposed(old_tree, job.source)
+  if not workspace.is_switched { permissions.require_not_exposed(old_tree, job.source) }
   settings = workspace.state.settings
   survey = Survey.of(old_tree, job.source, settings)
   if survey.fits_whole() {
@@ -90,14 +90,23 @@ pub fn add(edit workspace: Workspace, sources: Map<Text, Stamp>) -> List<Problem
         }
       )
       :done(placed) => {
-        for output in placed.outputs { taken.add(output.path) }
-        workspace.state.records[job.source] = Record {
+        record = Record {
           serial: job.serial,
           stamp: job.stamp,
           placement: placed,
           rights: job.rights,
           is_provisional: workspace.is_switched,
         }
+
+        if workspace.is_switched
+            and report.attempt(() => require_not_exposed_late(workspace, job.source, record))
+              is :failed(reason) {
+          problems.push(Problem { path: job.source, reason })
+          continue
+        }
+
+        for output in record.placement.outputs { taken.add(output.path) }
+        workspace.state.records[job.source] = record
       }
     }
   }
@@ -110,6 +119,46 @@ pub fn add(edit workspace: Workspace, sources: Map<Text, Stamp>) -> List<Problem
 
 fn needs_folder(new_tree: io.Folder, placed: Placement) -> Bool {
   placed.outputs.any(output => not new_tree.exists(names.folder_of(output.path)))
+}
+
+// Fails if one of this late file's staged outputs would have a new reader in the live tree.
+fn require_not_exposed_late(workspace: Workspace, source: Str, record: Record) {
+  old_tree = workspace.old_tree()
+  live_tree = workspace.new_tree()
+  staging = workspace.staging()
+  for index, output in record.placement.outputs {
+    name = staged_name(record.serial, index)
+    staged = file_details.metadata_in(staging, name) else fail staging.error(name, :missing)
+    permissions.require_not_exposed_in(live_tree, output.path, staged, old_tree, source)
+  }
+}
+
+// Publishes the late files that an earlier command recorded and left in staging. The live tree may
+// have been opened up since, so one that would now be exposed is forgotten, unless part of it is
+// live.
+pub fn resume(edit workspace: Workspace) {
+  require workspace.is_switched
+
+  staged = Set.of(workspace.staging().list_names())
+  exposed = workspace.state.records.filter_map((source, record) => {
+    for index, output in record.placement.outputs {
+      if not staged.has(staged_name(record.serial, index)) { return none }
+      if workspace.new_tree().exists(output.path) { return none }
+    }
+
+    require_not_exposed_late(workspace, source, record) catch e {
+      match e {
+        Exposed(_) => return some(copy source)
+        io.Error(error) => if error.reason is not :missing { fail error }
+      }
+    }
+
+    none
+  })
+
+  for source in exposed { _ = workspace.state.records.swap_remove(source) }
+  if not exposed.is_empty() { workspace.save() }
+  publish(workspace)
 }
 
 // Moves the staged files that the state records into the new tree, and drops the others. Their

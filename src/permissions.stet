@@ -183,7 +183,26 @@ fn exposure(file: Gate, new_folders: [Gate], old_folders: [(Text, Gate)]) -> Exp
 // this fails for a file that only a stricter folder protects.
 pub fn require_not_exposed(tree: io.Folder, path: Str) {
   top = Gate.of(file_details.metadata_of(tree))
-  file = Gate.at(tree, path)
-  old_folders = names.folders_of(path).map(folder => (copy folder, Gate.at(tree, folder)))
-  if exposure(file, [top], old_folders) is some(exposed) { fail exposed }
+  if exposure(Gate.at(tree, path), [top], guards_of(tree, path)) is some(exposed) { fail exposed }
+}
+
+// After the switch, the live tree's folders can differ from the old top and from each other. So
+// this goes by the ones on the way to `new_path`. Any that's yet to be made will be like the top.
+pub fn require_not_exposed_in(
+  live_tree: io.Folder,
+  new_path: Str,
+  new_file: Metadata,
+  old_tree: io.Folder,
+  old_path: Str,
+) {
+  lower =
+    names.folders_of(new_path).filter_map(folder => file_details.metadata_in(live_tree, folder))
+  new_folders = ([file_details.metadata_of(live_tree)] + lower).map(folder => Gate.of(folder))
+  if exposure(Gate.of(new_file), new_folders, guards_of(old_tree, old_path)) is some(exposed) {
+    fail exposed
+  }
+}
+
+fn guards_of(tree: io.Folder, path: Str) -> List<(Text, Gate)> {
+  names.folders_of(path).map(folder => (copy folder, Gate.at(tree, folder)))
 }

@@ -97,7 +97,7 @@ pub fn run(site: Site, drops_acls: Bool) -> List<Problem> {
   var workspace = Workspace.open(site) else fail site.refusal(site.tree, "build a new tree first")
   var reconciled = Map<Text, Reconciled>(), problems = List<Problem>()
   if workspace.is_switched {
-    new_tree.publish(workspace)
+    new_tree.resume(edit workspace)
   } else {
     progress = catch_up.run(edit workspace, drops_acls)
     progress.summarize(workspace.state)
