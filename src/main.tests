@@ -518,6 +518,17 @@ test "retire first includes a late file" with scenarios {
   })
 }
 
+test "a late file gets the warnings about its keys" with scenarios {
+  with_switched_sales(() => {
+    write_file("{standby}/region=eu/late.csv", "id,region\n8,us\n")
+    result = run_command(each("switch sales", "retire sales"))
+    expect result.exit_code == 0
+    expect result.stderr == "reshape: the path overrules a cell that disagrees with it in 1 row\n"
+    expect result.stdout.contains("late.csv, which arrived late\nmonth is missing in 1 row\n")
+    expect not result.stdout.contains("region is")
+  })
+}
+
 test "a merged file is reported if its originals go after it was included" with scenarios {
   with_switched_sales(() => {
     merged = "{standby}/day=2027-01-06/merged.csv"
