@@ -2546,6 +2546,58 @@ test "there and back, each row is once under its keys" (tree: ModelTree) with sc
   })
 }
 
+// Returns what a command said about keys, on either stream.
+fn said_of_keys(result: CommandResult) -> List<Text> {
+  (result.stdout.lines() + result.stderr.lines())
+    .filter(
+      line => ["is missing in", "is empty in", "overrules"].any(words => line.contains(words))
+    )
+    .map(line => copy line)
+}
+
+test "late files get just the warnings that a plan of them alone would" (tree: ModelTree)
+    with scenarios {
+  with_switched_sales(() => {
+    write_file("alone/day=/region=/z.csv", "")
+    for index, file in tree {
+      folder = if file.in_path is some(region) { "region={region.spelling}/" } else { "" }
+      rows = file.rows.map(region => "1{region.cell}\n").join("")
+      for top in [standby, "alone"] {
+        write_file("{top}/day={file.day.date}/{folder}{index}.csv", "id,region\n{rows}")
+      }
+    }
+
+    // This one is held back, so its row isn't counted.
+    write_gzipped("{standby}/{linked_source}.gz", "id\n1\n")
+    expected = said_of_keys(run_command("plan alone --by region,month:day"))
+    command = each("switch sales", "retire sales")
+    expect said_of_keys(run_command(command)) == expected
+    expect said_of_keys(run_command(command)).is_empty()
+  })
+}
+
+test "a late file that a killed command didn't get in gets its warnings from the next"
+    with scenarios {
+  set_time_limit(10m)
+  operation = each(1..=Step.retire.max_operations)
+  with_late_payroll(0o700, () => {
+    write_file(late_payroll, "id,region\n2,us\n")
+    (first, _) = sim.pause_at_file_operation(
+      operation,
+      1m,
+      () => run_command("retire s"),
+      caller => sim.kill(caller),
+    )
+
+    if operation == Step.retire.max_operations { expect first.exit_code == 0 }
+    if inode_of("s/region=hr/pay.csv") is not none { return }
+    result = run_command(each("switch s", "retire s"))
+    expect result.exit_code == 0 and result.stdout.count("included region=hr/pay.csv") == 1
+    expect said_of_keys(result)
+      == ["reshape: the path overrules a cell that disagrees with it in 1 row"]
+  })
+}
+
 // Reshapes the tree by each nesting in turn. Each time, it has to have just the model's files, byte
 // for byte, and those that fit whole have to be links. Excluded files have to stay in the old one.
 fn check_against_model(tree: DrawnTree, nestings: [Nesting], exclusion: model.Exclusion? = none) {
