@@ -171,7 +171,9 @@ Writers can go on during a build. Move them to the new layout at the switch, whi
 with no changes. Once the new tree is live, reshape only adds to it:
 
 - A new file that still reaches the old tree is included by `switch` or `retire`. If it may hold an
-  old file's rows under a new name, it's reported and kept.
+  old file's rows under a new name, it's reported and kept. The command that includes late files
+  counts their missing and empty keys, and warns of rows that their paths overrule, for just those
+  files. That doesn't change its exit code.
 - If an old file has changed so that the live tree no longer has just its rows, it's reported and
   kept. Carry the change over by hand, delete that file, and retire again.
 - If an old file goes after a late one was included, the late one is reported, since the two may have

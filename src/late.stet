@@ -5,6 +5,7 @@ import ./acls
 import ./listing { Listing, Stamp }
 import ./names
 import ./new_tree
+import ./placement
 import ./reconcile { Reconciled, Trees }
 import ./report { Problem }
 import ./state { State }
@@ -117,11 +118,21 @@ pub fn include(
   }
 
   problems += new_tree.add(edit workspace, new_files)
-  for path, _ in new_files {
-    if workspace.state.records.has(path) { report.say("included {path}, which arrived late") }
-  }
-
+  announce(workspace.state, new_files.keys().filter(path => workspace.state.records.has(path)))
   problems
+}
+
+// Finishes including the files that an earlier command was cut short on.
+pub fn resume(edit workspace: Workspace) {
+  require workspace.is_switched
+
+  included = new_tree.resume(edit workspace)
+  announce(workspace.state, included)
+}
+
+fn announce(state: State, included: [Text]) {
+  for path in included { report.say("included {path}, which arrived late") }
+  placement.warn_of_keys(included.map(path => state.records[path].placement))
 }
 
 // Takes out the files that have an included twin, or a plain one that's late too, and reports them.

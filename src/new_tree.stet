@@ -133,32 +133,47 @@ fn require_not_exposed_late(workspace: Workspace, source: Str, record: Record) {
   }
 }
 
-// Publishes the late files that an earlier command recorded and left in staging. The live tree may
-// have been opened up since, so one that would now be exposed is forgotten, unless part of it is
-// live.
-pub fn resume(edit workspace: Workspace) {
+// Publishes the late files that an earlier command recorded and left in staging, and returns them.
+// The live tree may have been opened up since, so one that would now be exposed is forgotten.
+pub fn resume(edit workspace: Workspace) -> List<Text> {
   require workspace.is_switched
 
   staged = Set.of(workspace.staging().list_names())
-  exposed = workspace.state.records.filter_map((source, record) => {
-    for index, output in record.placement.outputs {
-      if not staged.has(staged_name(record.serial, index)) { return none }
-      if workspace.new_tree().exists(output.path) { return none }
+  var published = List<Text>(), exposed = List<Text>()
+  for source, record in workspace.state.records {
+    pieces = record.placement.outputs.size
+    waiting =
+      List.filled_by(pieces, at => staged_name(record.serial, at)).count(name => staged.has(name))
+    if waiting == 0 { continue }
+    if waiting == pieces and has_become_exposed(workspace, source, record) {
+      exposed.push(source)
+    } else {
+      published.push(source)
     }
-
-    require_not_exposed_late(workspace, source, record) catch e {
-      match e {
-        Exposed(_) => return some(copy source)
-        io.Error(error) => if error.reason is not :missing { fail error }
-      }
-    }
-
-    none
-  })
+  }
 
   for source in exposed { _ = workspace.state.records.swap_remove(source) }
   if not exposed.is_empty() { workspace.save() }
   publish(workspace)
+  published
+}
+
+fn has_become_exposed(workspace: Workspace, source: Str, record: Record) -> Bool {
+  // A power cut can leave a file both staged and live, and then it's too late.
+  if record.placement.outputs.any(output => workspace.new_tree().exists(output.path)) {
+    return false
+  }
+
+  require_not_exposed_late(workspace, source, record) catch e {
+    match e {
+      Exposed(_) => return true
+
+      // If its old folder has gone, staging may have the only copy.
+      io.Error(error) => if error.reason is not :missing { fail error }
+    }
+  }
+
+  false
 }
 
 // Moves the staged files that the state records into the new tree, and drops the others. Their

@@ -91,26 +91,35 @@ fn choose_paths(
 
 // Prints the totals, and anything about the keys that could be a surprise.
 pub fn summarize(placements: [Placement], listing: Listing) {
-  var rows = 0, linked = 0, pieces = 0, folders = Set<Text>(), without_value = Map<Text, Int>()
+  var rows = 0, linked = 0, pieces = 0, folders = Set<Text>()
   for placement in placements {
     rows += placement.rows()
     if placement.is_linked() { linked += 1 } else { pieces += placement.outputs.size }
-    for output in placement.outputs {
-      folder = names.folder_of(output.path)
-      folders.add(folder)
-      for label in valueless_keys(folder) { without_value.get_or_insert(label, 0) += output.rows }
-    }
+    for output in placement.outputs { folders.add(names.folder_of(output.path)) }
   }
 
   split = "{placements.size - linked} split into {report.count(pieces, "piece")}"
   report.say("{report.count(rows, "row")} in {report.count(folders.size, "folder")}")
   report.say("{report.count(placements.size, "file")}: {linked} linked, {split}")
-  for label, count in without_value {
-    if count > 0 { report.say("{label} in {report.count(count, "row")}") }
-  }
-
+  warn_of_keys(placements)
   for (kind, count) in [("hidden", listing.hidden.size), ("excluded", listing.excluded.size)] {
     if count > 0 { report.say("{report.count(count, "{kind} file")} left out") }
+  }
+}
+
+// Counts the rows whose keys are missing or empty, or were overruled by their paths.
+pub fn warn_of_keys(placements: [Placement]) {
+  var without_value = Map<Text, Int>()
+  for placement in placements {
+    for output in placement.outputs {
+      for label in valueless_keys(names.folder_of(output.path)) {
+        without_value.get_or_insert(label, 0) += output.rows
+      }
+    }
+  }
+
+  for label, count in without_value {
+    if count > 0 { report.say("{label} in {report.count(count, "row")}") }
   }
 
   disagreeing = placements.sum(placement => placement.disagreeing_rows)

@@ -103,7 +103,7 @@ pub fn run(site: Site, discards_hidden: Bool, drops_acls: Bool) -> List<Problem>
   }
 
   if not workspace.is_switched { fail site.refusal(site.tree, "it hasn't been switched yet") }
-  new_tree.resume(edit workspace)  // This also makes the live tree durable.
+  late.resume(edit workspace)  // This also makes the live tree durable.
   if site.home.exists(site.standby()) {
     problems = account_and_remove(edit workspace, discards_hidden, drops_acls)
     if not problems.is_empty() {

@@ -5,7 +5,6 @@ import ./acls
 import ./catch_up
 import ./late
 import ./listing { Listing }
-import ./new_tree
 import ./permissions { OwnerLost, Rights }
 import ./reconcile { Reconciled }
 import ./report { Problem }
@@ -97,7 +96,7 @@ pub fn run(site: Site, drops_acls: Bool) -> List<Problem> {
   var workspace = Workspace.open(site) else fail site.refusal(site.tree, "build a new tree first")
   var reconciled = Map<Text, Reconciled>(), problems = List<Problem>()
   if workspace.is_switched {
-    new_tree.resume(edit workspace)
+    late.resume(edit workspace)
   } else {
     progress = catch_up.run(edit workspace, drops_acls)
     progress.summarize(workspace.state)
