@@ -165,6 +165,70 @@ test "mistakes on the command line are refused" with scenarios {
   })
 }
 
+const no_other_has_region = "reshape: no other file has the key region\n"
+
+test "a folder that needs --from is named, and its file's key isn't called a slip" with scenarios {
+  scenarios.run(main, autostart: false, () => {
+    write_file("t/2027-01-05/region=eu/a.csv", "id\n1\n")
+    write_file("t/README.md", "# Sales\n")
+    reason = "the folder 2027-01-05 isn't KEY=VALUE, so name its key with --from"
+    expect run_command("plan t --by region") == CommandResult {
+      exit_code: 1,
+      stderr: "reshape: 2027-01-05/region=eu/a.csv: {reason}\n{no_other_has_region}",
+    }
+
+    expect run_command("plan t --by region --from day --exclude README.md") == CommandResult {
+      stdout: """
+        link 2027-01-05/region=eu/a.csv
+          region=eu/day=2027-01-05,a.csv (1 row)
+        exclude README.md
+        1 row in 1 folder
+        1 file: 1 linked, 0 split into 0 pieces
+        1 excluded file left out
+
+        """,
+    }
+  })
+}
+
+test "a faulty header is named, and its file's key isn't called a slip" with scenarios {
+  (path, text, reason) = each(
+    ("day=2/region=eu/b.csv", "id\r2\r", "line 1: a carriage return isn't followed by a line feed"),
+    ("day=2/b.csv", "id,region,region\n2,eu,eu\n", "it has two columns called region"),
+  )
+
+  scenarios.run(main, autostart: false, files: [("t/day=1/a.csv", "id\n1\n")], () => {
+    write_file("t/{path}", text)
+    expect run_command("plan t --by region")
+      == CommandResult { exit_code: 1, stderr: "reshape: {path}: {reason}\n{no_other_has_region}" }
+  })
+}
+
+test "no build begins while a key may be a slip" with scenarios {
+  scenarios.run(main, autostart: false, files: [("t/day=1/a.csv", "id,region\n1,eu\n")], () => {
+    write_file("t/day=2/b.csv.gz", "not gzip\n")
+    expect run_command("build t --by regoin") == stopped(
+      1,
+      "day=2/b.csv.gz: the gzip data is corrupt\nreshape: no other file has the key regoin",
+    )
+    expect run_command("switch t") == stopped(2, "/here/t: build a new tree first")
+  })
+}
+
+test "a slip is still refused beside a faulty row, or a hidden or excluded file" with scenarios {
+  scenarios.run(main, autostart: false, () => {
+    write_file("t/day=1/a.csv", "id,region\n1,eu\n")
+    write_file("t/day=2/b.csv", "id,region\n2,eu\n3,\"us\n")
+    expect run_command("plan t --by regoin") == stopped(2, "no path or header has the key regoin")
+
+    write_file("u/day=1/a.csv", "id\n1\n")
+    write_file("u/day=1/_log.gz", "not gzip\n")
+    write_file("u/docs/schema.json", "\{\"region\": 1}\n")
+    expect run_command("plan u --by region --exclude '*.json'")
+      == stopped(2, "no path or header has the key region")
+  })
+}
+
 const build_sales = "build sales --by region,month:day"
 const sales_reconciled = "7 rows reconciled, in 3 of 3 files\n"
 const standby: Literal = "sales.reshape/standby"
