@@ -229,6 +229,56 @@ test "a slip is still refused beside a faulty row, or a hidden or excluded file"
   })
 }
 
+// Files that give no sign of the key k. A plan says what's wrong with some, whatever their rows
+// are.
+table Oddity    | path: Str      | text: Str       | hides_keys: Bool {
+  bare_folder   | "x=1/y/a"      | "k\n1\n"        | true
+  two_values    | "x=1/x=2/b"    | "k\n1\n"        | true
+  may_be_value  | "_x/c"         | "k\n1\n"        | true
+  open_quote    | "d"            | "\"k\n1\n"      | true
+  utf16         | "e"            | "k\u{0}\n\u{0}" | true
+  not_gzip      | "f.gz"         | "k\n1\n"        | true
+  doubly_faulty | "x=1/y/g.gz"   | ""              | true
+  unreadable    | "h"            | "k\n1\n"        | true
+  link          | "i"            | ""              | true
+  faulty_row    | "j"            | "id\n1\n\"2\n"  | false
+  hidden        | "_l.gz"        | "k\n1\n"        | false
+  excluded      | "x=1/y/m.json" | "\"k\n"         | false
+}
+
+test "a key is called a slip just when every path and header could be read" with scenarios {
+  oddities = Set.of([each(Oddity.all), each(Oddity.all)]).keys()
+  scenarios.run(main, autostart: false, files: [("t/sound", "id\n1\n")], () => {
+    for oddity in oddities {
+      path = "t/{oddity.path}"
+      if oddity is :link {
+        on_disk(() => file_details.make_symlink("sound", "t/i"))
+      } else {
+        write_file(path, oddity.text)
+      }
+
+      if oddity is :unreadable { set_rights(path, 0, 0) }
+    }
+
+    options = "--from x --exclude '*.json'"
+    faulty = oddities.filter(oddity => oddity.hides_keys).map(oddity => oddity.path)
+    reports = run_command("plan t --by id {options}").stderr
+      .lines()
+      .filter(line => faulty.any(path => line.starts_with("reshape: {path}: ")))
+      .map(line => "{line}\n")
+    expect reports.size == faulty.size
+
+    result = run_command("{each("plan", "build")} t --by id,k {options}")
+    expect inode_of("t.reshape") is none
+    if faulty.is_empty() {
+      expect result == stopped(2, "no path or header has the key k")
+    } else {
+      stderr = "{reports.join("")}reshape: no other file has the key k\n"
+      expect result == CommandResult { exit_code: 1, stderr }
+    }
+  })
+}
+
 const build_sales = "build sales --by region,month:day"
 const sales_reconciled = "7 rows reconciled, in 3 of 3 files\n"
 const standby: Literal = "sales.reshape/standby"
