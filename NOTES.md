@@ -51,7 +51,11 @@
   `month:month`, a path's `month=2027-01` is taken as placed already.
 - If one level replaces another's date, as in `month:day,day:ts`, a split file whose two dates
   disagree is reported.
-- A key that no file has in its path or header is refused as a typing mistake.
+- A key that no file has in its path or header is refused as a typing mistake. But if some file's
+  path or header is faulty or can't be read, each such file is named instead, with exit code 1,
+  nothing on standard output and no build. That counts a symbolic link, a pipe and a file beneath a
+  folder that could be a `--from` value. It doesn't count a bad date, or a flaw or gzip damage that
+  reading the header doesn't meet. If no file at all is sound, they're just reported as usual.
 - A blank line isn't a row, and is left out of a split file's pieces, unless the file has one column.
 - A file with no rows is linked, under "missing" for each key that its path lacks.
 - These are reported, and hold up the switch: a symbolic link or a pipe, text with a zero byte (as

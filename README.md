@@ -48,6 +48,10 @@ After a crash or a power cut, run the same command again. The exit code is 0 for
 need attention (each is named on standard error), 2 if the command is refused, and 3 for an error
 from the file system.
 
+A key that no path or header has is refused as a typing mistake. But if some file's path or header is
+faulty or can't be read, `plan` and `build` name each such file, say that no other has the key, and
+exit with 1. No build begins, since it may still be a mistake.
+
 `plan` and `build` take these options:
 
 | Option | Meaning |

@@ -5,7 +5,7 @@ import ./build
 import ./data_file { Settings }
 import ./layout { Layout }
 import ./names
-import ./plan
+import ./plan { KeyInDoubt }
 import ./report { Problem, Refusal }
 import ./retire
 import ./status
@@ -130,6 +130,10 @@ fn run(command: Command) -> List<Problem> {
   }
 }
 
+fn warn_of(problems: [Problem]) {
+  for problem in problems { report.warn("{problem.path}: {problem.reason}") }
+}
+
 fn main() -> u8 {
   command = cli.read<Command>("reshape") catch e { return cli.report(e) }
   problems = run(command) catch e {
@@ -138,6 +142,11 @@ fn main() -> u8 {
         report.warn(refusal.reason)
         return 2
       }
+      KeyInDoubt(doubt) => {
+        warn_of(doubt.unread)
+        report.warn(doubt.reason)
+        return 1
+      }
       io.Error(error) => {
         report.warn(error.unquoted())
         return 3
@@ -145,6 +154,6 @@ fn main() -> u8 {
     }
   }
 
-  for problem in problems { report.warn("{problem.path}: {problem.reason}") }
+  warn_of(problems)
   if problems.is_empty() { 0 } else { 1 }
 }

@@ -229,8 +229,7 @@ test "a slip is still refused beside a faulty row, or a hidden or excluded file"
   })
 }
 
-// Files that give no sign of the key k. A plan says what's wrong with some, whatever their rows
-// are.
+// Files that don't show the key k. Some could have it, in a path or header that can't be read.
 table Oddity    | path: Str      | text: Str       | hides_keys: Bool {
   bare_folder   | "x=1/y/a"      | "k\n1\n"        | true
   two_values    | "x=1/x=2/b"    | "k\n1\n"        | true
@@ -260,21 +259,23 @@ test "a key is called a slip just when every path and header could be read" with
       if oddity is :unreadable { set_rights(path, 0, 0) }
     }
 
-    options = "--from x --exclude '*.json'"
+    (command, options) = (each("plan", "build"), "--from x --exclude '*.json'")
     faulty = oddities.filter(oddity => oddity.hides_keys).map(oddity => oddity.path)
-    reports = run_command("plan t --by id {options}").stderr
+    reports = run_command("{command} t --by id {options}").stderr
       .lines()
       .filter(line => faulty.any(path => line.starts_with("reshape: {path}: ")))
-      .map(line => "{line}\n")
-    expect reports.size == faulty.size
+      .map(line => copy line)
+    expect reports.size == faulty.size and run_command("abandon t").exit_code == 0
 
-    result = run_command("{each("plan", "build")} t --by id,k {options}")
+    result = run_command("{command} t --by id,k {options}")
     expect inode_of("t.reshape") is none
     if faulty.is_empty() {
       expect result == stopped(2, "no path or header has the key k")
     } else {
-      stderr = "{reports.join("")}reshape: no other file has the key k\n"
-      expect result == CommandResult { exit_code: 1, stderr }
+      expect result.exit_code == 1 and result.stdout == ""
+      named = result.stderr.strip_suffix("reshape: no other file has the key k\n")
+      expect named is some(text)
+        and text.lines().map(line => copy line).sorted() == reports.sorted()
     }
   })
 }
@@ -931,7 +932,10 @@ test "damage isn't taken for a typing mistake, and doesn't hide one" with scenar
 
     write_file("u/day=1/a.gz", "")
     write_gzipped("u/b.gz", "id\n1\n")
-    expect run_command("{command} u --by dya") == stopped(2, "no path or header has the key dya")
+    expect run_command("{command} u --by dya") == stopped(
+      1,
+      "day=1/a.gz: the gzip data is truncated\nreshape: no other file has the key dya",
+    )
     expect run_command("{command} u --by day").stderr
       == "reshape: day=1/a.gz: the gzip data is truncated\n"
   })

@@ -10,40 +10,61 @@ import ./permissions
 import ./placement { Placement }
 import ./report { Problem, Refusal }
 
-fn is_damaged(tree: io.Folder, path: Str) -> Bool {
-  contents.require_sound(tree, path) catch _ { return true }
-  false
+fn damage_to(tree: io.Folder, path: Str) -> Text? {
+  :failed(reason) = report.attempt(() => contents.require_sound(tree, path)) else return none
+  reason
 }
+
+// A key that wasn't found, though one of these files may have it.
+pub data KeyInDoubt { unread: List<Problem>, reason: Text }
 
 // A key that no file has is surely a slip, and would put every row under "missing".
 pub fn refuse_unknown_keys(tree: io.Folder, listing: Listing, settings: Settings) {
-  var unknown = copy settings.layout.levels, opened = List<Str>()
+  var unknown = copy settings.layout.levels, opened = List<Str>(), faulty = List<Problem>()
   for path, _ in listing.files {
-    // A file that can't be read is reported later, when its rows are needed.
-    keyed_path = names.parse(path, settings.folder_keys) catch _ { continue }
+    keyed_path = names.parse(path, settings.folder_keys) catch e {
+      faulty.push(Problem { path, reason: "{e}" })
+      continue
+    }
 
-    // A damaged file's path still has its keys.
-    columns = DataFile.open(tree, path, settings).columns catch _ {
-      if is_damaged(tree, path) { List<Text>() } else { continue }
+    columns = match report.attempt(() => DataFile.open(tree, path, settings).columns) {
+      :done(found) => found
+      :failed(reason) => {
+        faulty.push(Problem { path, reason })
+
+        // A damaged file's path still has its keys.
+        if damage_to(tree, path) is none { continue }
+        List<Text>()
+      }
     }
 
     unknown.retain(level => {
       keyed_path.value_of(level.source) is none and not columns.has(level.source)
     })
 
+    // Any faulty files are then reported later, when their rows are needed.
     if unknown.is_empty() { return }
     opened.push(path)
   }
 
   // Damage can change a header, so it takes a sound file to show that a key is unknown.
-  if opened.any(path => not is_damaged(tree, path)) and unknown.first() is some(level) {
+  if opened.any(path => damage_to(tree, path) is none) and unknown.first() is some(level) {
     hint = if level.source is "month" | "year" {
       " (for a date's, write {level.source}:KEY)"
     } else {
       ""
     }
 
-    fail Refusal { reason: "no path or header has the key {level.source}{hint}" }
+    // As in a survey, a damaged file is reported as that, whatever else is wrong with it.
+    unread = listing.problems() + cores.map(faulty, file => {
+      Problem { path: file.path, reason: damage_to(tree, file.path) else file.reason }
+    })
+
+    if unread.is_empty() {
+      fail Refusal { reason: "no path or header has the key {level.source}{hint}" }
+    }
+
+    fail KeyInDoubt { unread, reason: "no other file has the key {level.source}{hint}" }
   }
 }
 
