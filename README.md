@@ -212,6 +212,12 @@ These start from a row's cells. Cutting a file into rows and cells, counting the
 them to the right piece and choosing a name that's free are only tested. So is which dates, paths and
 rows are refused.
 
+**Proved of the search for new readers:** if it finds none, then everyone but root who can read the
+file through the new folders can also enter each of the old ones, whatever they own and whichever
+groups they're in. That starts from each mode's three answers, for the owner, the group and others.
+Reading those from the right files and folders, making the search for every file, and reporting no
+file needlessly are only tested.
+
 **Proved of the commands.** Each works from a listing of a tree, which sorts its files into data,
 hidden, excluded and ones to report.
 
@@ -276,7 +282,11 @@ find rows and keys with the same code that placed them, so a mistake in that cod
   or a folder, or makes a new folder. All but the first also come between a killed `retire` and the
   next.
 - Reporting a late file whose originals go after it was included.
-- Carrying over modes, owners and groups, and holding back a file that would gain a reader.
+- Carrying over modes, owners and groups, and holding up just the steps that would lose an owner,
+  whoever runs each. On a real disk, root without its powers stands in for a member of the group.
+- Holding back a file just when it would gain a reader, before the switch or after, and that the
+  advice works. These work out the readers from the modes, and never try to read as another user.
+- The warnings about late files' keys, and naming the files that may have a key that wasn't found.
 - That each line of a tab-delimited file is a row by itself, unless `--quotes` is given.
 - Naming each folder whose ACL would be lost, following the ACLs that are carried over, and keeping
   TREE.reshape private. These check the modes and ACLs, and never try to read as another user.

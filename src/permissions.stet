@@ -135,6 +135,12 @@ fn Gate.admits(self, user: Int?, is_member: Bool) -> Bool {
 // Whether this user could pass all of `gates` and be stopped by `guard`. Anyone may be in any
 // group, and each group matters only to its own gates.
 fn could_be_stopped(user: Int?, gates: [Gate], guard: Gate) -> Bool {
+  claim every reader: Int, groups: Set<Int> {
+    if stands_for(user, reader, gates, guard) and is_stopped(reader, groups, gates, guard) {
+      result
+    }
+  }
+
   (gates.map(gate => gate.group) + [guard.group]).all(group => {
     [false, true].any(is_member => {
       gates.all(gate => gate.group != group or gate.admits(user, is_member))
@@ -158,16 +164,49 @@ pub Exposed is Shown {
   }
 }
 
+// Linux's rule, for a user who is in just these groups.
+spec fn Gate.lets_through(self, user: Int, groups: Set<Int>) -> Bool {
+  if user == @user { return @admits_owner }
+  if groups.has(@group) { @admits_group } else { @admits_others }
+}
+
+spec fn is_stopped(user: Int, groups: Set<Int>, gates: [Gate], guard: Gate) -> Bool {
+  (every gate in gates { gate.lets_through(user, groups) }) and not guard.lets_through(user, groups)
+}
+
+spec fn stands_for(user: Int?, reader: Int, gates: [Gate], guard: Gate) -> Bool {
+  user == some(reader)
+    or (user is none and reader != guard.user and every gate in gates { gate.user != reader })
+}
+
 // Looks for someone who could read the file by way of `new_folders`, and whom one of `old_folders`
 // keeps out.
 fn exposure(file: Gate, new_folders: [Gate], old_folders: [(Text, Gate)]) -> Exposed? {
+  // If it finds nobody, then no user but root gains the file, whichever groups they're in.
+  claim every user: Int, groups: Set<Int> {
+    if result is none
+        and user != 0
+        and file.lets_through(user, groups)
+        and (every gate in new_folders { gate.lets_through(user, groups) }) {
+      every folder in old_folders { folder.1.lets_through(user, groups) }
+    }
+  }
+
   gates = [file] + new_folders
 
   // The file's owner comes first, since restricting the file doesn't stop them.
   users = [some(file.user), none]
     + new_folders.map(gate => some(gate.user))
     + old_folders.map(((_, guard)) => some(guard.user))
-  for user in users {
+  prove every gate in gates { users.has(some(gate.user)) }
+  prove every folder in old_folders { users.has(some(folder.1.user)) }
+  prove users.has(none)
+  for at, user in users {
+    invariant every tried in users[..at] {
+      tried == some(root)
+        or every folder in old_folders { not could_be_stopped(tried, gates, folder.1) }
+    }
+
     if user == some(root) { continue }
     for (folder, guard) in old_folders {
       if could_be_stopped(user, gates, guard) {
