@@ -94,6 +94,17 @@ Excluded files stay in the old tree, and `retire` never deletes one, even with `
 names them, and removes nothing until you've moved or deleted them. You can move one into the new
 tree, before the switch or after.
 
+To move many at once, give `find` the same patterns. After a build with `--exclude 'README.md,*.json'`
+and the switch, this moves them to a private folder, each under its old path. Put a `\` before any `?`
+or `[` in a pattern, since `find` treats those as special too.
+
+    mkdir -m 700 sales-notes
+    find sales.reshape/standby ! -type d \( -name README.md -o -name '*.json' \) -exec sh -c '
+      for file; do
+        to=sales-notes/${file#*/standby/}
+        mkdir -p "${to%/*}" && mv -n "$file" "$to"
+      done' sh {} +
+
 ## Gzipped files
 
 A data file whose name ends in `.gz`, in lower case, is gzip, and every rule applies to its unpacked

@@ -85,5 +85,16 @@ expect_exit 1 retire notes --discard-hidden
 [ "$(grep -ac "it's excluded" err)" = 4 ]
 [ "$(find notes.reshape/standby ! -type d | wc -l)" = 5 ]
 
+# This is the README's way to move them all.
+mkdir -m 700 moved
+LC_ALL=C find notes.reshape/standby ! -type d \( -name '*.log' -o -name "$not_utf8" \) -exec sh -c '
+  for file; do
+    to=moved/${file#*/standby/}
+    mkdir -p "${to%/*}" && mv -n "$file" "$to"
+  done' sh {} +
+expect_exit 0 retire notes
+[ -p moved/k=x/pipe.log ]
+[ "$(find moved ! -type d | wc -l)" = 4 ]
+
 expect_exit 0 --help
 expect_text out usage
