@@ -8,7 +8,7 @@ import ./data_file { DataFile, Survey }
 import ./listing { Listing, Stamp }
 import ./names
 import ./permissions { Exposed, OwnerLost, Rights }
-import ./placement { Placement }
+import ./placement
 import ./report { Problem }
 import ./split
 import ./state { Record }
@@ -83,12 +83,6 @@ pub fn add(edit workspace: Workspace, sources: Map<Text, Stamp>) -> List<Problem
 
     match outcome {
       :failed(reason) => problems.push(Problem { path: job.source, reason })
-      :done(placed) if not can_add_folders and needs_folder(new_tree, placed) => problems.push(
-        Problem {
-          path: job.source,
-          reason: "it needs a new folder, which can't be given the top's owner and group, so run this as root",
-        }
-      )
       :done(placed) => {
         record = Record {
           serial: job.serial,
@@ -98,9 +92,7 @@ pub fn add(edit workspace: Workspace, sources: Map<Text, Stamp>) -> List<Problem
           is_provisional: workspace.is_switched,
         }
 
-        if workspace.is_switched
-            and report.attempt(() => require_not_exposed_late(workspace, job.source, record))
-              is :failed(reason) {
+        if obstacle_to(workspace, job.source, record, can_add_folders) is some(reason) {
           problems.push(Problem { path: job.source, reason })
           continue
         }
@@ -117,8 +109,20 @@ pub fn add(edit workspace: Workspace, sources: Map<Text, Stamp>) -> List<Problem
   problems
 }
 
-fn needs_folder(new_tree: io.Folder, placed: Placement) -> Bool {
-  placed.outputs.any(output => not new_tree.exists(names.folder_of(output.path)))
+// Returns why a file that has been staged and placed can't go in after all.
+fn obstacle_to(workspace: Workspace, source: Str, record: Record, can_add_folders: Bool) -> Text? {
+  claim never uses files except [files.read]
+
+  if not can_add_folders and record.placement.outputs.any(output => {
+    not workspace.new_tree().exists(names.folder_of(output.path))
+  }) {
+    return "it needs a new folder, which can't be given the top's owner and group, so run this as root"
+  }
+
+  if not workspace.is_switched { return none }
+  :failed(reason) =
+    report.attempt(() => require_not_exposed_late(workspace, source, record)) else return none
+  reason
 }
 
 // Fails if one of this late file's staged outputs would have a new reader in the live tree.
@@ -138,24 +142,35 @@ fn require_not_exposed_late(workspace: Workspace, source: Str, record: Record) {
 pub fn resume(edit workspace: Workspace) -> List<Text> {
   require workspace.is_switched
 
+  (safe, exposed) = left_in_staging(workspace)
+  if not exposed.is_empty() {
+    workspace.state.records.retain((source, _) => not exposed.has(source))
+    workspace.save()
+  }
+
+  publish(workspace)
+  safe
+}
+
+// Returns the recorded files that are still staged: those that can go in, and those that can't.
+fn left_in_staging(workspace: Workspace) -> (List<Text>, Set<Text>) {
+  claim never uses files except [files.read]
+
   staged = Set.of(workspace.staging().list_names())
-  var published = List<Text>(), exposed = List<Text>()
+  var safe = List<Text>(), exposed = Set<Text>()
   for source, record in workspace.state.records {
     pieces = record.placement.outputs.size
     waiting =
       List.filled_by(pieces, at => staged_name(record.serial, at)).count(name => staged.has(name))
     if waiting == 0 { continue }
     if waiting == pieces and has_become_exposed(workspace, source, record) {
-      exposed.push(source)
+      exposed.add(source)
     } else {
-      published.push(source)
+      safe.push(source)
     }
   }
 
-  for source in exposed { _ = workspace.state.records.swap_remove(source) }
-  if not exposed.is_empty() { workspace.save() }
-  publish(workspace)
-  published
+  (safe, exposed)
 }
 
 fn has_become_exposed(workspace: Workspace, source: Str, record: Record) -> Bool {
