@@ -194,6 +194,7 @@ fn has_become_exposed(workspace: Workspace, source: Str, record: Record) -> Bool
 // Moves the staged files that the state records into the new tree, and drops the others. Their
 // records have to be saved already.
 pub fn publish(workspace: Workspace) {
+  claim before io.Folder.remove(folder, _, _) { workspace.site.is_folder(folder, "staging") }
   claim before permissions.copy_to_folder(_, to) { workspace.site.is_in_work(to.name) }
 
   staging = workspace.staging()

@@ -221,6 +221,10 @@ fn put_back(workspace: Workspace) -> List<Problem> {
     workspace.site.is_folder(folder, "removing")
   }
 
+  claim before io.Folder.remove(folder, path, _) {
+    workspace.site.is_folder(folder, "removing") and new_tree.is_second_name(folder, path)
+  }
+
   old_tree = workspace.old_tree()
   removing = workspace.removing()
   left = Set.of(removing.list_names())
