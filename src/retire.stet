@@ -133,14 +133,7 @@ fn account_and_remove(
   }
 
   var reconciled = Map<Text, Reconciled>()
-  problems += late.include(edit workspace, listing, edit reconciled, drops_acls)
-  problems += trees.reconcile_rest(workspace.state, listing, edit reconciled)
-  prove reconcile.is_current(reconciled, listing)
-  prove if problems.is_empty() {
-    every path, _ in listing.files { reconciled.has(path) }
-  }
-
-  prove if problems.is_empty() { catch_up.is_all_reconciled(listing, reconciled) }
+  problems += include_and_reconcile(edit workspace, trees, listing, edit reconciled, drops_acls)
   problems += listing.problems()
 
   // A pattern may have matched data by mistake, and the old tree has the only copy.
@@ -173,6 +166,22 @@ fn account_and_remove(
   remove_files(workspace, reconciled)
   for path in listing.hidden { trees.old_tree.remove(path, durable: false) }
   put_back(workspace) + remove_folders(workspace)
+}
+
+// Returns the data files that aren't accounted for.
+fn include_and_reconcile(
+  edit workspace: Workspace,
+  trees: Trees,
+  listing: Listing,
+  edit reconciled: Map<Text, Reconciled>,
+  drops_acls: Bool,
+) -> List<Problem> {
+  require workspace.is_switched and reconciled.is_empty()
+  proved require listing.leaves_out(workspace.state.settings.exclusions)
+  claim if succeeds and result.is_empty() { catch_up.is_all_reconciled(listing, reconciled) }
+
+  left_out = late.include(edit workspace, listing, edit reconciled, drops_acls)
+  left_out + trees.reconcile_rest(workspace.state, listing, edit reconciled)
 }
 
 // A writer could replace a file between a look at it and its removal. So the files are first moved
