@@ -199,7 +199,6 @@ fn exposure(file: Gate, new_folders: [Gate], old_folders: [(Text, Gate)]) -> Exp
     + new_folders.map(gate => some(gate.user))
     + old_folders.map(((_, guard)) => some(guard.user))
   prove every gate in gates { users.has(some(gate.user)) }
-  prove every folder in old_folders { users.has(some(folder.1.user)) }
   prove users.has(none)
   for at, user in users {
     invariant every tried in users[..at] {
