@@ -5,6 +5,9 @@
   link keeps its own owner, and so holds nothing up. But that folder could lock the top's owner out,
   so the file is reported and kept. It takes a user who's neither root nor that owner, and who
   carries on after root has built or switched.
+- Should a `.gz` file whose header reads well, but which is damaged further on, keep a key from being
+  refused as a typing mistake? Damage could have changed its header. But finding out would unpack the
+  whole tree for every slip, so for now it counts no more than a faulty row does.
 
 ## Rules that must always hold
 1. Every row is in the new tree exactly once, byte for byte, under the keys that describe it.
@@ -54,8 +57,8 @@
 - A key that no file has in its path or header is refused as a typing mistake. But if some file's
   path or header is faulty or can't be read, each such file is named instead, with exit code 1,
   nothing on standard output and no build. That counts a symbolic link, a pipe and a file beneath a
-  folder that could be a `--from` value. It doesn't count a bad date, or a flaw or gzip damage that
-  reading the header doesn't meet. If no file at all is sound, they're just reported as usual.
+  folder that could be a `--from` value. It doesn't count a bad date or a faulty row. If no file at
+  all is sound, they're just reported as usual.
 - A blank line isn't a row, and is left out of a split file's pieces, unless the file has one column.
 - A file with no rows is linked, under "missing" for each key that its path lacks.
 - These are reported, and hold up the switch: a symbolic link or a pipe, text with a zero byte (as
