@@ -2676,7 +2676,7 @@ fn said_of_keys(result: CommandResult) -> List<Text> {
 test "late files get just the warnings that a plan of them alone would" (tree: ModelTree)
     with scenarios {
   with_switched_sales(() => {
-    write_file("alone/day=/region=/z.csv", "")
+    write_file("alone/day=2027-01-01/region=eu/z.csv", "")  // So that the plan knows both keys.
     for index, file in tree {
       folder = if file.in_path is some(region) { "region={region.spelling}/" } else { "" }
       rows = file.rows.map(region => "1{region.cell}\n").join("")
