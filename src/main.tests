@@ -89,6 +89,109 @@ test "the options say how the tree is read, and a taken name gets a number" with
   })
 }
 
+// Runs a command on a machine that has just these files.
+fn run_on(files: [(Str, [u8])], command: Str) -> CommandResult {
+  var result = CommandResult {}
+  scenarios.run(main, autostart: false, files: files, () => { result = run_command(command) })
+  result
+}
+
+test "an empty cell, a missing one and values that look like them get their own folders"
+    with scenarios {
+  text = "id,region\n1,\n2,\"\"\n3\n4,NULL\n5,__HIVE_DEFAULT_PARTITION__\n6,\"a/b,c\"\n"
+  expect run_on([("t/a.csv", text)], "plan t --by region") == CommandResult {
+    stdout: """
+      split a.csv
+        region=/a.csv (2 rows)
+        region=__HIVE_DEFAULT_PARTITION__/a.csv (1 row)
+        region=NULL/a.csv (1 row)
+        region=%5F_HIVE_DEFAULT_PARTITION__/a.csv (1 row)
+        region=a%2Fb%2Cc/a.csv (1 row)
+      6 rows in 5 folders
+      1 file: 0 linked, 1 split into 5 pieces
+      region is empty in 2 rows
+      region is missing in 1 row
+
+      """,
+  }
+}
+
+test "a key moves between a folder and the file's name, and overrules the rows" with scenarios {
+  path = "region=eu/month=2027-01/day=2027-01-05,a.csv"
+  expect run_on([("t/{path}", "id,region\n1,eu\n2,us\n")], "plan t --by day,region")
+    == CommandResult {
+      stdout: """
+        link {path}
+          day=2027-01-05/region=eu/month=2027-01,a.csv (2 rows)
+        2 rows in 1 folder
+        1 file: 1 linked, 0 split into 0 pieces
+
+        """,
+      stderr: "reshape: the path overrules a cell that disagrees with it in 1 row\n",
+    }
+}
+
+test "a date is taken as it's written, and one that doesn't exist is reported" with scenarios {
+  files: [(Str, [u8])] = [
+    ("t/a.csv", "id,ts\n1,2026-12-31T23:30:00-05:00\n2,2028-02-29 00:00\n3,2026-12-31\n"),
+    ("t/b.csv", "id,ts\n4,2027-01-05\n5,2027-02-29\n"),
+  ]
+  expect run_on(files, "plan t --by year:ts,day:ts") == CommandResult {
+    exit_code: 1,
+    stdout: """
+      split a.csv
+        year=2026/day=2026-12-31/a.csv (2 rows)
+        year=2028/day=2028-02-29/a.csv (1 row)
+      3 rows in 2 folders
+      1 file: 0 linked, 1 split into 2 pieces
+
+      """,
+    stderr: "reshape: b.csv: line 3: ts isn't a date such as 2027-01-31\n",
+  }
+
+  expect run_on(files, "plan t --by month")
+    == stopped(2, "no path or header has the key month (for a date's, write month:KEY)")
+}
+
+test "with --no-quotes, a quote is part of a value" with scenarios {
+  command = "plan t --by region --columns id,region --delimiter '|' --no-quotes"
+  expect run_on([("t/part", "\"1|eu\n2|\"us\"\n3|eu")], command) == CommandResult {
+    stdout: """
+      split part
+        region=eu/part (2 rows)
+        region=%22us%22/part (1 row)
+      3 rows in 2 folders
+      1 file: 0 linked, 1 split into 2 pieces
+
+      """,
+  }
+}
+
+test "a blank line is no row, and extra cells matter only if a key comes from the rows"
+    with scenarios {
+  files: [(Str, [u8])] = [
+    ("t/a.csv", "\u{feff}region,id\r\neu,1\r\n\r\neu,2\r\n"),
+    ("t/b.csv", "id,region\n"),
+    ("t/c.csv", "id,region\n3,000,eu\n"),
+    ("t/region=us/d.csv", "id\n4,000\n"),
+  ]
+  expect run_on(files, "plan t --by region") == CommandResult {
+    exit_code: 1,
+    stdout: """
+      link a.csv
+        region=eu/a.csv (2 rows)
+      link b.csv
+        region=__HIVE_DEFAULT_PARTITION__/b.csv (0 rows)
+      link region=us/d.csv
+        region=us/d.csv (1 row)
+      3 rows in 3 folders
+      3 files: 3 linked, 0 split into 0 pieces
+
+      """,
+    stderr: "reshape: c.csv: line 2: it has more cells than there are columns\n",
+  }
+}
+
 const stray_quotes = "region\tnote\neu\t\"big\nus\tx\nap\t12\"\n"
 
 const joined_lines =
@@ -202,6 +305,25 @@ test "a faulty header is named, and its file's key isn't called a slip" with sce
     expect run_command("plan t --by region")
       == CommandResult { exit_code: 1, stderr: "reshape: {path}: {reason}\n{no_other_has_region}" }
   })
+}
+
+test "a folder that could be a value puts a key in doubt" with scenarios {
+  files: [(Str, [u8])] = [("t/_other/b.csv", "id,region\n2,eu\n"), ("t/web/a.csv", "id\n1\n")]
+  reason =
+    "the folder _other may be a value, so rename it to shop=_other or move it out of the tree"
+  scenarios.run(main, autostart: false, files: files, () => {
+    expect run_command("plan t --from shop --by region") == CommandResult {
+      exit_code: 1,
+      stderr: "reshape: _other/b.csv: {reason}\n{no_other_has_region}",
+    }
+
+    expect run_command("status t") == CommandResult { stdout: "no reshape in progress\n" }
+  })
+}
+
+test "gzip damage beyond a readable header puts no key in doubt" with scenarios {
+  files: [(Str, [u8])] = [("t/a.gz", cut_short("id\n{"1\n".repeat(500_000)}")), ("t/b", "id\n2\n")]
+  expect run_on(files, "plan t --by k") == stopped(2, "no path or header has the key k")
 }
 
 test "no build begins while a key may be a slip" with scenarios {
