@@ -606,7 +606,7 @@ test "a switch is held up just when it would give a file a new reader" with scen
   // These are for the top, a folder and its file.
   audiences = [each(Audience.all), each(Audience.all), each(Audience.all)]
   groups = [0, each(0..2), each(0..3)]
-  with_writer(:rotate, () => {
+  with_small_sales(() => {
     paths: List<Text> = ["sales", "sales/{names.folder_of(split_source)}", "sales/{split_source}"]
     for at, path in paths { set_rights(path, audiences[at].mode, groups[at]) }
     _ = run_command(build_sales)
@@ -1514,7 +1514,7 @@ test "a second --exclude adds to the first" with scenarios {
 }
 
 test "a file that's renamed to an excluded name leaves the new tree" with scenarios {
-  with_writer(:rotate, () => {
+  with_small_sales(() => {
     expect run_command(build_without_notes).exit_code == 0
     on_disk(() => io.rename("sales/day=2027-02-01/c.csv", "sales/day=2027-02-01/c.json"))
     run_steps([:switch])
@@ -1554,7 +1554,7 @@ test "an excluded file that arrives at any moment holds up only retire, which ke
   set_time_limit(10m)
   step = each(Step.all)
   operation = each(1..=step.max_operations)
-  with_writer(:rotate, () => {
+  with_small_sales(() => {
     (path, old_inode) = ("day=2027-02-01/d.json", inode_of("sales"))
     commands: List<Text> = [build_without_notes, "switch sales", retire_all]
     for command in commands[..Int(step)] { expect run_command(command).exit_code == 0 }
@@ -1860,7 +1860,7 @@ test "the unswitched tree is no way around an ACL" with scenarios {
 test "nobody else can ever enter the unswitched tree, whoever owns the top" with scenarios {
   set_time_limit(10m)
   (step, operation) = (each(Step.build, :switch), each(1..=last_file_operation))
-  with_writer(:rotate, () => {
+  with_small_sales(() => {
     run_steps(Step.all[..Int(step)])
     set_rights("sales", 0o775, 50, 7)
     (_, was_safe) = sim.pause_at_file_operation(
@@ -2016,7 +2016,7 @@ test "an owner that changes at any moment before the exchange is kept or named" 
   (changed, carrier) =
     each(("", ""), ("/{split_source}", "/region=eu/month=2027-02/day=2027-02-01,c.csv"))
   operation = each(1..=Step.switch.max_operations)
-  with_writer(:rotate, () => {
+  with_small_sales(() => {
     run_steps([:build])
     (raced, was_changed) = sim.pause_at_file_operation(
       operation,
@@ -2240,7 +2240,7 @@ test "a top that's opened up at any moment of a switch gives nobody a private fi
 
 // Failures and races
 
-// `max_operations` is more than the file operations that the step takes in `with_writer`.
+// `max_operations` is more than the file operations that the step takes in `with_small_sales`.
 table Step | command: Str                        | max_operations: Int {
   build    | "build sales --by region,month:day" | 700
   switch   | "switch sales"                      | 400
@@ -2308,7 +2308,7 @@ test "whatever fails, a late file is included once" with scenarios {
 }
 
 test "whatever fails while twins trade places, a file's rows are there once" with scenarios {
-  with_writer(:rotate, () => {
+  with_small_sales(() => {
     text = files_in("sales")[split_source]
     run_steps([:build])
     on_disk(() => {
@@ -2446,20 +2446,20 @@ const draft_text = "id,region\n8,asia\n"
 
 fn Act.has_draft(self) -> Bool { self is :publish | :replace_split | :replace_linked }
 
-// A smaller tree takes fewer operations.
+// One file is linked and one is split, which takes fewer file operations than `with_sales`.
+fn with_small_sales(scene: fn()) {
+  files: [(Str, [u8])] = [
+    ("sales/{linked_source}", "id,region\n3,us\n"),
+    ("sales/{split_source}", "id,region\n4,eu\n5,\n"),
+  ]
+  scenarios.run(main, autostart: false, files: files, scene)
+}
+
 fn with_writer(act: Act, scene: fn()) {
-  scenarios.run(
-    main,
-    autostart: false,
-    files: [
-      ("sales/{linked_source}", "id,region\n3,us\n"),
-      ("sales/{split_source}", "id,region\n4,eu\n5,\n"),
-    ],
-    () => {
-      if act.has_draft() { write_file("sales/{draft}", draft_text) }
-      scene()
-    },
-  )
+  with_small_sales(() => {
+    if act.has_draft() { write_file("sales/{draft}", draft_text) }
+    scene()
+  })
 }
 
 // Acts in the old tree, wherever that is. Returns false if what it needs has already been retired.
@@ -2628,7 +2628,7 @@ test "a file that's gzipped at any moment is in the new tree once" with scenario
   set_time_limit(10m)
   (step, keeps_original) = (each(Step.all), each(false, true))
   operation = each(1..=step.max_operations)
-  with_writer(:rotate, () => {
+  with_small_sales(() => {
     (text, old_inode) = (files_in("sales")[split_source], inode_of("sales"))
     run_steps(Step.all[..Int(step)])
     (_, wrote) = sim.pause_at_file_operation(
@@ -2680,7 +2680,7 @@ test "a writer acts between a killed retire and the next" with scenarios {
 }
 
 test "rows that move in two steps are reported, or are in the live tree once" with scenarios {
-  with_writer(:copy_away, () => {
+  with_small_sales(() => {
     before = data_files_in_sales()
     run_steps([:build, :switch])
     source = each(linked_source, split_source)
