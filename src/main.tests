@@ -1553,25 +1553,18 @@ test "an excluded file that arrives at any moment holds up only retire, which ke
     with scenarios {
   set_time_limit(10m)
   step = each(Step.all)
-  operation = each(1..=step.max_operations)
   with_small_sales(() => {
     (path, old_inode) = ("day=2027-02-01/d.json", inode_of("sales"))
     commands: List<Text> = [build_without_notes, "switch sales", retire_all]
     for command in commands[..Int(step)] { expect run_command(command).exit_code == 0 }
-    (raced, wrote) = sim.pause_at_file_operation(
-      operation,
-      1m,
-      () => run_command(commands[Int(step)]),
-      _ => {
-        old_tree = if inode_of("sales") == old_inode { "sales" } else { standby }
-        if inode_of("{old_tree}/day=2027-02-01") is none { return false }
-        write_file("{old_tree}/{path}", draft_text)
-        true
-      },
-    )
+    (raced, wrote) = interrupt_at_each_moment(commands[Int(step)], () => {
+      old_tree = old_sales(old_inode)
+      if inode_of("{old_tree}/day=2027-02-01") is none { return false }
+      write_file("{old_tree}/{path}", draft_text)
+      true
+    })
 
-    if operation == step.max_operations { expect wrote is none }  // So none was left out.
-    if wrote != some(true) { return }
+    if not wrote { return }
     expect raced.exit_code == if step is :retire { 1 } else { 0 }
     if step is :build { run_steps([:switch]) }
     retired = run_command(retire_all)
@@ -1775,23 +1768,16 @@ test "an ACL that's set at any moment before the exchange is kept or named" with
   set_time_limit(10m)
   (folder, kind) =
     each(("sales", Acl.default), ("sales", Acl.access), ("sales/day=2027-01-06", Acl.access))
-  operation = each(1..=last_file_operation)
   with_acls(() => {
     on_disk(() => for day in ["01-05", "02-01"] { io.remove_tree("sales/day=2027-{day}") })
     run_steps([:build])
-    (raced, was_set) = sim.pause_at_file_operation(
-      operation,
-      1m,
-      () => run_command("switch sales"),
-      _ => {
-        if inode_of("sales/day=2027-01-06") is none { return false }
-        set_acl(folder, kind)
-        true
-      },
-    )
+    (raced, was_set) = interrupt_at_each_moment("switch sales", () => {
+      if inode_of("sales/day=2027-01-06") is none { return false }
+      set_acl(folder, kind)
+      true
+    })
 
-    if operation == last_file_operation { expect was_set is none }  // So none was left out.
-    if was_set != some(true) { return }
+    if not was_set { return }
     if folder == "sales" and kind is :access and raced.exit_code == 0 {
       expect has_acl_against("sales", 1234) and has_acl_against("sales/region=us", 1234)
       return
@@ -1859,21 +1845,15 @@ test "the unswitched tree is no way around an ACL" with scenarios {
 // An ACL can be set while no command is running, and can shut out the top's owner.
 test "nobody else can ever enter the unswitched tree, whoever owns the top" with scenarios {
   set_time_limit(10m)
-  (step, operation) = (each(Step.build, :switch), each(1..=last_file_operation))
+  step = each(Step.build, :switch)
   with_small_sales(() => {
     run_steps(Step.all[..Int(step)])
     set_rights("sales", 0o775, 50, 7)
-    (_, was_safe) = sim.pause_at_file_operation(
-      operation,
-      1m,
-      () => run_command(step.command),
-      _ => {
-        inode_of(standby) is none or inode_of("sales/{linked_source}") is none or is_work_private()
-      },
-    )
+    (_, was_safe) = pause_at_each_moment(step.command, _ => {
+      inode_of(standby) is none or inode_of("sales/{linked_source}") is none or is_work_private()
+    })
 
     expect was_safe != some(false)
-    if operation == last_file_operation { expect was_safe is none }  // So none was left out.
   })
 }
 
@@ -2015,23 +1995,15 @@ test "an owner that changes at any moment before the exchange is kept or named" 
   set_time_limit(10m)
   (changed, carrier) =
     each(("", ""), ("/{split_source}", "/region=eu/month=2027-02/day=2027-02-01,c.csv"))
-  operation = each(1..=Step.switch.max_operations)
   with_small_sales(() => {
     run_steps([:build])
-    (raced, was_changed) = sim.pause_at_file_operation(
-      operation,
-      1m,
-      () => run_command("switch sales"),
-      _ => {
-        if inode_of("sales/{split_source}") is none { return false }
-        set_rights("sales{changed}", rights_of("sales{changed}").0, 0, tree_owner)
-        true
-      },
-    )
+    (raced, was_changed) = interrupt_at_each_moment("switch sales", () => {
+      if inode_of("sales/{split_source}") is none { return false }
+      set_rights("sales{changed}", rights_of("sales{changed}").0, 0, tree_owner)
+      true
+    })
 
-    // So none was left out.
-    if operation == Step.switch.max_operations { expect was_changed is none }
-    if was_changed != some(true) { return }
+    if not was_changed { return }
     if raced.exit_code == 0 {
       expect owner_of("sales{carrier}") == tree_owner
     } else {
@@ -2196,16 +2168,8 @@ test "a late file is held back just when someone would gain it in the live tree 
 test "a late file isn't made public by a live tree that's opened up after a killed retire"
     with scenarios {
   set_time_limit(10m)
-  operation = each(1..=Step.retire.max_operations)
   with_late_payroll(0o700, () => {
-    (first, _) = sim.pause_at_file_operation(
-      operation,
-      1m,
-      () => run_command("retire s"),
-      caller => sim.kill(caller),
-    )
-
-    if operation == Step.retire.max_operations { expect first.exit_code == 0 }
+    _ = kill_at_each_moment("retire s")
     if inode_of("s/region=hr/pay.csv") is not none { return }
     for path, _ in owners_in("s") { set_rights(path, 0o755, 0) }
     result = run_command(each("switch s", "retire s"))
@@ -2216,39 +2180,59 @@ test "a late file isn't made public by a live tree that's opened up after a kill
 
 test "a top that's opened up at any moment of a switch gives nobody a private file" with scenarios {
   set_time_limit(10m)
-  operation = each(1..=Step.switch.max_operations)
   with_payroll(() => {
     set_rights("s", 0o700, 0)
     expect run_command("build s --by region").exit_code == 0
     old_inode = inode_of("s")
-    (_, was_opened) = sim.pause_at_file_operation(
-      operation,
-      1m,
-      () => run_command("switch s"),
-      _ => {
-        if inode_of("s") != old_inode { return false }
-        set_rights("s", 0o755, 0)
-        true
-      },
-    )
+    _ = interrupt_at_each_moment("switch s", () => {
+      if inode_of("s") != old_inode { return false }
+      set_rights("s", 0o755, 0)
+      true
+    })
 
-    // So none was left out.
-    if operation == Step.switch.max_operations { expect was_opened is none }
     expect readers_of(["s", "s/region=hr"], "s/region=hr/pay.csv").is_empty()
   })
 }
 
 // Failures and races
 
-// `max_operations` is more than the file operations that the step takes in `with_small_sales`.
+// `max_operations` is more than the file operations that the step takes on a tree of two files.
 table Step | command: Str                        | max_operations: Int {
   build    | "build sales --by region,month:day" | 700
-  switch   | "switch sales"                      | 400
+  switch   | "switch sales"                      | 600
   retire   | "retire sales"                      | 400
 }
 
 fn run_steps(steps: [Step]) {
   for step in steps { expect run_command(step.command).exit_code == 0 }
+}
+
+// Runs the test once for each file operation of a build, switch or retire, and calls `act` just
+// before that one. Its result is none in the runs where the command ended first.
+fn pause_at_each_moment<R>(command: Str, act: concurrent fn(Int) -> R) -> (CommandResult, R?) {
+  step = Step.from_name(command.cut(' ').0) else panic("{command} isn't a step")
+  operation = each(1..=step.max_operations)
+  (result, acted) = sim.pause_at_file_operation(operation, 1m, () => run_command(command), act)
+  if operation == step.max_operations { expect acted is none }  // So none was left out.
+  (result, acted)
+}
+
+// `act` returns false if it's too late for what it does. This returns whether it acted.
+fn interrupt_at_each_moment(command: Str, act: concurrent fn() -> Bool) -> (CommandResult, Bool) {
+  (result, acted) = pause_at_each_moment(command, _ => act())
+  (result, acted == some(true))
+}
+
+// In the runs where the command ends first, it has to succeed.
+fn kill_at_each_moment(command: Str) -> CommandResult {
+  (result, killed) = pause_at_each_moment(command, caller => sim.kill(caller))
+  if killed is none { expect result.exit_code == 0 }
+  result
+}
+
+// Returns where the old tree of sales is now, given its top's inode.
+fn old_sales(inode: Int?) -> Str {
+  if inode_of("sales") == inode { "sales" } else { standby }
 }
 
 // Tries a kill, a power cut and a failing disk at the step's file operations.
@@ -2368,33 +2352,25 @@ test "wherever the disk fills, the command that frees it works" with scenarios {
   })
 }
 
-const last_file_operation = 700
-
 // Has a writer that's working in the old tree save c.csv with one more row, or a new file with that
-// row, just before one of the step's file operations. The row has to be included or reported.
-fn check_writer_during(racing: Step, name: Str, operation: Int) {
+// row, just before each of the step's file operations. The row has to be included or reported.
+fn check_writer_during(racing: Step, name: Str) {
   with_sales(() => {
     // One file is enough, and takes fewer operations.
     on_disk(() => for day in ["05", "06"] { io.remove_tree("sales/day=2027-01-{day}") })
     path = "day=2027-02-01/{name}"
     text = "{files_in("sales").get(path) else "id,region\n"}8,asia\n"
     run_steps(Step.all[..Int(racing)])
-    (raced, wrote) = sim.pause_at_file_operation(
-      operation,
-      1m,
-      () => run_command(racing.command),
-      _ => {
-        main_host().edit_disk(disk => {
-          tree = if disk.is_folder("sales/day=2027-02-01") { "sales" } else { standby }
-          if not disk.is_folder("{tree}/day=2027-02-01") { return false }
-          disk.write_file("{tree}/{path}", text)
-          true
-        })
-      },
-    )
+    (raced, wrote) = interrupt_at_each_moment(racing.command, () => {
+      main_host().edit_disk(disk => {
+        tree = if disk.is_folder("sales/day=2027-02-01") { "sales" } else { standby }
+        if not disk.is_folder("{tree}/day=2027-02-01") { return false }
+        disk.write_file("{tree}/{path}", text)
+        true
+      })
+    })
 
-    if operation == last_file_operation { expect wrote is none }  // So no operation was left out.
-    if wrote != some(true) { return }
+    if not wrote { return }
     expect raced.exit_code is 0 | 1
     if raced.exit_code == 1 { expect raced.stderr.contains("reshape: {path}: ") }
     if racing is :build or raced.stdout.ends_with("not switched\n") { run_steps([:switch]) }
@@ -2417,12 +2393,12 @@ fn check_writer_during(racing: Step, name: Str, operation: Int) {
 
 test "a file that arrives at any moment is included or reported" with scenarios {
   set_time_limit(10m)
-  check_writer_during(each(Step.all), "d.csv", each(1..=last_file_operation))
+  check_writer_during(each(Step.all), "d.csv")
 }
 
 test "a file that changes at any moment is included or reported" with scenarios {
   set_time_limit(10m)
-  check_writer_during(each(Step.all), "c.csv", each(1..=last_file_operation))
+  check_writer_during(each(Step.all), "c.csv")
 }
 
 // What else a writer does. `path` is the file that then has to be included or reported.
@@ -2464,7 +2440,7 @@ fn with_writer(act: Act, scene: fn()) {
 
 // Acts in the old tree, wherever that is. Returns false if what it needs has already been retired.
 fn Act.carry_out(self, old_inode: Int?) -> Bool {
-  old_path = if inode_of("sales") == old_inode { "sales" } else { standby }
+  old_path = old_sales(old_inode)
   on_disk(() => {
     {
       tree = io.Folder.open_to_edit(".").subfolder(old_path)
@@ -2556,20 +2532,16 @@ fn data_files_in_sales() -> Map<Text, Text> {
   files
 }
 
-// Has the writer act just before one of the step's file operations.
-fn check_act_during(racing: Step, act: Act, operation: Int) {
+// Has the writer act just before each file operation of each step.
+fn check_at_every_moment(act: Act) {
+  racing = each(Step.all)
   with_writer(act, () => {
     (before, old_inode) = (data_files_in_sales(), inode_of("sales"))
     run_steps(Step.all[..Int(racing)])
-    (raced, acted) = sim.pause_at_file_operation(
-      operation,
-      1m,
-      () => run_command(if racing is :retire { retire_all } else { racing.command }),
-      _ => act.carry_out(old_inode),
-    )
+    command = if racing is :retire { retire_all } else { racing.command }
+    (raced, acted) = interrupt_at_each_moment(command, () => act.carry_out(old_inode))
 
-    if operation == racing.max_operations { expect acted is none }  // So none was left out.
-    if acted != some(true) { return }
+    if not acted { return }
     if raced.exit_code != 0 {
       after = act.applied_to(before)
       touched = (before.keys() + after.keys()).filter(path => before.get(path) != after.get(path))
@@ -2584,11 +2556,6 @@ fn check_act_during(racing: Step, act: Act, operation: Int) {
     is_addition = act is :publish | :new_folder
     check_outcome(act, before, racing is :retire or not (is_in_time or is_addition))
   })
-}
-
-fn check_at_every_moment(act: Act) {
-  step = each(Step.all)
-  check_act_during(step, act, each(1..=step.max_operations))
 }
 
 test "a writer renames a hidden file into place at any moment" with scenarios {
@@ -2627,25 +2594,18 @@ fn ids_in(tree: Str) -> List<Int> {
 test "a file that's gzipped at any moment is in the new tree once" with scenarios {
   set_time_limit(10m)
   (step, keeps_original) = (each(Step.all), each(false, true))
-  operation = each(1..=step.max_operations)
   with_small_sales(() => {
     (text, old_inode) = (files_in("sales")[split_source], inode_of("sales"))
     run_steps(Step.all[..Int(step)])
-    (_, wrote) = sim.pause_at_file_operation(
-      operation,
-      1m,
-      () => run_command(step.command),
-      _ => {
-        source = "{if inode_of("sales") == old_inode { "sales" } else { standby }}/{split_source}"
-        if inode_of(source) is none { return false }
-        write_gzipped("{source}.gz", text)
-        if not keeps_original { remove_file(source) }
-        true
-      },
-    )
+    (_, wrote) = interrupt_at_each_moment(step.command, () => {
+      source = "{old_sales(old_inode)}/{split_source}"
+      if inode_of(source) is none { return false }
+      write_gzipped("{source}.gz", text)
+      if not keeps_original { remove_file(source) }
+      true
+    })
 
-    if operation == step.max_operations { expect wrote is none }  // So none was left out.
-    if wrote != some(true) { return }
+    if not wrote { return }
     _ = run_command("switch sales")
     is_switched = inode_of("sales") != old_inode
     expect is_switched or keeps_original
@@ -2661,17 +2621,11 @@ test "a file that's gzipped at any moment is in the new tree once" with scenario
 
 test "a writer acts between a killed retire and the next" with scenarios {
   set_time_limit(10m)
-  (act, operation) = (each(Act.all), each(1..=Step.retire.max_operations))
+  act = each(Act.all)
   with_writer(act, () => {
     (before, old_inode) = (data_files_in_sales(), inode_of("sales"))
     run_steps([:build, :switch])
-    (first, _) = sim.pause_at_file_operation(
-      operation,
-      1m,
-      () => run_command(retire_all),
-      caller => sim.kill(caller),
-    )
-    if operation == Step.retire.max_operations { expect first.exit_code == 0 }
+    first = kill_at_each_moment(retire_all)
     has_begun_removing = before.any((path, _) => inode_of("{standby}/{path}") is none)
     if not act.carry_out(old_inode) { return }
     expect first.exit_code == 137
@@ -2819,17 +2773,9 @@ test "late files get just the warnings that a plan of them alone would" (tree: M
 test "a late file that a killed command didn't get in gets its warnings from the next"
     with scenarios {
   set_time_limit(10m)
-  operation = each(1..=Step.retire.max_operations)
   with_late_payroll(0o700, () => {
     write_file(late_payroll, "id,region\n2,us\n")
-    (first, _) = sim.pause_at_file_operation(
-      operation,
-      1m,
-      () => run_command("retire s"),
-      caller => sim.kill(caller),
-    )
-
-    if operation == Step.retire.max_operations { expect first.exit_code == 0 }
+    _ = kill_at_each_moment("retire s")
     if inode_of("s/region=hr/pay.csv") is not none { return }
     result = run_command(each("switch s", "retire s"))
     expect result.exit_code == 0 and result.stdout.count("included region=hr/pay.csv") == 1
