@@ -134,7 +134,7 @@ fn warn_of(problems: [Problem]) {
   for problem in problems { report.warn("{problem.path}: {problem.reason}") }
 }
 
-fn main() -> u8 {
+pub fn main() -> u8 {
   command = cli.read<Command>("reshape") catch e { return cli.report(e) }
   problems = run(command) catch e {
     match e {

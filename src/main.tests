@@ -1,36 +1,26 @@
-// These tests run the real main on a simulated machine.
+// The main job of each command. These tests run the real main on a simulated machine, and so do
+// those in tests/, which has a file for each other subject.
 import file_details
 import gzip
 import io
-import sim
 import system { OpenFile }
 import tasks
 import unix { FileControl, FileInfo }
 import server/scenarios { CommandResult, main_host, remove_file, run_command, write_file }
 import ./model { DrawnFile, DrawnRow, DrawnTree, Nesting }
-
-// One file has its region in its path, one has a single region in its rows, and one has several.
-const sales_files: [(Str, [u8])] = [
-  ("sales/day=2027-01-05/region=eu/a.csv", "id\n1\n2\n"),
-  ("sales/day=2027-01-06/b.csv", "id,region\n3,us\n"),
-  ("sales/day=2027-02-01/c.csv", "id,region\n4,eu\n5,\n6\n7,eu\n"),
-]
-
-fn with_sales(scene: fn()) {
-  scenarios.run(main, autostart: false, files: sales_files, scene)
+import ./tests/helpers {
+  cut_short, files_in, ids_in, inode_of, named_in, on_disk, owner_of, owners_in, rights_of, run_on,
+  set_rights, stopped, with_empty_disk, with_files, write_data, write_gzipped,
 }
-
-fn stopped(exit_code: Int, message: Str) -> CommandResult {
-  CommandResult { exit_code, stderr: "reshape: {message}\n" }
+import ./tests/samples {
+  draft_text, late_payroll, linked_source, old_sales, reshaped_sales, sales_files, sales_reconciled,
+  sales_summary, split_source, standby, switched, with_late_payroll, with_sales, with_small_sales,
+  with_switched_sales,
 }
-
-const sales_summary = """
-  7 rows in 5 folders
-  3 files: 2 linked, 1 split into 3 pieces
-  region is empty in 1 row
-  region is missing in 1 row
-
-  """
+import ./tests/steps {
+  Step, build_sales, interrupt_at_each_moment, kill_at_each_moment, pause_at_each_moment,
+  retire_all, run_steps,
+}
 
 test "plan shows what would be linked and split" with scenarios {
   with_sales(() => {
@@ -87,13 +77,6 @@ test "the options say how the tree is read, and a taken name gets a number" with
       stderr: "reshape: the path overrules a cell that disagrees with it in 1 row\n",
     }
   })
-}
-
-// Runs a command on a machine that has just these files.
-fn run_on(files: [(Str, [u8])], command: Str) -> CommandResult {
-  var result = CommandResult {}
-  scenarios.run(main, autostart: false, files: files, () => { result = run_command(command) })
-  result
 }
 
 test "an empty cell, a missing one and values that look like them get their own folders"
@@ -198,7 +181,7 @@ const joined_lines =
   "line 2: a quoted cell has a line break, so pass --no-quotes, or --quotes if that's meant"
 
 test "a tab-delimited file's lines are joined only with --quotes" with scenarios {
-  scenarios.run(main, autostart: false, () => {
+  with_empty_disk(() => {
     write_file("s/day=2027-01-05/a.tsv", stray_quotes)
     write_file("s/day=2027-01-05/b.tsv", "region\tnote\n\"us\"\t\"a\tb\"\n")
     write_file("s/day=2027-01-05/c.csv", "region,note\nus,\"two\nlines\"\n")
@@ -231,7 +214,7 @@ test "a tab-delimited file's lines are joined only with --quotes" with scenarios
 }
 
 test "a build remembers --quotes" with scenarios {
-  scenarios.run(main, autostart: false, files: [("s/a.tsv", stray_quotes)], () => {
+  with_files([("s/a.tsv", stray_quotes)], () => {
     expect run_command("build s --by region --quotes").exit_code == 0
     expect run_command("build s --by region").exit_code == 2
     for command in ["switch s", "retire s"] { expect run_command(command).exit_code == 0 }
@@ -240,7 +223,7 @@ test "a build remembers --quotes" with scenarios {
 }
 
 test "--delimiter tab joins no lines either" with scenarios {
-  scenarios.run(main, autostart: false, () => {
+  with_empty_disk(() => {
     write_file("s/a.txt", stray_quotes)
     write_file("s/b.txt", "region\tnote\neu\tx\n")
     expect run_command("plan s --by region --delimiter tab") == CommandResult {
@@ -271,7 +254,7 @@ test "mistakes on the command line are refused" with scenarios {
 const no_other_has_region = "reshape: no other file has the key region\n"
 
 test "a folder that needs --from is named, and its file's key isn't called a slip" with scenarios {
-  scenarios.run(main, autostart: false, () => {
+  with_empty_disk(() => {
     write_file("t/2027-01-05/region=eu/a.csv", "id\n1\n")
     write_file("t/README.md", "# Sales\n")
     reason = "the folder 2027-01-05 isn't KEY=VALUE, so name its key with --from"
@@ -300,7 +283,7 @@ test "a faulty header is named, and its file's key isn't called a slip" with sce
     ("day=2/b.csv", "id,region,region\n2,eu,eu\n", "it has two columns called region"),
   )
 
-  scenarios.run(main, autostart: false, files: [("t/day=1/a.csv", "id\n1\n")], () => {
+  with_files([("t/day=1/a.csv", "id\n1\n")], () => {
     write_file("t/{path}", text)
     expect run_command("plan t --by region")
       == CommandResult { exit_code: 1, stderr: "reshape: {path}: {reason}\n{no_other_has_region}" }
@@ -311,7 +294,7 @@ test "a folder that could be a value puts a key in doubt" with scenarios {
   files: [(Str, [u8])] = [("t/_other/b.csv", "id,region\n2,eu\n"), ("t/web/a.csv", "id\n1\n")]
   reason =
     "the folder _other may be a value, so rename it to shop=_other or move it out of the tree"
-  scenarios.run(main, autostart: false, files: files, () => {
+  with_files(files, () => {
     expect run_command("plan t --from shop --by region") == CommandResult {
       exit_code: 1,
       stderr: "reshape: _other/b.csv: {reason}\n{no_other_has_region}",
@@ -327,7 +310,7 @@ test "gzip damage beyond a readable header puts no key in doubt" with scenarios 
 }
 
 test "no build begins while a key may be a slip" with scenarios {
-  scenarios.run(main, autostart: false, files: [("t/day=1/a.csv", "id,region\n1,eu\n")], () => {
+  with_files([("t/day=1/a.csv", "id,region\n1,eu\n")], () => {
     write_file("t/day=2/b.csv.gz", "not gzip\n")
     expect run_command("build t --by regoin") == stopped(
       1,
@@ -338,7 +321,7 @@ test "no build begins while a key may be a slip" with scenarios {
 }
 
 test "a slip is still refused beside a faulty row, or a hidden or excluded file" with scenarios {
-  scenarios.run(main, autostart: false, () => {
+  with_empty_disk(() => {
     write_file("t/day=1/a.csv", "id,region\n1,eu\n")
     write_file("t/day=2/b.csv", "id,region\n2,eu\n3,\"us\n")
     expect run_command("plan t --by regoin") == stopped(2, "no path or header has the key regoin")
@@ -369,7 +352,7 @@ table Oddity    | path: Str      | text: Str       | hides_keys: Bool {
 
 test "a key is called a slip just when every path and header could be read" with scenarios {
   oddities = Set.of([each(Oddity.all), each(Oddity.all)]).keys()
-  scenarios.run(main, autostart: false, files: [("t/sound", "id\n1\n")], () => {
+  with_files([("t/sound", "id\n1\n")], () => {
     for oddity in oddities {
       path = "t/{oddity.path}"
       if oddity is :link {
@@ -401,37 +384,6 @@ test "a key is called a slip just when every path and header could be read" with
     }
   })
 }
-
-const build_sales = "build sales --by region,month:day"
-const sales_reconciled = "7 rows reconciled, in 3 of 3 files\n"
-const standby: Literal = "sales.reshape/standby"
-
-fn on_disk<R>(f: fn() -> R fails io.Error) -> R {
-  main_host().run_function(() => f() catch e { panic("{e}") })
-}
-
-// Returns the text of each file below a folder, unpacked if it's gzipped.
-fn files_in(folder: Str) -> Map<Text, Text> {
-  on_disk(() => {
-    tree = io.Folder.open_to_read(".").subfolder(folder)
-    files = tree.walk(enter: _ => true).filter(entry => entry.stat.kind is :file)
-    Map.of(files, file => {
-      if not file.name.ends_with(".gz") { return (file.name, tree.read_text(file.name)) }
-      text = gzip.decompress(tree.read(file.name)).into_text() catch _ { none }
-      (file.name, text else "damaged")
-    })
-  })
-}
-
-fn inode_of(path: Str) -> Int? { on_disk(() => io.Folder.open_to_read(".").stat(path)?.inode) }
-
-const reshaped_sales: Map<Text, Text> = Map.of_pairs([
-  ("region=eu/month=2027-01/day=2027-01-05,a.csv", "id\n1\n2\n"),
-  ("region=us/month=2027-01/day=2027-01-06,b.csv", "id,region\n3,us\n"),
-  ("region=eu/month=2027-02/day=2027-02-01,c.csv", "id,region\n4,eu\n7,eu\n"),
-  ("region=/month=2027-02/day=2027-02-01,c.csv", "id,region\n5,\n"),
-  ("region=__HIVE_DEFAULT_PARTITION__/month=2027-02/day=2027-02-01,c.csv", "id,region\n6\n"),
-])
 
 test "build links the files that fit whole, and splits the rest" with scenarios {
   with_sales(() => {
@@ -532,25 +484,6 @@ test "a file isn't exposed to its own group either" with scenarios {
   })
 }
 
-fn set_rights(path: Str, mode: Int, group: Int, user: Int = 0) {
-  on_disk(
-    () => file_details.set_metadata(
-      io.Folder.open_to_edit("."),
-      path,
-      mode,
-      user: user,
-      group: group,
-    )
-  )
-}
-
-// Returns the mode, the owner and the group.
-fn rights_of(path: Str) -> (Int, Int, Int) {
-  found = on_disk(() => file_details.metadata_in(io.Folder.open_to_read("."), path))
-  metadata = found else panic("{path} is missing")
-  (metadata.mode, metadata.user, metadata.group)
-}
-
 test "a file isn't exposed to someone who's in two groups" with scenarios {
   with_sales(() => {
     set_rights("sales", 0o750, 50)
@@ -573,7 +506,7 @@ test "permissions have the same effect whether they change before the build or a
     with scenarios {
   changed = each("", "/k=x", "/k=x/linked", "/split")
   (mode, user, group) = each((0o700, 0, 0), (0o775, 0, 0), (0o755, 7, 0), (0o755, 0, 50))
-  scenarios.run(main, autostart: false, () => {
+  with_empty_disk(() => {
     outcomes = ["before", "after"].map(tree => {
       write_file("{tree}/k=x/linked", "id\n1\n")
       write_file("{tree}/split", "k\nx\ny\n")
@@ -627,16 +560,6 @@ test "a top folder that's read-only is refused before anything is made" with sce
     on_disk(() => file_details.chmod("sales", 0o555))
     expect run_command(build_sales) == stopped(2, "/here/sales: its owner may not write in it")
     expect inode_of("sales.reshape") is none
-  })
-}
-
-const switched = "switched, and the old tree is in /here/{standby}\n"
-
-fn with_switched_sales(scene: fn()) {
-  with_sales(() => {
-    expect run_command(build_sales).exit_code == 0
-    expect run_command("switch sales").exit_code == 0
-    scene()
   })
 }
 
@@ -829,7 +752,7 @@ test "a bare folder for a missing key isn't discarded as hidden" with scenarios 
 const by_bare_folders = "--from day,region --by region,month:day"
 
 test "a folder that could be a value is reported, and isn't counted as hidden" with scenarios {
-  scenarios.run(main, autostart: false, () => {
+  with_empty_disk(() => {
     write_file("s/2027-01-05/eu/a.csv", "id\n1\n")
     write_file("s/2027-01-05/eu/_SUCCESS", "")
     for name in ["_other/b.csv", ".NET/c.csv"] { write_file("s/2027-01-05/{name}", "id\n2\n3\n") }
@@ -853,7 +776,7 @@ test "a folder that could be a value is reported, and isn't counted as hidden" w
 }
 
 test "_temporary, a hidden name and a deeper folder still hide a file" with scenarios {
-  scenarios.run(main, autostart: false, () => {
+  with_empty_disk(() => {
     write_file("s/2027-01-05/eu/a.csv", "id\n1\n")
     write_file("s/_temporary/0/b.csv", "id\n2\n3\n")
     write_file("s/2027-01-05/_other/_SUCCESS", "")
@@ -872,7 +795,7 @@ test "_temporary, a hidden name and a deeper folder still hide a file" with scen
 }
 
 test "a folder that could be a value is data once it's renamed" with scenarios {
-  scenarios.run(main, autostart: false, () => {
+  with_empty_disk(() => {
     write_file("s/2027-01-05/eu/a.csv", "id\n1\n")
     write_file("s/2027-01-05/_other/b.csv", "id\n2\n3\n")
     expect run_command("build s {by_bare_folders}").exit_code == 1
@@ -918,7 +841,7 @@ test "whatever a file's folders are called, it's discarded only if it can't be d
   is_hidden = name == "_b" or fates.has(:discarded)
   is_reported = not is_hidden and fates.has(:reported)
   path = "{folders[0].text}/{folders[1].text}/{name}"
-  scenarios.run(main, autostart: false, files: [("s/a", "id\n1\n")], () => {
+  with_files([("s/a", "id\n1\n")], () => {
     if not is_late { write_file("s/{path}", "id\n2\n") }
     _ = run_command("build s --by id {["", "--from x", "--from x,y"][named_depths]}")
     if is_late {
@@ -970,12 +893,8 @@ test "status says what's left to do" with scenarios {
   })
 }
 
-// Gzip
-
-fn write_gzipped(path: Str, text: Str) { write_file(path, gzip.compress(text)) }
-
 fn with_gzipped_sales(scene: fn()) {
-  scenarios.run(main, autostart: false, () => {
+  with_empty_disk(() => {
     for (path, text) in sales_files { write_file("{path}.gz", gzip.compress(text)) }
     scene()
   })
@@ -1016,7 +935,7 @@ const linked_eu = """
   """
 
 test "a .gz file that isn't gzip is reported, and the others go on" with scenarios {
-  scenarios.run(main, autostart: false, files: [("t/region=eu/a.csv", "id\n1\n")], () => {
+  with_files([("t/region=eu/a.csv", "id\n1\n")], () => {
     write_file("t/region=us/b.csv.gz", "id\n2\n3\n")
     expect run_command("plan t --by region") == CommandResult {
       exit_code: 1,
@@ -1027,7 +946,7 @@ test "a .gz file that isn't gzip is reported, and the others go on" with scenari
 }
 
 test "a .gz file with no bytes is reported, unless it's hidden" with scenarios {
-  scenarios.run(main, autostart: false, files: [("t/region=eu/a.csv", "id\n1\n")], () => {
+  with_files([("t/region=eu/a.csv", "id\n1\n")], () => {
     write_file("t/region=eu/_log.gz", "not data\n")
     write_file("t/region=eu/b.csv.gz", "")
     expect run_command("plan t --by region") == CommandResult {
@@ -1038,15 +957,8 @@ test "a .gz file with no bytes is reported, unless it's hidden" with scenarios {
   })
 }
 
-// Returns a gzip that has all of the text, and lacks only the last byte of its length.
-fn cut_short(text: Str) -> List<u8> {
-  var packed = gzip.compress(text)
-  _ = packed.pop()
-  packed
-}
-
 test "damage isn't taken for a typing mistake, and doesn't hide one" with scenarios {
-  scenarios.run(main, autostart: false, () => {
+  with_empty_disk(() => {
     command = each("plan", "build")
     write_file("t/a.gz", cut_short("regiom\neu\n"))
     expect run_command("{command} t --by region").stderr
@@ -1108,11 +1020,6 @@ test "a linked file that's damaged after the switch doesn't reconcile" with scen
   })
 }
 
-// Writes a file that's gzipped if its name says so.
-fn write_data(path: Str, text: Str) {
-  if path.ends_with(".gz") { write_gzipped(path, text) } else { write_file(path, text) }
-}
-
 test "a name is taken with or without .gz" with scenarios {
   (first, second, numbered) = each(
     ("a.csv", "a.csv.gz", "a~2.csv.gz"),
@@ -1121,7 +1028,7 @@ test "a name is taken with or without .gz" with scenarios {
     ("a.gz.gz", "a.gz", "a~2.gz"),
   )
 
-  scenarios.run(main, autostart: false, () => {
+  with_empty_disk(() => {
     write_data("t/{first}", "id,k\n1,x\n")
     write_data("t/k=x/{second}", "id\n2\n")
     expect run_command("plan t --by k").stdout.contains("\n  k=x/{numbered} (1 row)\n")
@@ -1150,7 +1057,7 @@ test "a name with no room for .gz can still be linked" with scenarios {
 }
 
 test "a gzipped twin is reported, whatever it holds" with scenarios {
-  scenarios.run(main, autostart: false, files: [("t/region=eu/a.csv", "id\n1\n")], () => {
+  with_files([("t/region=eu/a.csv", "id\n1\n")], () => {
     write_file("t/region=eu/a.csv.gz", each(copy "id\n1\n".bytes, gzip.compress("id\n2\n")))
     expect run_command("plan t --by region") == CommandResult {
       exit_code: 1,
@@ -1161,7 +1068,7 @@ test "a gzipped twin is reported, whatever it holds" with scenarios {
 }
 
 test "only data files in one folder are twins" with scenarios {
-  scenarios.run(main, autostart: false, () => {
+  with_empty_disk(() => {
     for path in ["a", "k=x/a.gz", "k=x.gz", "_b", "_b.gz", "c", "c.gz", "c.gz.gz"] {
       write_data("t/{path}", "k\nx\n")
     }
@@ -1227,7 +1134,7 @@ test "of two late twins, only the plain one is included" with scenarios {
 }
 
 test "--gzip adds .gz to pieces, and not to links" with scenarios {
-  scenarios.run(main, autostart: false, () => {
+  with_empty_disk(() => {
     write_file("t/day=2027-01-05/a.csv", "id,region\n1,eu\n2,us\n3,eu\n")
     write_file("t/day=2027-01-06/b.csv", "id,region\n4,eu\n")
     expect run_command("plan t --by region,month:day --gzip") == CommandResult {
@@ -1246,7 +1153,7 @@ test "--gzip adds .gz to pieces, and not to links" with scenarios {
 }
 
 test "--gzip adds .gz to any name" with scenarios {
-  scenarios.run(main, autostart: false, () => {
+  with_empty_disk(() => {
     write_file("t/a.tsv", "id\tregion\n1\teu\n2\tus\n")
     write_file("t/part", "id,region\n1,eu\n2,us\n3,eu\n")
     expect run_command("plan t --by region --gzip") == CommandResult {
@@ -1266,7 +1173,7 @@ test "--gzip adds .gz to any name" with scenarios {
 }
 
 test "--gzip numbers a taken name before its .gz" with scenarios {
-  scenarios.run(main, autostart: false, () => {
+  with_empty_disk(() => {
     write_file("t/kind=web/part.csv", "id,region\n1,eu\n2,us\n3,eu\n")
     write_file("t/part.csv", "region,kind\neu,web\neu,app\n")
     expect run_command("plan t --by region,kind --gzip") == CommandResult {
@@ -1286,7 +1193,7 @@ test "--gzip numbers a taken name before its .gz" with scenarios {
 }
 
 test "--gzip never makes twins of a piece and a link" with scenarios {
-  scenarios.run(main, autostart: false, () => {
+  with_empty_disk(() => {
     write_file("t/a.csv", "id,region\n1,eu\n2,us\n3,eu\n")
     write_file("t/region=eu/a.csv", "id\n4\n")
     write_file("t/region=us/z.csv", "id\n5\n")
@@ -1313,7 +1220,7 @@ test "--gzip never makes twins of a piece and a link" with scenarios {
 
 test "the .gz that --gzip adds counts toward the limit on a name" with scenarios {
   (fitting, too_long) = ("{"m".repeat(248)}.csv", "{"n".repeat(249)}.csv")
-  scenarios.run(main, autostart: false, () => {
+  with_empty_disk(() => {
     for name in [fitting, too_long] { write_file("t/{name}", "id,region\n1,eu\n2,us\n3,eu\n") }
     problem = "its new path would have a name that's too long: region=eu/{too_long}.gz"
     expect run_command("plan t --by region --gzip") == CommandResult {
@@ -1358,11 +1265,9 @@ test "a build remembers --gzip, for late files too" with scenarios {
   })
 }
 
-// Excluded files
-
 test "plan lists the excluded files, and a pattern that misses leaves its file as data"
     with scenarios {
-  scenarios.run(main, autostart: false, () => {
+  with_empty_disk(() => {
     write_file("t/README.md", "# Sales\n\nOne folder a day.\n")
     write_file("t/day=2027-01-05/_SUCCESS", "")
     write_file("t/day=2027-01-05/manifest.json", "\{\n\"rows\": 2\n}\n")
@@ -1392,7 +1297,7 @@ test "plan lists the excluded files, and a pattern that misses leaves its file a
 }
 
 test "only a star is special in a pattern" with scenarios {
-  scenarios.run(main, autostart: false, () => {
+  with_empty_disk(() => {
     for at, name in ["a.txt", "aba", "log.md"] {
       write_file("t/region=eu/{name}", "id\n{at + 1}\n")
     }
@@ -1419,7 +1324,7 @@ test "only a star is special in a pattern" with scenarios {
 }
 
 test "no folder is excluded, and a hidden file stays just hidden" with scenarios {
-  scenarios.run(main, autostart: false, () => {
+  with_empty_disk(() => {
     write_file("t/docs/schema.json", "\{\n\"id\": \"int\"\n}\n")
     write_file("t/format=x.json/_meta.json", "\{}\n")
     write_file("t/format=x.json/a.csv", "id\n1\n")
@@ -1439,7 +1344,7 @@ test "no folder is excluded, and a hidden file stays just hidden" with scenarios
 }
 
 test "an excluded file is no other file's twin" with scenarios {
-  scenarios.run(main, autostart: false, () => {
+  with_empty_disk(() => {
     write_file("t/region=eu/a.csv", "id\n1\n2\n")
     write_file("t/region=eu/a.csv.gz", "not gzip\n")
     expect run_command("plan t --by region --exclude '*.gz'") == CommandResult {
@@ -1461,7 +1366,7 @@ test "an excluded file is no other file's twin" with scenarios {
 }
 
 test "an excluded file doesn't show that a key exists" with scenarios {
-  scenarios.run(main, autostart: false, files: [("t/a.csv", "id\n1\n")], () => {
+  with_files([("t/a.csv", "id\n1\n")], () => {
     write_file("t/{each("", "region=eu/")}columns.txt", "region\nWhere it was sold\n")
     expect run_command("{each("plan", "build")} t --by region --exclude columns.txt")
       == stopped(2, "no path or header has the key region")
@@ -1469,7 +1374,7 @@ test "an excluded file doesn't show that a key exists" with scenarios {
 }
 
 test "an empty pattern, or one with a slash, is refused" with scenarios {
-  scenarios.run(main, autostart: false, files: [("t/a.csv", "id\n1\n")], () => {
+  with_files([("t/a.csv", "id\n1\n")], () => {
     refused = each("*.md,", "docs/*.md", "", ",a", "a,,b", "a,b/")
     result = run_command("{each("plan", "build")} t --by id --exclude '{refused}'")
     expect result.exit_code == 2 and result.stdout == "" and result.stderr.contains("--exclude")
@@ -1587,7 +1492,7 @@ test "an excluded file can be put in the new tree, before the switch or after" w
 }
 
 test "an excluded file in the new tree isn't replaced, and is no twin there either" with scenarios {
-  scenarios.run(main, autostart: false, files: [("t/z", "k\nz\n")], () => {
+  with_files([("t/z", "k\nz\n")], () => {
     expect run_command("build t --by k --gzip --exclude '*.gz'").exit_code == 0
     for name in ["a.gz", "b.gz"] { write_gzipped("t.reshape/standby/k=x/{name}", "notes\n") }
     write_file("t/a", "k\nx\n")
@@ -1605,7 +1510,7 @@ test "an excluded file in the new tree isn't replaced, and is no twin there eith
 }
 
 test "a piece whose new name matches a pattern is still data" with scenarios {
-  scenarios.run(main, autostart: false, files: [("t/a", "k\nx\ny\n")], () => {
+  with_files([("t/a", "k\nx\ny\n")], () => {
     expect run_command("build t --by k --gzip --exclude '*.gz'").exit_code == 0
     write_file("t/k=x/a", "id\n1\n")
     for command in ["switch t", "retire t"] { expect run_command(command).exit_code == 0 }
@@ -1613,8 +1518,6 @@ test "a piece whose new name matches a pattern is still data" with scenarios {
       == Map.of_pairs([("k=x/a.gz", "k\nx\n"), ("k=x/a~2", "id\n1\n"), ("k=y/a.gz", "k\ny\n")])
   })
 }
-
-// ACLs
 
 // The simulated disk stores only attributes that begin with `user.`, so this keeps ACLs as those.
 // Nothing enforces or inherits them. test/acls.py has real ones.
@@ -1689,11 +1592,6 @@ fn set_acl(path: Str, kind: Acl = :access, user: u32 = 1234) {
 fn has_acl_against(path: Str, user: u32) -> Bool {
   on_disk(() => FileInfo.get_attribute(handle_of(path), "user.{Acl.access.attribute}"))
     == :ok(acl_against(user))
-}
-
-// Returns the path that each line of standard error is about.
-fn named_in(result: CommandResult) -> List<Text> {
-  result.stderr.lines().map(line => copy line.trim_prefix("reshape: ").cut_text(": ").0)
 }
 
 test "a folder's ACL holds up the switch until it's dropped" with scenarios {
@@ -1866,8 +1764,6 @@ test "a work folder that was left open is closed by the next command" with scena
   })
 }
 
-// Owners
-
 const tree_owner = 1001
 const member = 1002
 const team = 50
@@ -1880,11 +1776,9 @@ fn run_as(user: Int, command: Str) -> CommandResult {
   result
 }
 
-fn owner_of(path: Str) -> Int { rights_of(path).1 }
-
 fn with_team_tree(scene: fn()) {
   files: [(Str, [u8])] = [("s/day=1/a.csv", "id,region\n1,eu\n2,us\n")]
-  scenarios.run(main, autostart: false, files: files, () => {
+  with_files(files, () => {
     for folder in ["s", "s/day=1"] { set_rights(folder, 0o770, team, tree_owner) }
     set_rights("s/day=1/a.csv", 0o640, team, tree_owner)
     scene()
@@ -1923,13 +1817,6 @@ test "the top's owner can link someone else's file, but can't split it" with sce
   })
 }
 
-// Returns the owners of a tree's top and of everything below it, by path.
-fn owners_in(tree: Str) -> Map<Text, Int> {
-  entries = on_disk(() => io.Folder.open_to_read(".").subfolder(tree).walk(enter: _ => true))
-  paths: List<Text> = [copy tree] + entries.map(entry => "{tree}/{entry.name}")
-  Map.of(paths, path => (copy path, owner_of(path)))
-}
-
 test "whoever runs each step, the owners are kept, and only a step that would lose one is held up"
     with scenarios {
   set_time_limit(10m)
@@ -1938,7 +1825,7 @@ test "whoever runs each step, the owners are kept, and only a step that would lo
     each(("x", false, false), ("z", false, true), ("x\ny", true, false), ("x\nz", true, true))
   (arrival, runners) = (each(Step.all), Step.all.map(_ => each(0, member)))
   file_needs_root = (is_split and file_owner != member) or (needs_folder and top_owner != member)
-  scenarios.run(main, autostart: false, () => {
+  with_empty_disk(() => {
     for key in ["x", "y"] { write_file("sales/k={key}/a", "id\n1\n") }
     for folder in ["", "/k=x", "/k=y"] { set_rights("sales{folder}", 0o775, team, top_owner) }
     _ = run_as(member, "build sales --by k")  // This lets both users into the work folder.
@@ -2013,11 +1900,9 @@ test "an owner that changes at any moment before the exchange is kept or named" 
   })
 }
 
-// Readers
-
 fn with_payroll(scene: fn()) {
   files: [(Str, [u8])] = [("s/region=eu/a.csv", "id\n1\n"), ("s/region=hr/pay.csv", "id\n2\n")]
-  scenarios.run(main, autostart: false, files: files, () => {
+  with_files(files, () => {
     set_rights("s/region=hr", 0o700, 0)
     scene()
   })
@@ -2078,7 +1963,7 @@ test "whoever owns what, a switch is held up just when someone would gain a file
   (top_mode, top_owner) = (each(0o755, 0o750, 0o700), each(0..2))
   (folder_mode, folder_owner) = (each(0o755, 0o750, 0o700, 0o075), each(0..3))
   (file_mode, file_owner, file_group) = (each(0o644, 0o640, 0o600, 0o044), each(0..3), each(0..2))
-  scenarios.run(main, autostart: false, files: [("s/k=x/a", "id\n1\n")], () => {
+  with_files([("s/k=x/a", "id\n1\n")], () => {
     main_host().edit_disk(disk => disk.ignores_modes = true)
     set_rights("s", top_mode, 0, top_owner)
     set_rights("s/k=x", folder_mode, 0, folder_owner)
@@ -2094,22 +1979,6 @@ test "whoever owns what, a switch is held up just when someone would gain a file
 
     expect run_command("switch s").exit_code == 0
     expect before.has_all(readers_of(["s", "s/k=x"], "s/k=x/a"))
-  })
-}
-
-const late_payroll = "s.reshape/standby/region=hr/pay.csv"
-
-fn with_late_payroll(top_mode: Int, scene: fn()) {
-  scenarios.run(main, autostart: false, files: [("s/region=eu/a.csv", "id\n1\n")], () => {
-    set_rights("s", top_mode, 0)
-    for command in ["build s --by region", "switch s"] {
-      expect run_command(command).exit_code == 0
-    }
-
-    write_file(late_payroll, "id\n2\n")
-    set_rights(late_payroll, 0o644, 0)
-    set_rights(names.folder_of(late_payroll), 0o700, 0)
-    scene()
   })
 }
 
@@ -2134,7 +2003,7 @@ test "a late file is held back just when someone would gain it in the live tree 
   (folder_mode, file_mode, file_owner) = (each(0o755, 0o750, 0o700), each(0o644, 0o600), each(0, 2))
   target = each(none, some((0o755, 0)), some((0o750, 0)), some((0o700, 0)), some((0o700, 1)))
   keys = each(["y"][..], ["z", "y"][..])
-  scenarios.run(main, autostart: false, files: [("s/k=z/j=1/a", "id\n1\n")], () => {
+  with_files([("s/k=z/j=1/a", "id\n1\n")], () => {
     for command in ["build s --by k,j", "switch s"] { expect run_command(command).exit_code == 0 }
     (folder, late) = ("s.reshape/standby/j=1", "s.reshape/standby/j=1/b")
     write_file(late, "k\n{keys.join("\n")}\n")
@@ -2192,47 +2061,6 @@ test "a top that's opened up at any moment of a switch gives nobody a private fi
 
     expect readers_of(["s", "s/region=hr"], "s/region=hr/pay.csv").is_empty()
   })
-}
-
-// Failures and races
-
-// `max_operations` is more than the file operations that the step takes on a tree of two files.
-table Step | command: Str                        | max_operations: Int {
-  build    | "build sales --by region,month:day" | 700
-  switch   | "switch sales"                      | 600
-  retire   | "retire sales"                      | 400
-}
-
-fn run_steps(steps: [Step]) {
-  for step in steps { expect run_command(step.command).exit_code == 0 }
-}
-
-// Runs the test once for each file operation of a build, switch or retire, and calls `act` just
-// before that one. Its result is none in the runs where the command ended first.
-fn pause_at_each_moment<R>(command: Str, act: concurrent fn(Int) -> R) -> (CommandResult, R?) {
-  step = Step.from_name(command.cut(' ').0) else panic("{command} isn't a step")
-  operation = each(1..=step.max_operations)
-  (result, acted) = sim.pause_at_file_operation(operation, 1m, () => run_command(command), act)
-  if operation == step.max_operations { expect acted is none }  // So none was left out.
-  (result, acted)
-}
-
-// `act` returns false if it's too late for what it does. This returns whether it acted.
-fn interrupt_at_each_moment(command: Str, act: concurrent fn() -> Bool) -> (CommandResult, Bool) {
-  (result, acted) = pause_at_each_moment(command, _ => act())
-  (result, acted == some(true))
-}
-
-// In the runs where the command ends first, it has to succeed.
-fn kill_at_each_moment(command: Str) -> CommandResult {
-  (result, killed) = pause_at_each_moment(command, caller => sim.kill(caller))
-  if killed is none { expect result.exit_code == 0 }
-  result
-}
-
-// Returns where the old tree of sales is now, given its top's inode.
-fn old_sales(inode: Int?) -> Str {
-  if inode_of("sales") == inode { "sales" } else { standby }
 }
 
 // Tries a kill, a power cut and a failing disk at the step's file operations.
@@ -2415,21 +2243,9 @@ table Act        | path: Str? {
   remove_folder  | none
 }
 
-const linked_source = "day=2027-01-06/b.csv"
-const split_source = "day=2027-02-01/c.csv"
 const draft = "day=2027-02-01/.draft"
-const draft_text = "id,region\n8,asia\n"
 
 fn Act.has_draft(self) -> Bool { self is :publish | :replace_split | :replace_linked }
-
-// One file is linked and one is split, which takes fewer file operations than `with_sales`.
-fn with_small_sales(scene: fn()) {
-  files: [(Str, [u8])] = [
-    ("sales/{linked_source}", "id,region\n3,us\n"),
-    ("sales/{split_source}", "id,region\n4,eu\n5,\n"),
-  ]
-  scenarios.run(main, autostart: false, files: files, scene)
-}
 
 fn with_writer(act: Act, scene: fn()) {
   with_small_sales(() => {
@@ -2501,8 +2317,6 @@ fn Act.applied_to(self, before: Map<Text, Text>) -> Map<Text, Text> {
   if self is :rotate | :copy_away { files[split_source] = draft_text }
   files
 }
-
-const retire_all = "retire sales --discard-hidden"
 
 // Finishes the reshape after an act. If that came too late for the switch, it may be reported and
 // left out. Otherwise the live tree has to have followed it. No row may be lost or doubled.
@@ -2581,14 +2395,6 @@ test "a writer copies a file's rows away and reuses it at any moment" with scena
 test "a writer removes a file or a folder at any moment" with scenarios {
   set_time_limit(10m)
   check_at_every_moment(each(Act.remove_file, :remove_folder))
-}
-
-// Returns the ids of the rows in a tree.
-fn ids_in(tree: Str) -> List<Int> {
-  files_in(tree)
-    .values()
-    .flat_map(text => { text.lines().filter_map(line => line.cut(',').0.to_int()) })
-    .sorted()
 }
 
 test "a file that's gzipped at any moment is in the new tree once" with scenarios {
@@ -2673,8 +2479,6 @@ test "two commands at once do no harm" (first: Step, abandons: Bool) with scenar
   })
 }
 
-// A model of the whole job
-
 // How a region is written in a cell and in a path.
 table Region   | cell: Str                     | spelling: Str {
   eu           | ",eu"                         | "eu"
@@ -2693,6 +2497,7 @@ table Day | date: Str    | month: Str {
 }
 
 data ModelFile { day: Day, in_path: Region?, rows: List<Region> }
+
 type ModelTree = List<ModelFile> where it.size <= 5
 
 // Returns the ids of the rows in each folder. Only a row's first line begins with its id.
@@ -2710,7 +2515,7 @@ fn ids_by_folder() -> Map<Text, List<Int>> {
 }
 
 test "there and back, each row is once under its keys" (tree: ModelTree) with scenarios {
-  scenarios.run(main, autostart: false, files: [("sales/day=/z.csv", "id,region\n")], () => {
+  with_files([("sales/day=/z.csv", "id,region\n")], () => {
     var there = Map<Text, List<Int>>(), back = Map<Text, List<Int>>(), whole = List<Int?>(), id = 0
     for index, file in tree {
       var text = "id,region\n", regions = Set<Text>()
@@ -2787,7 +2592,7 @@ test "a late file that a killed command didn't get in gets its warnings from the
 // Reshapes the tree by each nesting in turn. Each time, it has to have just the model's files, byte
 // for byte, and those that fit whole have to be links. Excluded files have to stay in the old one.
 fn check_against_model(tree: DrawnTree, nestings: [Nesting], exclusion: model.Exclusion? = none) {
-  scenarios.run(main, autostart: false, () => {
+  with_empty_disk(() => {
     var files = tree.written()
     for file in files { write_data("sales/{file.path}", file.text) }
 
