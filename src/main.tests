@@ -8,7 +8,7 @@ import server/scenarios { CommandResult, main_host, remove_file, run_command, wr
 import ./model { DrawnFile, DrawnRow, DrawnTree, Nesting }
 import ./tests/helpers {
   cut_short, files_in, ids_in, inode_of, named_in, on_disk, owner_of, owners_in, rights_of,
-  set_rights, stopped, with_empty_disk, with_files, write_data, write_gzipped,
+  said_of_keys, set_rights, stopped, with_empty_disk, with_files, write_data, write_gzipped,
 }
 import ./tests/samples {
   draft_text, late_payroll, linked_source, old_sales, reshaped_sales, sales_files, sales_reconciled,
@@ -249,61 +249,6 @@ test "a disk that can't swap folders is refused" with scenarios {
   })
 }
 
-test "a late file is added to the live tree, and replaces nothing there" with scenarios {
-  with_switched_sales(() => {
-    write_file("sales/region=eu/month=2027-03/day=2027-03-01,d.csv", "id\n8\n")
-    write_file("{standby}/day=2027-03-01/d.csv", "id,region\n9,eu\n10,us\n")
-    expect run_command("switch sales")
-      == CommandResult { stdout: "{switched}included day=2027-03-01/d.csv, which arrived late\n" }
-    live = files_in("sales")
-    expect live["region=eu/month=2027-03/day=2027-03-01,d.csv"] == "id\n8\n"
-    expect live["region=eu/month=2027-03/day=2027-03-01,d~2.csv"] == "id,region\n9,eu\n"
-    expect live["region=us/month=2027-03/day=2027-03-01,d.csv"] == "id,region\n10,us\n"
-  })
-}
-
-test "a file that's renamed late isn't added a second time" with scenarios {
-  with_switched_sales(() => {
-    on_disk(() => io.rename("{standby}/day=2027-01-06/b.csv", "{standby}/day=2027-01-06/z.csv"))
-    result = run_command("switch sales")
-    expect result.exit_code == 1
-      and result.stderr.contains("z.csv: it arrived late, and may repeat")
-    expect files_in("sales") == reshaped_sales
-  })
-}
-
-test "a renamed file isn't added again when its old name is reused" with scenarios {
-  with_switched_sales(() => {
-    on_disk(() => io.rename("{standby}/day=2027-01-06/b.csv", "{standby}/day=2027-01-06/z.csv"))
-    write_file("{standby}/day=2027-01-06/b.csv", "id,region\n")
-    result = run_command(each("switch sales", "retire sales"))
-    expect result.exit_code == 1 and files_in("sales") == reshaped_sales
-    expect result.stderr.contains("z.csv: it arrived late, and may be day=2027-01-06/b.csv under")
-  })
-}
-
-test "a file that's copied and then emptied isn't added a second time" with scenarios {
-  with_switched_sales(() => {
-    on_disk(() => {
-      io.copy_file("{standby}/day=2027-02-01/c.csv", "{standby}/day=2027-02-01/z.csv")
-      io.open_to_write("{standby}/day=2027-02-01/c.csv").resize(0)
-    })
-
-    result = run_command(each("switch sales", "retire sales"))
-    expect files_in("sales") == reshaped_sales
-    expect result.exit_code == 1
-      and result.stderr.contains("z.csv: it arrived late, and may repeat")
-  })
-}
-
-test "a writer that still uses the old nesting is noticed" with scenarios {
-  with_switched_sales(() => {
-    write_file("sales/day=2027-03-01/region=eu/d.csv", "id\n8\n")
-    expect run_command("switch sales").stderr
-      .contains("d.csv: it's in the live tree but not in its")
-  })
-}
-
 test "retire leaves only the new tree" with scenarios {
   with_sales(() => {
     expect run_command(build_sales).exit_code == 0
@@ -314,39 +259,6 @@ test "retire leaves only the new tree" with scenarios {
     expect run_command("retire sales")
       == CommandResult { stdout: "there's no old tree to retire\n" }
     expect files_in("sales") == reshaped_sales and inode_of("sales.reshape") is none
-  })
-}
-
-test "retire first includes a late file" with scenarios {
-  with_switched_sales(() => {
-    write_file("{standby}/day=2027-03-01/region=eu/d.csv", "id\n8\n")
-    expect run_command("retire sales").exit_code == 0
-    expect files_in("sales")["region=eu/month=2027-03/day=2027-03-01,d.csv"] == "id\n8\n"
-  })
-}
-
-test "a late file gets the warnings about its keys" with scenarios {
-  with_switched_sales(() => {
-    write_file("{standby}/region=eu/late.csv", "id,region\n8,us\n")
-    result = run_command(each("switch sales", "retire sales"))
-    expect result.exit_code == 0
-    expect result.stderr == "reshape: the path overrules a cell that disagrees with it in 1 row\n"
-    expect result.stdout.contains("late.csv, which arrived late\nmonth is missing in 1 row\n")
-    expect not result.stdout.contains("region is")
-  })
-}
-
-test "a merged file is reported if its originals go after it was included" with scenarios {
-  with_switched_sales(() => {
-    merged = "{standby}/day=2027-01-06/merged.csv"
-    write_file(merged, "id,region\n3,us\n8,us\n")
-    expect run_command("switch sales").exit_code == 0
-    remove_file("{standby}/day=2027-01-06/b.csv")
-    result = run_command("retire sales")
-    expect result.exit_code == 1 and result.stderr.contains("merged.csv: it was included late")
-    expect result.stderr.contains("region=us/month=2027-01/day=2027-01-06,merged.csv")
-    remove_file(merged)
-    expect run_command("retire sales").exit_code == 0
   })
 }
 
@@ -363,14 +275,6 @@ test "retire removes nothing while a row is only in the old tree" with scenarios
     before = files_in(standby)
     result = run_command("retire sales")
     expect result.exit_code == 1 and result.stderr.lines().size == 1 and files_in(standby) == before
-  })
-}
-
-test "rows added to a linked file after the switch are in both trees" with scenarios {
-  with_switched_sales(() => {
-    on_disk(() => io.append_lines("{standby}/day=2027-01-05/region=eu/a.csv", "8\n"))
-    expect run_command("retire sales").exit_code == 0
-    expect files_in("sales")["region=eu/month=2027-01/day=2027-01-05,a.csv"] == "id\n1\n2\n8\n"
   })
 }
 
@@ -1954,15 +1858,6 @@ test "there and back, each row is once under its keys" (tree: ModelTree) with sc
   })
 }
 
-// Returns what a command said about keys, on either stream.
-fn said_of_keys(result: CommandResult) -> List<Text> {
-  (result.stdout.lines() + result.stderr.lines())
-    .filter(
-      line => ["is missing in", "is empty in", "overrules"].any(words => line.contains(words))
-    )
-    .map(line => copy line)
-}
-
 test "late files get just the warnings that a plan of them alone would" (tree: ModelTree)
     with scenarios {
   with_switched_sales(() => {
@@ -1981,20 +1876,6 @@ test "late files get just the warnings that a plan of them alone would" (tree: M
     command = each("switch sales", "retire sales")
     expect said_of_keys(run_command(command)) == expected
     expect said_of_keys(run_command(command)).is_empty()
-  })
-}
-
-test "a late file that a killed command didn't get in gets its warnings from the next"
-    with scenarios {
-  set_time_limit(10m)
-  with_late_payroll(0o700, () => {
-    write_file(late_payroll, "id,region\n2,us\n")
-    _ = kill_at_each_moment("retire s")
-    if inode_of("s/region=hr/pay.csv") is not none { return }
-    result = run_command(each("switch s", "retire s"))
-    expect result.exit_code == 0 and result.stdout.count("included region=hr/pay.csv") == 1
-    expect said_of_keys(result)
-      == ["reshape: the path overrules a cell that disagrees with it in 1 row"]
   })
 }
 

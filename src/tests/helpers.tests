@@ -90,6 +90,15 @@ pub fn named_in(result: CommandResult) -> List<Text> {
   result.stderr.lines().map(line => copy line.trim_prefix("reshape: ").cut_text(": ").0)
 }
 
+// Returns what a command said about keys, on either stream.
+pub fn said_of_keys(result: CommandResult) -> List<Text> {
+  (result.stdout.lines() + result.stderr.lines())
+    .filter(
+      line => ["is missing in", "is empty in", "overrules"].any(words => line.contains(words))
+    )
+    .map(line => copy line)
+}
+
 // Runs a command on a machine that has just these files.
 pub fn run_on(files: [(Str, [u8])], command: Str) -> CommandResult {
   var result = CommandResult {}
