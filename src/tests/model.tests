@@ -1,5 +1,5 @@
-// A slow model of a whole reshape, which main.tests compares the program with. It's written from
-// README.md and NOTES.md, and calls none of the program's code.
+// A slow model of a whole reshape, which whole_job.tests compares the program with. It's written
+// from README.md and NOTES.md, and calls none of the program's code.
 
 const missing: Str = "__HIVE_DEFAULT_PARTITION__"
 
