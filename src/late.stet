@@ -63,62 +63,22 @@ pub fn include(
   var problems = hold_back_twins(edit arrived, workspace.state, listing)
   prove every path, _ in arrived { listing.files.has(path) }
   prove workspace.state.gains_no_twin(arrived)
-  gone = workspace.state.records.keys().filter(path => not listing.files.has(path))
-  if gone.first() is some(example) {
-    report.warn(
-      "the live tree keeps the rows of {report.count(gone.size, "file")} that a writer or an earlier retire took from the old tree, such as {example}"
-    )
 
-    // A writer may have renamed those files, or merged them into the new ones.
-    return problems
-      + provisional_files(workspace.state, listing)
-      + arrived.map((path, _) => Problem {
-        path,
-        reason: "it arrived late, and may repeat the rows of a file that has gone",
-      })
+  gone = gone_files(workspace.state, listing)
+  if not gone.is_empty() {
+    return problems + hold_back_for_gone(arrived, gone, workspace.state, listing)
   }
 
-  // A renamed file's old name can still be listed, if it's in use again or the listing saw both.
-  by_inode =
-    Map.of(workspace.state.records.entry_list(), entry => (entry.value.stamp.inode, entry.key))
-  var new_files = Map<Text, Stamp>()
-  for path, stamp in arrived {
-    invariant every kept, _ in new_files { arrived.has(kept) }
-    invariant if problems.is_empty() {
-      every done, _ in arrived { _rest.has(done) or new_files.has(done) }
-    }
+  problems += hold_back_renamed_or_guarded(edit arrived, workspace, drops_acls)
+  if arrived.is_empty() { return problems }
+  prove workspace.state.gains_no_twin(arrived)
 
-    if by_inode.get(stamp.inode) is some(earlier) {
-      problems.push(Problem {
-        path,
-        reason: "it arrived late, and may be {earlier} under a new name",
-      })
-    } else if not drops_acls
-        and acls.folders_above(workspace.old_tree(), [path]).first() is some(folder) {
-      problems.push(Problem {
-        path,
-        reason: "it arrived late, and would lose the ACL of {folder}, so pass --drop-folder-acls",
-      })
-    } else {
-      new_files[path] = stamp
-    }
+  if first_unreconciled(workspace, listing, edit reconciled) is some(earlier) {
+    return problems + hold_back_all(arrived, "may repeat the rows of {earlier}")
   }
 
-  if new_files.is_empty() { return problems }
-  prove workspace.state.gains_no_twin(new_files)
-
-  // A writer may have moved an earlier file's rows into the new ones, and kept its name.
-  _ = workspace.trees().reconcile_rest(workspace.state, listing, edit reconciled)
-  for earlier, _ in workspace.state.records {
-    if reconciled.has(earlier) { continue }
-    return problems + new_files.map((path, _) => Problem {
-      path,
-      reason: "it arrived late, and may repeat the rows of {earlier}",
-    })
-  }
-
-  problems += new_tree.add(edit workspace, new_files)
-  announce(workspace.state, new_files.keys().filter(path => workspace.state.records.has(path)))
+  problems += new_tree.add(edit workspace, arrived)
+  announce(workspace.state, arrived.keys().filter(path => workspace.state.records.has(path)))
   problems
 }
 
@@ -133,6 +93,38 @@ pub fn resume(edit workspace: Workspace) {
 fn announce(state: State, included: [Text]) {
   for path in included { report.say("included {path}, which arrived late") }
   placement.warn_of_keys(included.map(path => state.records[path].placement))
+}
+
+// Accepts the late files for good. This comes just before the old tree is removed, since a file
+// that's gone after that says nothing about them.
+pub fn confirm(edit workspace: Workspace) {
+  if not workspace.state.records.any((_, record) => record.is_provisional) { return }
+  for _, edit record in workspace.state.records { record.is_provisional = false }
+  workspace.save()
+}
+
+// A writer that still uses the old nesting now puts its files in the live tree. They're safe there,
+// but readers won't find them under their keys.
+pub fn warn_of_misplaced(workspace: Workspace) {
+  for path, _ in Listing.of(workspace.new_tree(), [], workspace.state.settings.exclusions).files {
+    if not workspace.state.settings.layout.fits(names.folder_of(path)) {
+      report.warn(
+        "{path}: it's in the live tree but not in its layout, which another reshape will mend"
+      )
+    }
+  }
+}
+
+// The reasons to hold a file back, in the order that they're tried
+
+fn held_back(path: Str, risk: Str) -> Problem {
+  Problem { path, reason: "it arrived late, and {risk}" }
+}
+
+fn hold_back_all(arrived: Map<Text, Stamp>, risk: Str) -> List<Problem> {
+  claim result.size == arrived.size
+
+  arrived.map((path, _) => held_back(path, risk))
 }
 
 // Takes out the files that have an included twin, or a plain one that's late too, and reports them.
@@ -158,14 +150,33 @@ fn hold_back_twins(
     included = names.twins_of(path).filter(twin => state.records.has(twin))
     twin: Text = included.first() else listing.plain_twin_of(path) else continue
     twins.add(path)
-    problems.push(Problem {
-      path,
-      reason: "it arrived late, and may be a gzipped or unpacked copy of {twin}",
-    })
+    problems.push(held_back(path, "may be a gzipped or unpacked copy of {twin}"))
   }
 
   arrived.retain((path, _) => not twins.has(path))
   problems
+}
+
+// Returns the included files that are no longer in the old tree.
+fn gone_files(state: State, listing: Listing) -> List<Text> {
+  state.records.keys().filter(path => not listing.files.has(path))
+}
+
+// A writer may have renamed the files that have gone, or merged them into any of the late ones.
+fn hold_back_for_gone(
+  arrived: Map<Text, Stamp>,
+  gone: [Text],
+  state: State,
+  listing: Listing,
+) -> List<Problem> {
+  require not gone.is_empty()
+
+  report.warn(
+    "the live tree keeps the rows of {report.count(gone.size, "file")} that a writer or an earlier retire took from the old tree, such as {gone[0]}"
+  )
+
+  provisional_files(state, listing)
+    + hold_back_all(arrived, "may repeat the rows of a file that has gone")
 }
 
 // A writer that merges files may remove the originals only after its new file has been included.
@@ -180,22 +191,55 @@ fn provisional_files(state: State, listing: Listing) -> List<Problem> {
   })
 }
 
-// Accepts the late files for good. This comes just before the old tree is removed, since a file
-// that's gone after that says nothing about them.
-pub fn confirm(edit workspace: Workspace) {
-  if not workspace.state.records.any((_, record) => record.is_provisional) { return }
-  for _, edit record in workspace.state.records { record.is_provisional = false }
-  workspace.save()
-}
+// Takes out the files that have either of the next two risks, and reports them in their own order.
+fn hold_back_renamed_or_guarded(
+  edit arrived: Map<Text, Stamp>,
+  workspace: Workspace,
+  drops_acls: Bool,
+) -> List<Problem> {
+  by_inode =
+    Map.of(workspace.state.records.entry_list(), entry => (entry.value.stamp.inode, entry.key))
+  var problems = List<Problem>(), kept = Map<Text, Stamp>()
+  for path, stamp in arrived {
+    invariant every passed, _ in kept { arrived.has(passed) }
+    invariant if problems.is_empty() {
+      every done, _ in arrived { _rest.has(done) or kept.has(done) }
+    }
 
-// A writer that still uses the old nesting now puts its files in the live tree. They're safe there,
-// but readers won't find them under their keys.
-pub fn warn_of_misplaced(workspace: Workspace) {
-  for path, _ in Listing.of(workspace.new_tree(), [], workspace.state.settings.exclusions).files {
-    if not workspace.state.settings.layout.fits(names.folder_of(path)) {
-      report.warn(
-        "{path}: it's in the live tree but not in its layout, which another reshape will mend"
-      )
+    if (risk_of_rename(stamp, by_inode) else risk_to_acl(workspace, path, drops_acls))
+        is some(risk) {
+      problems.push(held_back(path, risk))
+    } else {
+      kept[path] = stamp
     }
   }
+
+  arrived = kept
+  problems
+}
+
+// A renamed file's old name can still be listed, if it's in use again or the listing saw both.
+fn risk_of_rename(stamp: Stamp, included_by_inode: Map<Int, Text>) -> Text? {
+  "may be {try included_by_inode.get(stamp.inode)} under a new name"
+}
+
+fn risk_to_acl(workspace: Workspace, path: Text, drops_acls: Bool) -> Text? {
+  if drops_acls { return none }
+  folders = acls.folders_above(workspace.old_tree(), [path])
+  "would lose the ACL of {try folders.first()}, so pass --drop-folder-acls"
+}
+
+// Reconciles the included files, and returns the first that doesn't match. A writer may have moved
+// its rows into the late ones, and kept its name.
+fn first_unreconciled(
+  workspace: Workspace,
+  listing: Listing,
+  edit reconciled: Map<Text, Reconciled>,
+) -> Text? {
+  _ = workspace.trees().reconcile_rest(workspace.state, listing, edit reconciled)
+  for earlier, _ in workspace.state.records {
+    if not reconciled.has(earlier) { return earlier }
+  }
+
+  none
 }
