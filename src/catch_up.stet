@@ -42,8 +42,8 @@ pub fn run(edit workspace: Workspace, drops_acls: Bool) -> Progress {
     acls.were_none_in(result.listing)
   }
 
-  claim before new_tree.add(into, added) { into.state.gains_no_twin(added) }
-  claim before new_tree.add(into, added) { into.state.excludes_none_of(added) }
+  claim before new_tree.add(into, added, _) { into.state.gains_no_twin(added) }
+  claim before new_tree.add(into, added, _) { into.state.excludes_none_of(added) }
   claim before new_tree.publish(_) { Workspace.keep_private returned _ }
 
   workspace.keep_private()
@@ -63,7 +63,11 @@ pub fn run(edit workspace: Workspace, drops_acls: Bool) -> Progress {
     if not outdated.is_empty() { workspace.save() }
     for path in outdated { _ = reconciled.swap_remove(path) }
 
-    not_added = new_tree.add(edit workspace, workspace.state.unrecorded(listing))
+    not_added = new_tree.add(
+      edit workspace,
+      workspace.state.unrecorded(listing),
+      objection: (_, _, _) => none,
+    )
     mismatched = trees.reconcile_rest(workspace.state, listing, edit reconciled)
 
     // In this order, the new folders can't be opened up after the files have been looked at.

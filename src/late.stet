@@ -1,14 +1,17 @@
 // Files that reach the old tree too late for the switch: in the instant before it, or afterward
 // from a writer that still has one of its folders open. The new tree is live by then, so rows are
-// only ever added to it.
+// only ever added to it. Each rule that's just for these files is here.
+import file_details
+import io
 import ./acls
 import ./listing { Listing, Stamp }
 import ./names
 import ./new_tree
+import ./permissions { Exposed }
 import ./placement
 import ./reconcile { Reconciled, Trees }
 import ./report { Problem }
-import ./state { State }
+import ./state { Record, State }
 import ./workspace { Workspace }
 
 spec fn has_no_acl_above(path: Text) -> Bool {
@@ -35,27 +38,27 @@ pub fn include(
   }
 
   // A file that's in the live tree already isn't added again under another name.
-  claim before new_tree.add(_, added) {
+  claim before new_tree.add(_, added, _) {
     every path, record in (old workspace).state.records {
       listing.files.has(path) and every _, stamp in added { stamp.inode != record.stamp.inode }
     }
   }
 
   // Nor are rows that have left such a file.
-  claim before new_tree.add(_, _) {
+  claim before new_tree.add(_, _, _) {
     any Trees.reconcile_rest(_, _, _, checked) returned _ {
       every path, _ in (old workspace).state.records { checked.has(path) }
     }
   }
 
   // Nor is the twin of such a file, or of another that's being added.
-  claim before new_tree.add(into, added) { into.state.gains_no_twin(added) }
+  claim before new_tree.add(into, added, _) { into.state.gains_no_twin(added) }
 
   // Nor is an excluded file.
-  claim before new_tree.add(into, added) { into.state.excludes_none_of(added) }
+  claim before new_tree.add(into, added, _) { into.state.excludes_none_of(added) }
 
   // Nor is a file beneath a folder with an ACL, except on request.
-  claim before new_tree.add(_, added) {
+  claim before new_tree.add(_, added, _) {
     drops_acls or every path, _ in added { has_no_acl_above(path) }
   }
 
@@ -77,17 +80,46 @@ pub fn include(
     return problems + hold_back_all(arrived, "may repeat the rows of {earlier}")
   }
 
-  problems += new_tree.add(edit workspace, arrived)
+  problems += new_tree.add(edit workspace, arrived, objection: exposure_of)
   announce(workspace.state, arrived.keys().filter(path => workspace.state.records.has(path)))
   problems
 }
 
-// Finishes including the files that an earlier command was cut short on.
+// Finishes including the files that an earlier command was cut short on. The live tree may have
+// been opened up since, so one that would now be exposed is forgotten.
 pub fn resume(edit workspace: Workspace) {
   require workspace.is_switched
 
-  included = new_tree.resume(edit workspace)
-  announce(workspace.state, included)
+  (safe, exposed) = left_in_staging(workspace)
+  if not exposed.is_empty() {
+    workspace.state.records.retain((source, _) => not exposed.has(source))
+    workspace.save()
+  }
+
+  new_tree.publish(workspace)
+  announce(workspace.state, safe)
+}
+
+// Returns the recorded files that are still staged: those that can go in, and those that can't.
+fn left_in_staging(workspace: Workspace) -> (List<Text>, Set<Text>) {
+  claim never uses files except [files.read]
+
+  staged = Set.of(workspace.staging().list_names())
+  var safe = List<Text>(), exposed = Set<Text>()
+  for source, record in workspace.state.records {
+    pieces = record.placement.outputs.size
+    waiting = List
+      .filled_by(pieces, at => new_tree.staged_name(record.serial, at))
+      .count(name => staged.has(name))
+    if waiting == 0 { continue }
+    if waiting == pieces and has_become_exposed(workspace, source, record) {
+      exposed.add(source)
+    } else {
+      safe.push(source)
+    }
+  }
+
+  (safe, exposed)
 }
 
 fn announce(state: State, included: [Text]) {
@@ -242,4 +274,44 @@ fn first_unreconciled(
   }
 
   none
+}
+
+// This is asked last, since who could read a file depends on the live folders that it's bound for.
+fn exposure_of(workspace: Workspace, source: Str, record: Record) -> Text? {
+  claim never uses files except [files.read]
+
+  :failed(reason) =
+    report.attempt(() => require_staged_not_exposed(workspace, source, record)) else return none
+  reason
+}
+
+// The same question, for a file that an earlier command recorded and left in staging.
+fn has_become_exposed(workspace: Workspace, source: Str, record: Record) -> Bool {
+  // A power cut can leave a file both staged and live, and then it's too late.
+  if record.placement.outputs.any(output => workspace.new_tree().exists(output.path)) {
+    return false
+  }
+
+  require_staged_not_exposed(workspace, source, record) catch e {
+    match e {
+      Exposed(_) => return true
+
+      // If its old folder has gone, staging may have the only copy.
+      io.Error(error) => if error.reason is not :missing { fail error }
+    }
+  }
+
+  false
+}
+
+// Fails if one of this file's staged outputs would have a new reader in the live tree.
+fn require_staged_not_exposed(workspace: Workspace, source: Str, record: Record) {
+  old_tree = workspace.old_tree()
+  live_tree = workspace.new_tree()
+  staging = workspace.staging()
+  for index, output in record.placement.outputs {
+    name = new_tree.staged_name(record.serial, index)
+    staged = file_details.metadata_in(staging, name) else fail staging.error(name, :missing)
+    permissions.require_not_exposed_in(live_tree, output.path, staged, old_tree, source)
+  }
 }

@@ -7,7 +7,7 @@ import io
 import ./data_file { DataFile, Survey }
 import ./listing { Listing, Stamp }
 import ./names
-import ./permissions { Exposed, OwnerLost, Rights }
+import ./permissions { OwnerLost, Rights }
 import ./placement
 import ./report { Problem }
 import ./split
@@ -16,7 +16,7 @@ import ./workspace { Workspace }
 
 data Job { source: Text, stamp: Stamp, rights: Rights?, serial: Int }
 
-fn staged_name(serial: Int, output: Size) -> Text { "{serial}-{output}" }
+pub fn staged_name(serial: Int, output: Size) -> Text { "{serial}-{output}" }
 
 fn stage(workspace: Workspace, old_tree: io.Folder, staging: io.Folder, job: Job) -> Survey {
   claim before file_details.make_hard_link_in(folder, _, link) {
@@ -24,7 +24,11 @@ fn stage(workspace: Workspace, old_tree: io.Folder, staging: io.Folder, job: Job
   }
 
   listing.require_settled(old_tree, job.source, job.stamp)
+
+  // Until the switch, every new folder is like the top, so a file's new readers are known before
+  // it's read. Afterward they depend on where it lands, so `late` looks once it has been placed.
   if not workspace.is_switched { permissions.require_not_exposed(old_tree, job.source) }
+
   settings = workspace.state.settings
   survey = Survey.of(old_tree, job.source, settings)
   if survey.fits_whole() {
@@ -42,8 +46,13 @@ fn stage(workspace: Workspace, old_tree: io.Folder, staging: io.Folder, job: Job
   survey
 }
 
-// Adds these files, which have no records yet. Returns the ones that it couldn't add.
-pub fn add(edit workspace: Workspace, sources: Map<Text, Stamp>) -> List<Problem> {
+// Adds these files, which have no records yet. Returns the ones that it couldn't add. Once a file
+// has been staged and placed, `objection` may give a reason to leave it out.
+pub fn add(
+  edit workspace: Workspace,
+  sources: Map<Text, Stamp>,
+  objection: fn(Workspace, Str, Record) -> Text? fails io.Error,
+) -> List<Problem> {
   claim every path, _ in (old workspace).state.records { workspace.state.records.has(path) }
   claim if succeeds and result.is_empty() {
     every path, _ in sources { workspace.state.records.has(path) }
@@ -92,7 +101,9 @@ pub fn add(edit workspace: Workspace, sources: Map<Text, Stamp>) -> List<Problem
           is_provisional: workspace.is_switched,
         }
 
-        if obstacle_to(workspace, job.source, record, can_add_folders) is some(reason) {
+        obstacle = obstacle_to(workspace, record, can_add_folders)
+          else objection(workspace, job.source, record)
+        if obstacle is some(reason) {
           problems.push(Problem { path: job.source, reason })
           continue
         }
@@ -110,85 +121,16 @@ pub fn add(edit workspace: Workspace, sources: Map<Text, Stamp>) -> List<Problem
 }
 
 // Returns why a file that has been staged and placed can't go in after all.
-fn obstacle_to(workspace: Workspace, source: Str, record: Record, can_add_folders: Bool) -> Text? {
+fn obstacle_to(workspace: Workspace, record: Record, can_add_folders: Bool) -> Text? {
   claim never uses files except [files.read]
 
-  if not can_add_folders and record.placement.outputs.any(output => {
-    not workspace.new_tree().exists(names.folder_of(output.path))
+  if can_add_folders or record.placement.outputs.all(output => {
+    workspace.new_tree().exists(names.folder_of(output.path))
   }) {
-    return "it needs a new folder, which can't be given the top's owner and group, so run this as root"
+    return none
   }
 
-  if not workspace.is_switched { return none }
-  :failed(reason) =
-    report.attempt(() => require_not_exposed_late(workspace, source, record)) else return none
-  reason
-}
-
-// Fails if one of this late file's staged outputs would have a new reader in the live tree.
-fn require_not_exposed_late(workspace: Workspace, source: Str, record: Record) {
-  old_tree = workspace.old_tree()
-  live_tree = workspace.new_tree()
-  staging = workspace.staging()
-  for index, output in record.placement.outputs {
-    name = staged_name(record.serial, index)
-    staged = file_details.metadata_in(staging, name) else fail staging.error(name, :missing)
-    permissions.require_not_exposed_in(live_tree, output.path, staged, old_tree, source)
-  }
-}
-
-// Publishes the late files that an earlier command recorded and left in staging, and returns them.
-// The live tree may have been opened up since, so one that would now be exposed is forgotten.
-pub fn resume(edit workspace: Workspace) -> List<Text> {
-  require workspace.is_switched
-
-  (safe, exposed) = left_in_staging(workspace)
-  if not exposed.is_empty() {
-    workspace.state.records.retain((source, _) => not exposed.has(source))
-    workspace.save()
-  }
-
-  publish(workspace)
-  safe
-}
-
-// Returns the recorded files that are still staged: those that can go in, and those that can't.
-fn left_in_staging(workspace: Workspace) -> (List<Text>, Set<Text>) {
-  claim never uses files except [files.read]
-
-  staged = Set.of(workspace.staging().list_names())
-  var safe = List<Text>(), exposed = Set<Text>()
-  for source, record in workspace.state.records {
-    pieces = record.placement.outputs.size
-    waiting =
-      List.filled_by(pieces, at => staged_name(record.serial, at)).count(name => staged.has(name))
-    if waiting == 0 { continue }
-    if waiting == pieces and has_become_exposed(workspace, source, record) {
-      exposed.add(source)
-    } else {
-      safe.push(source)
-    }
-  }
-
-  (safe, exposed)
-}
-
-fn has_become_exposed(workspace: Workspace, source: Str, record: Record) -> Bool {
-  // A power cut can leave a file both staged and live, and then it's too late.
-  if record.placement.outputs.any(output => workspace.new_tree().exists(output.path)) {
-    return false
-  }
-
-  require_not_exposed_late(workspace, source, record) catch e {
-    match e {
-      Exposed(_) => return true
-
-      // If its old folder has gone, staging may have the only copy.
-      io.Error(error) => if error.reason is not :missing { fail error }
-    }
-  }
-
-  false
+  "it needs a new folder, which can't be given the top's owner and group, so run this as root"
 }
 
 // Moves the staged files that the state records into the new tree, and drops the others. Their
