@@ -3,8 +3,9 @@ import cores
 import io
 import ./acls
 import ./listing { Listing }
+import ./new_folders
 import ./new_tree
-import ./permissions { OwnerLost, Rights }
+import ./permissions { Rights }
 import ./placement
 import ./reconcile { Reconciled }
 import ./report { Problem }
@@ -71,7 +72,7 @@ pub fn run(edit workspace: Workspace, drops_acls: Bool) -> Progress {
     mismatched = trees.reconcile_rest(workspace.state, listing, edit reconciled)
 
     // In this order, the new folders can't be opened up after the files have been looked at.
-    new_tree.follow_top(edit workspace)
+    new_folders.follow_top(edit workspace)
     stale = files_with_new_permissions(workspace)
 
     earlier = replace(edit listing, trees.list_old().without_twins())
@@ -82,9 +83,8 @@ pub fn run(edit workspace: Workspace, drops_acls: Bool) -> Progress {
   top = workspace.site.shown(workspace.site.tree)
   if not drops_acls { problems += acls.at_risk(trees.old_tree, top, listing) }
 
-  user = workspace.site.top_rights().user
-  if workspace.state.top_rights?.user != some(user) {
-    problems.push(Problem { path: top, reason: "{OwnerLost { user }}" })
+  if new_folders.lost_owner(workspace) is some(lost) {
+    problems.push(Problem { path: top, reason: "{lost}" })
   }
 
   for path, proven in reconciled {

@@ -5,9 +5,10 @@ import cores
 import file_details
 import io
 import ./data_file { DataFile, Survey }
-import ./listing { Listing, Stamp }
+import ./listing { Stamp }
 import ./names
-import ./permissions { OwnerLost, Rights }
+import ./new_folders
+import ./permissions { Rights }
 import ./placement
 import ./report { Problem }
 import ./split
@@ -76,9 +77,8 @@ pub fn add(
     report.attempt(() => stage(workspace, old_tree, staging, job))
   })
 
-  // After the switch, others may have added files to the new tree.
   new_tree = workspace.new_tree()
-  can_add_folders = report.attempt(() => stage_folder(new_tree, staging)) is :done(_)
+  can_add_folders = new_folders.can_be_made(new_tree, staging)
   var taken = workspace.state.output_paths(), problems = List<Problem>()
   for index, job in jobs {
     invariant every path, _ in (old workspace).state.records { workspace.state.records.has(path) }
@@ -86,6 +86,7 @@ pub fn add(
       every done in jobs[..index] { workspace.state.records.has(done.source) }
     }
 
+    // After the switch, others may have added files to the new tree.
     outcome = placement.place(job.source, surveys[index], workspace.state.settings, taken, path => {
       new_tree.exists(path)
     })
@@ -140,7 +141,7 @@ pub fn publish(workspace: Workspace) {
   claim before permissions.copy_to_folder(_, to) { workspace.site.is_in_work(to.name) }
 
   staging = workspace.staging()
-  staging.remove_tree(staged_folder, durable: false)
+  staging.remove_tree(new_folders.staged_name, durable: false)
   staged = Set.of(staging.list_names())
   var moves = Map<Text, Text>()
   for _, record in workspace.state.records {
@@ -152,7 +153,7 @@ pub fn publish(workspace: Workspace) {
 
   // The folders have to be durable first, or a power cut could take one away with files in it.
   new_tree = workspace.new_tree()
-  for _, path in moves { make_folder(new_tree, names.folder_of(path), staging) }
+  for _, path in moves { new_folders.make(new_tree, names.folder_of(path), staging) }
   new_tree.sync_tree()
   staging.sync()
 
@@ -189,61 +190,6 @@ spec fn was_seen(folder: io.Folder, path: Str, inode: Int?) -> Bool {
   any io.Folder.stat(asked, name) returned stat {
     asked.name == folder.name and name == path and stat?.inode == inode
   }
-}
-
-const staged_folder = "folder"
-
-// A folder is staged too, so that it never appears with the wrong permissions.
-fn stage_folder(new_tree: io.Folder, staging: io.Folder) {
-  staging.make_folders(staged_folder, mode: 0o700, durable: false)
-  permissions.copy_to_folder(new_tree, staging.subfolder(staged_folder)) catch OwnerLost(_) {
-    fail new_tree.error("", :denied)
-  }
-}
-
-fn make_folder(new_tree: io.Folder, path: Str, staging: io.Folder) {
-  claim before io.Folder.make_folders(folder, _, _, _) { folder.name == staging.name }
-  claim before permissions.copy_to_folder(_, to) {
-    to.name == workspace.joined(staging.name, staged_folder)
-  }
-
-  claim before io.Folder.rename_new(folder, _, _, _, into) {
-    folder.name == staging.name and into is some(to) and to.name == new_tree.name
-  }
-
-  if path.is_empty() or new_tree.exists(path) { return }
-  make_folder(new_tree, names.folder_of(path), staging)
-  stage_folder(new_tree, staging)
-  staging.rename_new(staged_folder, path, durable: false, into: new_tree)
-}
-
-// Gives the new folders the old top's permissions again, if those have changed or the owner is
-// wrong. If the owner can't be kept, the state is left with no `top_rights`.
-pub fn follow_top(edit workspace: Workspace) {
-  require not workspace.is_switched
-
-  rights = workspace.site.top_rights()
-  new_owner = permissions.owner_of(workspace.site.home, workspace.new_path())
-  if workspace.state.top_rights == some(rights) and new_owner == some(rights.user) { return }
-
-  // If this is cut short, the new top may look right while the folders below it aren't.
-  workspace.state.top_rights = none
-  workspace.save()
-
-  top = workspace.old_tree()
-  new_tree = workspace.new_tree()
-  {
-    permissions.copy_to_folder(top, new_tree)
-    for folder in Listing.of(new_tree, []).folders {
-      permissions.copy_to_folder(top, new_tree.subfolder(folder))
-    }
-  } catch OwnerLost(_) {
-    return
-  }
-
-  new_tree.sync_tree()
-  workspace.state.top_rights = rights
-  workspace.save()
 }
 
 // Takes these files' rows out of the new tree, along with any folders that this empties. The state

@@ -42,9 +42,11 @@ pub OwnerLost is Shown {
   }
 }
 
+pub type Owner = kept | lost
+
 // The library's copy passes over an owner that this user may not set, and doesn't say so.
-fn require_same_owner(from: Metadata, to: Metadata) {
-  if to.user != from.user { fail OwnerLost { user: from.user } }
+fn Owner.after_copy(from: Metadata, to: Metadata) -> Owner {
+  if to.user == from.user { :kept } else { :lost }
 }
 
 // `from` is in the old tree, so this changes only `to`.
@@ -56,12 +58,17 @@ pub fn copy_to_file(from: io.File, to: io.File) {
   claim never uses files except [files.read, file_details.copy_permissions]
 
   is_copied = file_details.copy_permissions(from, to)
-  require_same_owner(file_details.metadata_of(from), file_details.metadata_of(to))
+  wanted = file_details.metadata_of(from)
+  if Owner.after_copy(wanted, file_details.metadata_of(to)) is :lost {
+    fail OwnerLost { user: wanted.user }
+  }
+
   if not is_copied { fail from.error(:denied) }
 }
 
-// The same, for a folder. If just the owner is lost, the rest has been copied.
-pub fn copy_to_folder(from: io.Folder, to: io.Folder) {
+// The same, for a folder. A piece can be made again, but a folder has to be mended where it is. So
+// a lost owner is an answer here and not a failure, and the rest is still copied if it can be.
+pub fn copy_to_folder(from: io.Folder, to: io.Folder) -> Owner {
   claim before file_details.copy_permissions<io.Folder, io.Folder>(_, changed, _) {
     changed.name == to.name
   }
@@ -84,8 +91,9 @@ pub fn copy_to_folder(from: io.Folder, to: io.Folder) {
 
   // That left out the set-group-ID and sticky bits.
   if is_copied { file_details.set_metadata(to, mode: wanted.mode) }
-  require_same_owner(wanted, file_details.metadata_of(to))
-  if not is_copied { fail from.error("", :denied) }
+  owner = Owner.after_copy(wanted, file_details.metadata_of(to))
+  if owner is :kept and not is_copied { fail from.error("", :denied) }
+  owner
 }
 
 // Shuts everyone but `user` out of the folder. With this mode, an ACL grants nothing either.

@@ -20,7 +20,7 @@ pub data State {
   settings: Settings,
   old_inode: Int,  // of the old tree's top folder
   new_inode: Int,
-  top_rights: Rights? = none,  // of the old top, when the new folders were all given them
+  top_rights: Rights? = none,  // of the old top, once every new folder has them, owner and all
   next_serial: Int = 0,
   records: Map<Text, Record> = Map(),  // by path in the old tree
 }

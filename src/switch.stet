@@ -5,7 +5,7 @@ import ./acls
 import ./catch_up
 import ./late
 import ./listing { Listing }
-import ./permissions { OwnerLost, Rights }
+import ./permissions { Rights }
 import ./reconcile { Reconciled }
 import ./report { Problem }
 import ./split
@@ -111,7 +111,8 @@ pub fn run(site: Site, drops_acls: Bool) -> List<Problem> {
     problems += owners_set_meanwhile(workspace)
 
     // The work folder now holds the old tree, which has its ACLs, and which writers may still need.
-    permissions.copy_to_folder(workspace.old_tree(), workspace.work()) catch OwnerLost(_) {}
+    // It's in neither tree, so it needn't keep the top's owner.
+    _ = permissions.copy_to_folder(workspace.old_tree(), workspace.work())
   }
 
   report.say("switched, and the old tree is in {site.shown(site.standby())}")

@@ -9,7 +9,7 @@ import file_trees
 import io
 import json
 import ./data_file { Settings }
-import ./permissions { OwnerLost, Rights }
+import ./permissions { Rights }
 import ./reconcile { Trees }
 import ./report { Refusal }
 import ./state { Phase, State }
@@ -183,16 +183,15 @@ pub fn Workspace.begin(site: Site, settings: Settings) -> Workspace {
     site.home.make_folders(folder, mode: 0o700)
   }
 
-  // The build can go on without the top's owner, and will report that.
   top = site.home.subfolder(site.tree)
-  permissions.copy_to_folder(top, site.home.subfolder(site.standby())) catch OwnerLost(_) {}
+  owner = permissions.copy_to_folder(top, site.home.subfolder(site.standby()))
   site.home.sync(site.standby())
 
   state = State {
     settings,
     old_inode: site.inode_of(site.tree),
     new_inode: site.inode_of(site.standby()),
-    top_rights,
+    top_rights: if owner is :kept { top_rights } else { none },
   }
 
   workspace = Workspace { site, state, is_switched: false, lock }
