@@ -7,7 +7,7 @@ import ./new_folders
 import ./new_tree
 import ./permissions { Rights }
 import ./placement
-import ./reconcile { Reconciled }
+import ./reconcile { Reconciled, Trees }
 import ./report { Problem }
 import ./state { Record, State }
 import ./workspace { Workspace }
@@ -50,6 +50,23 @@ pub fn run(edit workspace: Workspace, drops_acls: Bool) -> Progress {
   workspace.keep_private()
   new_tree.publish(workspace)
   trees = workspace.trees()
+  rounds = run_rounds(edit workspace, trees)
+  problems = reasons_not_to_switch(workspace, trees, rounds, drops_acls)
+  Progress { listing: take rounds.listing, reconciled: take rounds.reconciled, problems }
+}
+
+// How things stood after the last round.
+data Rounds {
+  listing: Listing,
+  reconciled: Map<Text, Reconciled>,
+  failed: List<Problem>,  // the files that it couldn't add, or that didn't reconcile
+  stale: List<Text>,      // the files whose permissions it found to have changed
+}
+
+// Adds and reconciles files until a round finds that nothing has changed.
+fn run_rounds(edit workspace: Workspace, trees: Trees) -> Rounds {
+  require not workspace.is_switched
+
   var listing = trees.list_old().without_twins(), reconciled = Map<Text, Reconciled>()
   var not_added = List<Problem>(), mismatched = List<Problem>(), stale = List<Text>()
   for _ in 0..max_rounds {
@@ -64,11 +81,8 @@ pub fn run(edit workspace: Workspace, drops_acls: Bool) -> Progress {
     if not outdated.is_empty() { workspace.save() }
     for path in outdated { _ = reconciled.swap_remove(path) }
 
-    not_added = new_tree.add(
-      edit workspace,
-      workspace.state.unrecorded(listing),
-      objection: (_, _, _) => none,
-    )
+    unrecorded = workspace.state.unrecorded(listing)
+    not_added = new_tree.add(edit workspace, unrecorded, objection: (_, _, _) => none)
     mismatched = trees.reconcile_rest(workspace.state, listing, edit reconciled)
 
     // In this order, the new folders can't be opened up after the files have been looked at.
@@ -79,22 +93,33 @@ pub fn run(edit workspace: Workspace, drops_acls: Bool) -> Progress {
     if listing.files == earlier.files and mismatched.is_empty() and stale.is_empty() { break }
   }
 
-  var problems = not_added + mismatched + listing.problems() + strangers(workspace)
+  Rounds { listing, reconciled, failed: not_added + mismatched, stale }
+}
+
+fn reasons_not_to_switch(
+  workspace: Workspace,
+  trees: Trees,
+  rounds: Rounds,
+  drops_acls: Bool,
+) -> List<Problem> {
+  var problems = rounds.failed + rounds.listing.problems() + strangers(workspace)
   top = workspace.site.shown(workspace.site.tree)
-  if not drops_acls { problems += acls.at_risk(trees.old_tree, top, listing) }
+  if not drops_acls {
+    problems += acls.at_risk(trees.old_tree, top, rounds.listing)
+  }
 
   if new_folders.lost_owner(workspace) is some(lost) {
     problems.push(Problem { path: top, reason: "{lost}" })
   }
 
-  for path, proven in reconciled {
+  for path, proven in rounds.reconciled {
     if report.attempt(() => trees.require_settled(path, proven)) is :failed(reason) {
       problems.push(Problem { path, reason })
     }
   }
 
   reported = Set.of(problems.map(problem => problem.path))
-  for path in Set.of(unreconciled(listing, reconciled) + stale) {
+  for path in Set.of(unreconciled(rounds.listing, rounds.reconciled) + rounds.stale) {
     if not reported.has(path) {
       problems.push(Problem {
         path,
@@ -103,7 +128,7 @@ pub fn run(edit workspace: Workspace, drops_acls: Bool) -> Progress {
     }
   }
 
-  Progress { listing, reconciled, problems }
+  problems
 }
 
 // Returns the recorded files whose own permissions have changed, whose pieces have another owner,
