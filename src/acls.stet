@@ -21,10 +21,9 @@ fn has_acl(folder: io.Folder, kinds: [Str]) -> Bool {
 pub fn folders_above(tree: io.Folder, files: [Text]) -> List<Text> {
   var folders = Set<Text>()
   for path in files {
-    var folder = names.folder_of(path)
-    while not folder.is_empty() and not folders.has(folder) {
+    for folder in names.folders_of(path) {
+      if folders.has(folder) { break }  // Those above it have been added too.
       folders.add(folder)
-      folder = names.folder_of(folder)
     }
   }
 

@@ -7,6 +7,7 @@ import ./new_folders
 import ./new_tree
 import ./permissions { Rights }
 import ./placement
+import ./readers
 import ./reconcile { Reconciled, Trees }
 import ./report { Problem }
 import ./state { Record, State }
@@ -141,7 +142,8 @@ fn files_with_new_permissions(workspace: Workspace) -> List<Text> {
       record = workspace.state.records[path]
       is_same = Rights.of(old_tree, path) == record.rights
         and report.attempt(() => has_kept_owner(new_tree, record)) is :done(true)
-        and report.attempt(() => permissions.require_not_exposed(old_tree, path)) is :done(_)
+        and report.attempt(() => readers.require_not_exposed_under_old_top(old_tree, path))
+          is :done(_)
       if is_same { none } else { some(copy path) }
     })
     .filter_map(path => path)

@@ -7,8 +7,8 @@ import ./acls
 import ./listing { Listing, Stamp }
 import ./names
 import ./new_tree
-import ./permissions { Exposed }
 import ./placement
+import ./readers { Exposed }
 import ./reconcile { Reconciled, Trees }
 import ./report { Problem }
 import ./state { Record, State }
@@ -312,6 +312,6 @@ fn require_staged_not_exposed(workspace: Workspace, source: Str, record: Record)
   for index, output in record.placement.outputs {
     name = new_tree.staged_name(record.serial, index)
     staged = file_details.metadata_in(staging, name) else fail staging.error(name, :missing)
-    permissions.require_not_exposed_in(live_tree, output.path, staged, old_tree, source)
+    readers.require_not_exposed_in_live_tree(live_tree, output.path, staged, old_tree, source)
   }
 }

@@ -10,6 +10,7 @@ import ./names
 import ./new_folders
 import ./permissions { Rights }
 import ./placement
+import ./readers
 import ./report { Problem }
 import ./split
 import ./state { Record }
@@ -28,7 +29,9 @@ fn stage(workspace: Workspace, old_tree: io.Folder, staging: io.Folder, job: Job
 
   // Until the switch, every new folder is like the top, so a file's new readers are known before
   // it's read. Afterward they depend on where it lands, so `late` looks once it has been placed.
-  if not workspace.is_switched { permissions.require_not_exposed(old_tree, job.source) }
+  if not workspace.is_switched {
+    readers.require_not_exposed_under_old_top(old_tree, job.source)
+  }
 
   settings = workspace.state.settings
   survey = Survey.of(old_tree, job.source, settings)
@@ -208,10 +211,8 @@ pub fn forget(edit workspace: Workspace, sources: [Text]) {
     record = workspace.state.records.swap_remove(source) else continue
     for output in record.placement.outputs {
       new_tree.remove(output.path, durable: false)
-      var folder = names.folder_of(output.path)
-      while not folder.is_empty() {
+      for folder in names.folders_of(output.path) {
         _ = new_tree.remove_folder_if_empty(folder, durable: false)
-        folder = names.folder_of(folder)
       }
     }
   }

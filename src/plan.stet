@@ -6,8 +6,8 @@ import ./contents
 import ./data_file { DataFile, Settings, Survey }
 import ./listing { Listing }
 import ./names
-import ./permissions
 import ./placement { Placement }
+import ./readers
 import ./report { Problem, Refusal }
 
 fn damage_to(tree: io.Folder, path: Str) -> Text? {
@@ -85,7 +85,7 @@ pub fn run(tree: io.Folder, settings: Settings) -> List<Problem> {
   var problems = listing.problems(), placements = List<Placement>(), taken = Set<Text>()
   surveys = cores.map(sources, source => {
     report.attempt(() => {
-      permissions.require_not_exposed(tree, source)
+      readers.require_not_exposed_under_old_top(tree, source)
       Survey.of(tree, source, settings)
     })
   })
