@@ -3,10 +3,10 @@ import file_details
 import io
 import ./catch_up
 import ./data_file { Settings }
+import ./key_search
 import ./listing { Listing }
 import ./new_tree
 import ./permissions
-import ./plan
 import ./report { Problem }
 import ./split
 import ./workspace { Site, Workspace }
@@ -15,7 +15,7 @@ fn open_or_begin(site: Site, settings: Settings) -> Workspace {
   workspace = Workspace.open(site) else {
     tree = site.home.subfolder(site.tree)
     listing = Listing.of(tree, settings.folder_keys, settings.exclusions)
-    plan.refuse_unknown_keys(tree, listing, settings)
+    key_search.require_all_found(tree, listing, settings)
     return Workspace.begin(site, settings)
   }
 

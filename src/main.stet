@@ -3,9 +3,10 @@ import cli
 import io
 import ./build
 import ./data_file { Settings }
+import ./key_search { KeyInDoubt }
 import ./layout { Layout }
 import ./names
-import ./plan { KeyInDoubt }
+import ./plan
 import ./report { Problem, Refusal }
 import ./retire
 import ./status
