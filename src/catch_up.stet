@@ -103,6 +103,10 @@ fn reasons_not_to_switch(
   rounds: Rounds,
   drops_acls: Bool,
 ) -> List<Problem> {
+  claim if succeeds and result.is_empty() {
+    is_all_reconciled(rounds.listing, rounds.reconciled) and rounds.listing.doubtful.is_empty()
+  }
+
   var problems = rounds.failed + rounds.listing.problems() + strangers(workspace)
   top = workspace.site.shown(workspace.site.tree)
   if not drops_acls {

@@ -202,6 +202,7 @@ fn hold_back_for_gone(
   listing: Listing,
 ) -> List<Problem> {
   require not gone.is_empty()
+  claim result.size >= arrived.size
 
   report.warn(
     "the live tree keeps the rows of {report.count(gone.size, "file")} that a writer or an earlier retire took from the old tree, such as {gone[0]}"
@@ -229,11 +230,16 @@ fn hold_back_renamed_or_guarded(
   workspace: Workspace,
   drops_acls: Bool,
 ) -> List<Problem> {
+  claim every path, stamp in arrived { (old arrived).get(path) == some(stamp) }
+  claim if succeeds and result.is_empty() {
+    every path, _ in old arrived { arrived.has(path) }
+  }
+
   by_inode =
     Map.of(workspace.state.records.entry_list(), entry => (entry.value.stamp.inode, entry.key))
   var problems = List<Problem>(), kept = Map<Text, Stamp>()
   for path, stamp in arrived {
-    invariant every passed, _ in kept { arrived.has(passed) }
+    invariant every passed, seen in kept { arrived.get(passed) == some(seen) }
     invariant if problems.is_empty() {
       every done, _ in arrived { _rest.has(done) or kept.has(done) }
     }
