@@ -224,7 +224,8 @@ fn provisional_files(state: State, listing: Listing) -> List<Problem> {
   })
 }
 
-// Takes out the files that have either of the next two risks, and reports them in their own order.
+// Takes out the files that have either of the two risks below. One loop asks about both, so that
+// the reports are in the order of the paths.
 fn hold_back_renamed_or_guarded(
   edit arrived: Map<Text, Stamp>,
   workspace: Workspace,
@@ -233,6 +234,10 @@ fn hold_back_renamed_or_guarded(
   claim every path, stamp in arrived { (old arrived).get(path) == some(stamp) }
   claim if succeeds and result.is_empty() {
     every path, _ in old arrived { arrived.has(path) }
+  }
+
+  claim if succeeds and not drops_acls {
+    every path, _ in arrived { has_no_acl_above(path) }
   }
 
   by_inode =
@@ -244,12 +249,8 @@ fn hold_back_renamed_or_guarded(
       every done, _ in arrived { _rest.has(done) or kept.has(done) }
     }
 
-    if (risk_of_rename(stamp, by_inode) else risk_to_acl(workspace, path, drops_acls))
-        is some(risk) {
-      problems.push(held_back(path, risk))
-    } else {
-      kept[path] = stamp
-    }
+    first_risk = risk_of_rename(stamp, by_inode) else risk_to_acl(workspace, path, drops_acls)
+    if first_risk is some(risk) { problems.push(held_back(path, risk)) } else { kept[path] = stamp }
   }
 
   arrived = kept

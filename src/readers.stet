@@ -104,8 +104,6 @@ fn exposure(file: Gate, new_folders: [Gate], old_folders: [(Text, Gate)]) -> Exp
   users = [some(file.user), none]
     + new_folders.map(gate => some(gate.user))
     + old_folders.map(((_, guard)) => some(guard.user))
-  prove every gate in gates { users.has(some(gate.user)) }
-  prove users.has(none)
   for at, user in users {
     invariant every tried in users[..at] {
       tried == some(root)
