@@ -24,7 +24,6 @@
 ## Other rules
 
 ### Keys and paths
-- If a path and a row disagree about a key, the path wins. Such rows are counted in a warning.
 - A row's key is missing if the file has no such column, or the row ends before it. An empty cell is
   empty, quoted or not. `NULL` and `\N` are plain values.
 - Values are compared byte for byte, and so are the names of keys and columns. Nothing is trimmed.
@@ -97,10 +96,9 @@
 - If a `switch` is killed just after the exchange, TREE.reshape stays private until it's retired.
 
 ### Writers and crashes
-- Before the switch, a file that's removed from the old tree leaves the new one too. After it, that
-  only gets a warning, and late files are then reported and no more are included, since they may be
-  the same rows under another name. Nor is a late file included if it has an included one's inode, or
-  while an included one doesn't reconcile.
+- A file that's removed from the old tree after the switch only gets a warning. Late files are then
+  reported and no more are included, since they may be the same rows under another name. Nor is a late
+  file included if it has an included one's inode, or while an included one doesn't reconcile.
 - Once a `retire` has removed a data file, the next one reports a late file and doesn't include it.
 - A build or a switch catches up five times at most, and then reports what's still changing.
 - A build that's killed keeps the files of its finished passes, and does the last pass again.

@@ -1,23 +1,33 @@
 # reshape
 
-Rebuilds a tree of delimited text files under a different nesting of keys, on Linux. A file whose
-rows all belong in one folder is hard-linked, and only the others are split. The new tree is built
-beside the old one, reconciled with it, and then exchanged with it in one step.
+reshape changes how a tree of CSV or other delimited text files is nested in folders. Say that your
+files are stored by day and then region, and you now want them by region and then month. reshape
+builds the new tree beside the old one, checks that it has every row exactly once, and then exchanges
+the two in one step. A file whose rows all belong in one new folder is hard-linked, so it takes no
+more space, and only the others are split. Other programs can go on writing while it builds.
 
-Build it with `stet release -o out/reshape`, and put out/ on your PATH.
+It runs on Linux. Read [Limits](#limits) before you use it on data that matters.
 
-## An example
+## Reshaping a tree
+
+Build the program from the top of this project, and put it on your PATH:
+
+    stet release -o out/reshape
+    export PATH="$PWD/out:$PATH"
+
+Then go to an empty folder, and make a small tree. The first file has its region in its path, and the
+second has a region in each row.
 
     mkdir -p sales/day=2027-01-05/region=eu sales/day=2027-01-06
     printf 'id\n1\n2\n' > sales/day=2027-01-05/region=eu/a.csv
     printf 'id,region\n3,us\n4,\n5\n' > sales/day=2027-01-06/b.csv
 
-    reshape plan sales --by region,month:day
-    reshape build sales --by region,month:day
-    reshape switch sales
-    reshape retire sales
+Ask what a new layout would look like. This changes nothing. `month:day` means the month of the date
+in the key `day`.
 
-`month:day` means the month of the date in the key `day`. The first command prints:
+    reshape plan sales --by region,month:day
+
+It prints each old file, and under it the new files that would hold its rows:
 
     link day=2027-01-05/region=eu/a.csv
       region=eu/month=2027-01/day=2027-01-05,a.csv (2 rows)
@@ -33,6 +43,35 @@ Build it with `stet release -o out/reshape`, and put out/ on your PATH.
 An empty key is `region=`, and a missing one has Hive's name for that. The day is no longer a
 folder, so it moves into the file's name, where a later `--by day,region` finds it again.
 
+Now build the new tree, switch to it, and remove the old one:
+
+    reshape build sales --by region,month:day
+    reshape switch sales
+    reshape retire sales
+
+The folder sales now has just the four new files that the plan showed. After a crash or a power cut,
+run the same command again. A command that meets a file it can't handle names it and exits with 1.
+
+## What's proved, and what's only tested
+
+The compiler proves these things for every input:
+
+- Two different values never share a folder's name, and nor do a missing value and an empty one.
+- A row's new path reads back as that row's keys, and keeps every key of its old path.
+- `plan` and `status` change no file. `build` changes nothing outside its own folder, TREE.reshape,
+  except that old files gain and lose links.
+- `switch` exchanges the trees only after every data file that it listed has been reconciled, which
+  means that its rows were read again and compared with those in the new tree.
+- `retire` removes a data file only if it has the inode, size and time of one that was reconciled.
+
+That every row ends up in the new tree exactly once isn't proved. Reconciling checks it on every run,
+and the tests compare whole reshapes with a separate model.
+
+Cutting files into rows and writing the pieces are only tested. So are recovering from crashes and
+disk errors, coping with writers, and keeping owners and permissions. The proofs about commands rest
+on a few tested things too, such as that a listing is fresh and that the comparison gets what was read.
+[Proofs and tests in full](#proofs-and-tests-in-full) gives the exact claims and what they rest on.
+
 ## Commands
 
 | Command | What it does |
@@ -44,9 +83,10 @@ folder, so it moves into the file's name, where a later `--by day,region` finds 
 | `abandon TREE` | Removes a new tree that hasn't been switched to, even if the disk is full. |
 | `status TREE` | Says how far the reshape has got. |
 
-After a crash or a power cut, run the same command again. The exit code is 0 for success, 1 if files
-need attention (each is named on standard error), 2 if the command is refused, and 3 for an error
-from the file system.
+A late file is one that reaches the old tree too late for the switch.
+
+The exit code is 0 for success, 1 if files need attention (each is named on standard error), 2 if the
+command is refused, and 3 for an error from the file system.
 
 A key that no path or header has is refused as a typing mistake. But if some file's path or header is
 faulty or can't be read, `plan` and `build` name each such file, say that no other has the key, and
@@ -56,7 +96,7 @@ exit with 1. No build begins, since it may still be a mistake.
 
 | Option | Meaning |
 |-|-|
-| `--by KEYS` | The new levels from the top down, each as `KEY`, `year:KEY`, `month:KEY` or `day:KEY`. A key is taken from the file's path, or else from its column of that name. |
+| `--by KEYS` | The new levels from the top down, each as `KEY`, `year:KEY`, `month:KEY` or `day:KEY`. A key is taken from the file's path, or else from its column of that name. If a row disagrees with its path, the path wins, and a warning counts such rows. |
 | `--from KEYS` | The keys of folders that hold only a value: `--from day,region` for 2027-01-05/eu/. |
 | `--delimiter CHAR` | One character, or `tab`. The default is a tab in .tsv and .tsv.gz files, and a comma in others. |
 | `--no-quotes` | Treats `"` as an ordinary character. |
@@ -68,7 +108,9 @@ exit with 1. No build begins, since it may still be a mistake.
 Where the delimiter is a tab, a file with a line break inside a quoted cell is reported, since two
 stray quotes would look the same. Choose `--no-quotes` or `--quotes`. The choice is for the whole
 tree and the whole reshape: to change it, abandon the build, and after the switch, carry such a file
-over by hand. Stray quotes still go unnoticed with other delimiters, or if both are on one line.
+over by hand.
+
+## Hidden files
 
 Names that begin with `.` or `_`, such as `_SUCCESS`, are hidden and stay in the old tree. Move them
 before you retire it, or pass `retire --discard-hidden`. That deletes whatever is in a hidden folder
@@ -109,7 +151,7 @@ or `[` in a pattern, since `find` treats those as special too.
 
 A data file whose name ends in `.gz`, in lower case, is gzip, and every rule applies to its unpacked
 text. Several members, as `cat` makes, are one text. It's unpacked a little at a time, and never to
-disk. Other formats, and gzip under another name, are reported for their zero bytes.
+disk.
 
 - **Damage.** A `.gz` file is reported if it has no bytes, isn't gzip, is cut short, has a wrong
   checksum or length, or has anything but zeros after its last member. None of its rows is placed or
@@ -124,10 +166,6 @@ disk. Other formats, and gzip under another name, are reported for their zero by
   an included one is reported and kept, whichever is gzipped. Check that the live tree has its rows,
   delete it, and retire again.
 
-A piece gets a new member for each 16 MiB of its source's text. That costs little unless one large
-file has very many pieces: with a million repetitive rows, 8 pieces took 0.9 times what `gzip` makes
-of them, 500 took 1.2 times, and 5,000 took 1.8 times.
-
 ## Who can reshape a tree
 
 Root can reshape any tree. Anyone else has to own the top and every file that's split, since only
@@ -137,8 +175,7 @@ though Linux usually lets you link someone else's file only if you may read and 
 If the owner of the top or of a split file can't be kept, `build` and `switch` name it and exit with
 1, and the trees aren't switched. `plan` doesn't look for that. Have root carry on, or abandon the
 build so that the owner can begin one. A late file is reported and kept if its pieces would lose
-their owner, or if it needs a new folder that can't be given to the top's. An owner that changes in
-the moment between the last look and the exchange is named afterward, with exit code 1.
+their owner, or if it needs a new folder that can't be given to the top's.
 
 ## Private files
 
@@ -152,10 +189,6 @@ A late file is judged by the live tree as it is then: its top, and those of the 
 that exist. If someone could read it there whom a lower folder of the old tree keeps out, it's
 reported and kept. The old top's mode doesn't count, so you can close off the old tree, and late
 files in ordinary folders are still included.
-
-**Only reading is compared, so a folder's protection against writing is lost.** A folder of 0555
-under a top of 0775 becomes 0775 with no warning, and the group can then delete or replace its files.
-A lower folder's owner, group and sticky bit aren't kept either. Set them again after the switch.
 
 ## ACLs
 
@@ -175,11 +208,6 @@ gets the top folder's permissions.
 Files keep their own ACLs, and every new folder gets the top's access ACL, so a later reshape names
 those folders. If the folder above TREE has a default ACL, they inherit that too.
 
-Only POSIX ACLs are looked for, and what they say isn't compared. So a user whom the top's or a
-file's ACL lets in, and only a lower folder's mode keeps out, can gain that file. A folder's ACL
-that's set in the moment between the last look and the exchange is lost, and is named afterward with
-exit code 1.
-
 ## Writers
 
 Writers can go on during a build. Move them to the new layout at the switch, which needs a moment
@@ -197,17 +225,70 @@ with no changes. Once the new tree is live, reshape only adds to it:
 - A file that's written to the live tree in the old layout gets a warning. Another reshape with the
   same `--by` puts it in its place.
 
-A copy of a file is new data, so the live tree has its rows twice. If the copy is made before the
-switch and its original goes after it, there's only a warning, since that looks just like deleting an
-expired file.
+## Limits
 
-The file system has to support hard links and exchanging two folders, as ext4, XFS and Btrfs do and
-NFS doesn't. Linux tells only a file's owner and root whether it's open for writing. For anyone
-else, a writer is noticed only when it changes the file's size or time.
+**Keys and rows**
 
-## What's proved, and what's tested
+- A bare `--from` folder with `=` in it is read as another key. With `--from day,campaign`, the files
+  in 2027-01-05/utm_source=mail/ have a `utm_source`, and their path gives them no `campaign`.
+- A file's name that only looks like a key is read as one, so all of `region=eu,us.csv` goes under
+  region=eu.
+- A file whose header says `Region` has no `region`, so its rows go under "missing". The key is
+  refused as a typing mistake only if no other file has it.
+- Later headers in files joined by `cat` are placed as rows, in a folder such as region=region.
+- A row that disagrees with its path is counted only for the keys that `--by` uses.
+- Two stray quotes can join lines or cells with no warning. That's caught only where the delimiter is
+  a tab, and the quotes are on different lines.
+- If one level replaces another's date, as in `--by month:day,day:ts`, `plan` can pass a file that
+  `build` then reports.
 
-**Proved of keys and paths,** for every input:
+**Who can read and write**
+
+- A private file's values become folder names that others can list.
+- Only reading is compared, so a folder's protection against writing is lost. A folder of 0555 under
+  a top of 0775 becomes 0775 with no warning, and the group can then delete or replace its files. A
+  lower folder's owner, group and sticky bit aren't kept either. Set them again after the switch.
+- Only POSIX ACLs are looked for, and what they say isn't compared. So a user whom the top's or a
+  file's ACL lets in, and only a lower folder's mode keeps out, can gain that file.
+- An owner or a folder's ACL that changes in the moment between the last look and the exchange is
+  lost. It's named afterward, with exit code 1.
+
+**Changes to the old tree**
+
+- Files removed from the old tree before the switch leave the new one with no warning, even all of
+  them.
+- A copy of a file is new data, so the live tree has its rows twice. If the copy is made before the
+  switch and its original goes after it, there's only a warning, since that looks just like deleting
+  an expired file.
+- Linux tells only a file's owner and root whether it's open for writing. For anyone else, a writer
+  is noticed only when it changes the file's size or time.
+- `gzip` skips a linked file until the old tree is retired, since the file has two names until then.
+
+**Disks, formats and memory**
+
+- The file system has to support hard links and exchanging two folders, as ext4, XFS and Btrfs do and
+  NFS doesn't. A mount inside the tree hasn't been tried.
+- A read-only old folder stops `retire` partway, and an unreadable hidden folder stops `plan` and
+  `build`. Both exit with 3, and can be run again once the mode is mended.
+- The only compression that's read is gzip in a `.gz` file. Other formats, and gzip under another
+  name, are reported for their zero bytes.
+- A gzipped piece gets a new member for each 16 MiB of its source's text. That costs little unless
+  one large file has very many pieces: with a million repetitive rows, 8 pieces took 0.9 times what
+  `gzip` makes of them, 500 took 1.2 times, and 5,000 took 1.8 times.
+- Memory grows with the number of files and with the longest row. A quote that's never closed makes
+  the rest of its file one row, which is held in memory until it's reported.
+
+## Timings
+
+- On four cores, splitting 2.3 GB (40 million rows) took 19 s and 96 MB of memory, and `switch` and
+  `retire` took 7 s each.
+- A gzipped file of 4.8 GB unpacked (75 million rows) was split in two in 99 s and 27 MB, on one
+  core, and `switch` and `retire` took about 42 s each.
+- Each `--exclude` pattern adds about 0.03 s to a listing of 100,000 files.
+
+## Proofs and tests in full
+
+**These are proved of keys and paths,** for every input:
 
 - A value reads back from its spelling, so two values never share one, and nor do missing and empty.
   No spelling has a `/`, `,` or `=` in it.
@@ -223,14 +304,14 @@ These start from a row's cells. Cutting a file into rows and cells, counting the
 them to the right piece and choosing a name that's free are only tested. So is which dates, paths and
 rows are refused.
 
-**Proved of the search for new readers:** if it finds none, then everyone but root who can read the
-file through the new folders can also enter each of the old ones, whatever they own and whichever
-groups they're in. That starts from each mode's three answers, for the owner, the group and others.
-Reading those from the right files and folders, making the search for every file, and reporting no
-file needlessly are only tested.
+**The search for new readers is proved to miss nobody.** If it finds none, then everyone but root who
+can read the file through the new folders can also enter each of the old ones, whatever they own and
+whichever groups they're in. That starts from each mode's three answers, for the owner, the group and
+others. Reading those from the right files and folders, making the search for every file, and
+reporting no file needlessly are only tested.
 
-**Proved of the commands.** Each works from a listing of a tree, which sorts its files into data,
-hidden, excluded and ones to report.
+**These are proved of the commands.** Each works from a listing of a tree, which sorts its files into
+data, hidden, excluded and ones to report.
 
 - `plan` and `status` change no file.
 - `build` and `abandon` change nothing outside TREE.reshape, even if they fail, except that old files
@@ -272,39 +353,35 @@ They also rest on these things, which are only tested:
 - A command can tell whether an earlier one has exchanged the trees.
 - A command succeeds when nothing is wrong.
 
-**Checked on every run:** `build`, `switch` and `retire` each reconcile. They read the files of both
-trees again, and compare each one's row counts and a 64-bit fingerprint of its header and rows. They
-find rows and keys with the same code that placed them, so a mistake in that code isn't caught.
+**The rows are checked on every run.** `build`, `switch` and `retire` each reconcile. They read the
+files of both trees again, and compare each one's row counts and a 64-bit fingerprint of its header
+and rows. They find rows and keys with the same code that placed them, so a mistake in that code isn't
+caught.
 
-**Only tested:**
+**The rest is only tested:**
 
-- The whole job, against a model that gives each new file's path and bytes, and says which are links.
-  It draws names that collide, dates and several keys in the rows, `--from`, `--columns`, tabs, CRLF,
-  byte-order marks, blank lines, a last row with no line ending, gzipped files, `--gzip` and
+- The whole job is compared with a model that gives each new file's path and bytes, and says which are
+  links. It draws names that collide, dates and several keys in the rows, `--from`, `--columns`, tabs,
+  CRLF, byte-order marks, blank lines, a last row with no line ending, gzipped files, `--gzip` and
   `--exclude`. awk checks two million rows.
-- That an excluded file never holds up the switch, or changes where another file is placed, and
-  what's printed about excluded files.
-- That gzipped pieces unpack to the right bytes. The real `gzip` checks a year of files, and that
-  their pieces are within a quarter of its own size.
-- Reporting damaged gzip and twins, and a job that gzips a file before any file operation.
-- Recovery from kills, power cuts and disk errors, freeing a full disk, and two commands at once.
-- A writer that acts once, before any file operation of `build`, `switch` or `retire`. It saves a
-  file, renames a hidden one into place, moves one, rotates one by renaming or copying, removes a file
-  or a folder, or makes a new folder. All but the first also come between a killed `retire` and the
-  next.
-- Reporting a late file whose originals go after it was included.
-- Carrying over modes, owners and groups, and holding up just the steps that would lose an owner,
+- An excluded file never holds up the switch or changes where another file is placed, and the right
+  things are printed about it.
+- Gzipped pieces unpack to the right bytes. The real `gzip` checks a year of files, and that their
+  pieces are within a quarter of its own size.
+- Damaged gzip and twins are reported, and a job may gzip a file before any file operation.
+- A reshape recovers from kills, power cuts and disk errors, and can free a full disk. Two commands at
+  once do no harm.
+- A writer may act once, before any file operation of `build`, `switch` or `retire`. It saves a file,
+  renames a hidden one into place, moves one, rotates one by renaming or copying, removes a file or a
+  folder, or makes a new folder. All but the first also come between a killed `retire` and the next.
+- A late file is reported if its originals go after it was included.
+- Modes, owners and groups are carried over, and just the steps that would lose an owner are held up,
   whoever runs each. On a real disk, root without its powers stands in for a member of the group.
-- Holding back a file just when it would gain a reader, before the switch or after, and that the
-  advice works. These work out the readers from the modes, and never try to read as another user.
-- The warnings about late files' keys, and naming the files that may have a key that wasn't found.
-- That each line of a tab-delimited file is a row by itself, unless `--quotes` is given.
-- Naming each folder whose ACL would be lost, following the ACLs that are carried over, and keeping
-  TREE.reshape private. These check the modes and ACLs, and never try to read as another user.
-
-On four cores, splitting 2.3 GB (40 million rows) took 19 s and 96 MB of memory, and `switch` and
-`retire` took 7 s each. Memory grows with the number of files and with the longest row. A gzipped
-file of 4.8 GB unpacked (75 million rows) was split in two in 99 s and 27 MB, on one core, and
-`switch` and `retire` took about 42 s each. A quote that's never closed makes the rest of its file one
-row, which is held in memory until it's reported. Each `--exclude` pattern adds about 0.03 s to a
-listing of 100,000 files.
+- A file is held back just when it would gain a reader, before the switch or after, and the advice
+  works. These tests work out the readers from the modes, and never try to read as another user.
+- Late files get the warnings about their keys, and the files that may have a key that wasn't found
+  are named.
+- Each line of a tab-delimited file is a row by itself, unless `--quotes` is given.
+- Each folder whose ACL would be lost is named, the ACLs that are carried over are the latest ones,
+  and TREE.reshape is kept private. These tests check the modes and ACLs, and never try to read as
+  another user.
